@@ -1,0 +1,73 @@
+// A context-free grammar, in the notation that contributors write: `sum '+' product`.
+import ./characters
+
+pub type Grammar = Map<Text, Rule>
+
+pub type RuleName = Text
+  where is_rule_name(it), "must be 1 to 40 of a-z, 0-9 and _, and begin with a letter"
+
+fn is_rule_name(text: Str) -> Bool {
+  text.size <= 40
+    and text.get(0) is some('a'..='z')
+    and text.bytes.all(c => c is 'a'..='z' | '0'..='9' | '_')
+}
+
+pub type Terminal = literal(Text) | name | number | string
+pub type Symbol = rule(Text) | terminal(Terminal)
+
+pub Terminal is Shown {
+  fn text(self) -> Text {
+    match self {
+      :literal(text) => "'{text}'"
+      :name => "NAME"
+      :number => "NUMBER"
+      :string => "STRING"
+    }
+  }
+}
+
+fn read_symbol(word: Str) -> Symbol? {
+  if word == "NAME" { return :terminal(:name) }
+  if word == "NUMBER" { return :terminal(:number) }
+  if word == "STRING" { return :terminal(:string) }
+  if is_rule_name(word) { return :rule(word) }
+
+  literal = try (try word.strip_prefix("'")).strip_suffix("'")
+  if literal.size > 40 or not characters.is_word_or_signs(literal) { return none }
+  :terminal(:literal(literal))
+}
+
+// One way to match a rule. With no symbols, it matches where there's nothing.
+pub data Alternative { symbols: List<Symbol> }
+
+pub Alternative is Shown {
+  fn text(self) -> Text {
+    words: List<Text> = @symbols.map(symbol => match symbol {
+      :rule(name) => name
+      :terminal(terminal) => "{terminal}"
+    })
+
+    words.join(" ")
+  }
+}
+
+pub Alternative is FromText {
+  misfit =
+    "must be rule names, NAME, NUMBER, STRING and quoted keywords or signs, with spaces between"
+
+  fn read(text: Str) -> Alternative? {
+    var symbols = List<Symbol>()
+    for word in text.words() { symbols.push(try read_symbol(word)) }
+    Alternative { symbols }
+  }
+}
+
+// A repeated alternative would give an example two readings that nobody could tell apart.
+pub type Alternatives = List<Alternative>
+  where not it.is_empty() and are_distinct(it), "must have at least one alternative, and none twice"
+
+fn are_distinct(alternatives: [Alternative]) -> Bool {
+  Set.of(alternatives.map(alternative => "{alternative}")).size == alternatives.size
+}
+
+pub data Rule { alternatives: Alternatives }

@@ -1,0 +1,25 @@
+// The stored data, and the rules that it follows. Rows are kept in memory, and each change is
+// synced to a log on disk before its response is sent.
+import server/saved_state { Tx }
+import server/store
+import ./grammar { Rule }
+
+pub type State { pub grammar_rules: store.Table<Text, Rule> = store.Table() }
+pub State is store.Tables
+
+pub const database = saved_state.Database<State>.new()
+
+pub State is saved_state.Stored {
+  keeps_members = true
+
+  // This runs after every change, whichever route made it. If a rule is broken, nothing is saved.
+  fn rules(_before: State, after: State, edit tx: Tx) {
+    State { grammar_rules } = after  // A new table won't compile until it's listed here.
+
+    tx.guard_rule(
+      "the grammar has at most 500 rules",
+      grammar_rules.size() <= 500,
+      message: "The grammar can have at most 500 rules.",
+    )
+  }
+}

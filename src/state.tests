@@ -1,0 +1,23 @@
+// These tests break each rule in `State.rules` on purpose. The routes never do, so nothing else
+// would notice if a rule were weakened or removed.
+import ./grammar { Alternative }
+
+// Returns whether the rules allow this edit of an empty State.
+fn is_allowed(make_edit: fn(edit State)) -> Bool {
+  before = State {}
+  var after = copy before, tx = saved_state.fake_tx("ann", Moment.epoch())
+  make_edit(edit after)
+  saved_state.run_rules(before, after, edit tx)
+  tx.broken_rule is none
+}
+
+fn add_rules(edit state: State, count: Int) {
+  for i in 0..count {
+    state.grammar_rules.put("rule{i}", Rule { alternatives: [Alternative { symbols: [] }] })
+  }
+}
+
+test "the grammar has at most 500 rules" {
+  expect is_allowed(state => add_rules(edit state, 500))
+  expect not is_allowed(state => add_rules(edit state, 501))
+}
