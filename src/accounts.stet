@@ -1,12 +1,16 @@
-// Signing up, logging in and leaving.
+// Signing up, logging in, leaving and appointing people.
+import error
+import json { Json }
 import server/account
 import server/http { Anyone, NoLimit, Request, Response, SignedIn }
 import server/members
 import server/verbs { Verbs }
+import ./roles { Maintainer, Role }
 import ./state { database }
 
 pub fn add_routes(edit router: http.Router<Text>) {
   router.write("POST /logout", log_out)
+  router.write("PUT /members/:name/role", set_role)
 
   // These hash a password, so they get a longer time limit.
   router.with(members.slow, group => {
@@ -35,4 +39,15 @@ fn log_out(caller: SignedIn<Text>, request: Request) -> Response {
 fn leave(caller: SignedIn<Text>, request: Request) -> Response {
   password = account.password_if_sent(request)
   members.delete_account(request, caller, password, database, password_grace: 600s)
+}
+
+data Appointment is Json { role: Role }
+
+// The library lets a maintainer appoint only people of a lower role, and up to their own.
+fn set_role(caller: Maintainer, request: Request, name: Str, sent: Appointment) -> Response {
+  database.write(request, caller, (_, tx) => {
+    member = error.found(tx.members.by_name(name))
+    members.set_role(edit tx, member.id, sent.role.rank, members.as_staff(caller), database)
+    http.empty(204)
+  })
 }

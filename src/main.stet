@@ -11,6 +11,7 @@ import server/members
 import server/saved_state
 import ./accounts
 import ./draft_routes
+import ./roles { Role }
 import ./state { database }
 
 fn add_routes(edit router: http.Router<Text>) {
@@ -29,11 +30,12 @@ fn main() {
   host = settings.host("HOST") else "127.0.0.1"
   port = settings.port("PORT") else 8080
 
-  http_config = http.Config { max_body: 65_536 }
+  http_config = http.Config { max_body: 65_536, staff_role: Role.maintainer.rank }
 
   // Check the settings first, since opening the data may upgrade it, and that can't be undone.
   http_config.validate(host)
   with saved_state.Store = database.open() {
+    members.add_admin_from_env("OWNER_NAME", "OWNER_PASSWORD", database, role: Role.owner.rank)
     cores.each(config.core_count(port), _ => {
       http.serve(
         host,

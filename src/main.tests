@@ -1,17 +1,61 @@
 // These tests run the real server on a simulated network, disk and clock.
+import json
 import server/access_test { Customer }
 import server/request_search
 import server/scenarios { TestClient, anonymous, as_user, day, wait }
 
-fn with_server(scenario: fn()) { scenarios.run(main, scenario) }
+fn with_server(scenario: fn()) {
+  scenarios.run(main, settings: ["OWNER_NAME=olga", "OWNER_PASSWORD=olga password"], scenario)
+}
+
+fn owner() -> TestClient {
+  as_user("olga").with_login(anonymous().post("/login", "name=olga&password=olga+password", :form))
+}
 
 fn sign_up(name: Str) -> TestClient {
   as_user(name).with_login(anonymous().post("/join", "name={name}&password={name}+password", :form))
 }
 
+fn appoint(by: TestClient, name: Str, role: Role) -> Int {
+  by.put("/members/{name}/role", json.object().put("role", role.name).finish()).status()
+}
+
+fn appointed(name: Str, role: Role) -> TestClient {
+  member = sign_up(name)
+  expect appoint(owner(), name, role) == 204
+  member
+}
+
+const any_name = `{"alternatives":["NAME"]}`
+
+test "someone can edit the draft only while a maintainer lets them" with scenarios {
+  with_server(() => {
+    (mia, ann) = (appointed("mia", :maintainer), sign_up("ann"))
+    expect ann.put("/draft/rules/program", any_name).status() == 403
+    expect appoint(ann, "ann", :contributor) == 403
+
+    expect appoint(mia, "ann", :contributor) == 204
+    expect ann.put("/draft/rules/program", any_name).status() == 200
+    expect appoint(ann, "ann", :maintainer) == 403
+
+    expect appoint(mia, "ann", :reader) == 204
+    expect ann.put("/draft/rules/program", any_name).status() == 403
+  })
+}
+
+test "only the owner can demote a maintainer" with scenarios {
+  with_server(() => {
+    (mia, max) = (appointed("mia", :maintainer), appointed("max", :maintainer))
+    expect appoint(mia, "max", :reader) == 403 and appoint(mia, "olga", :reader) == 403
+    expect appoint(mia, "nobody", :reader) == 404
+    expect appoint(owner(), "max", :reader) == 204
+    expect max.put("/draft/rules/program", any_name).status() == 403
+  })
+}
+
 test "a rule is saved if its name and its notation are right" with scenarios {
   with_server(() => {
-    ann = sign_up("ann")
+    ann = appointed("ann", :contributor)
     saved = ann.put("/draft/rules/sum", `{"alternatives":["sum  '+' NUMBER","NUMBER"]}`)
     expect saved.text_at("alternatives.0") == "sum '+' NUMBER"
     expect ann.put("/draft/rules/sum", `{"alternatives":["sum + NUMBER"]}`).status() == 400
@@ -30,9 +74,21 @@ test "an old session needs the password to delete the account" with scenarios {
 }
 
 fn set_up_customer(name: Str) -> Customer {
-  member = sign_up(name)
-  expect member.put("/draft/rules/program", `{"alternatives":["NAME"]}`).status() == 200
-  Customer { people: [member] }
+  maintainer = appointed("{name}-maintainer", :maintainer)
+  contributor = appointed("{name}-contributor", :contributor)
+  reader = sign_up("{name}-reader")
+  expect appoint(maintainer, "{name}-reader", :reader) == 204
+  expect contributor.put("/draft/rules/program", any_name).status() == 200
+  Customer {
+    people: [maintainer, contributor, reader],
+    refused: [(reader, "/draft/*"), (reader, "/members/*"), (contributor, "/members/*")],
+  }
+}
+
+// This finds every route by itself, including any that's added later.
+test "each route refuses the roles that it isn't for" with scenarios {
+  set_time_limit(5m)
+  access_test.run(with_server, set_up_customer, [:shared("/*")])
 }
 
 // This sends thousands of generated requests, and fails if one breaks a rule in state.stet, causes

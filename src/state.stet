@@ -3,18 +3,26 @@
 import server/saved_state { Tx }
 import server/store
 import ./grammar { Rule }
+import ./roles { Role }
 
 pub type State { pub grammar_rules: store.Table<Text, Rule> = store.Table() }
 pub State is store.Tables
 
 pub const database = saved_state.Database<State>.new()
 
+fn State.has_draft_of(self, before: State) -> Bool {
+  @grammar_rules.all_changes(before.grammar_rules, (_, _, _) => false)
+}
+
 pub State is saved_state.Stored {
   keeps_members = true
 
   // This runs after every change, whichever route made it. If a rule is broken, nothing is saved.
-  fn rules(_before: State, after: State, edit tx: Tx) {
+  fn rules(before: State, after: State, edit tx: Tx) {
     State { grammar_rules } = after  // A new table won't compile until it's listed here.
+
+    is_contributor = tx.role >= Role.contributor.rank
+    tx.guard_rule("only contributors edit the draft", is_contributor or after.has_draft_of(before))
 
     tx.guard_rule(
       "the grammar has at most 500 rules",

@@ -2,10 +2,10 @@
 // would notice if a rule were weakened or removed.
 import ./grammar { Alternative }
 
-// Returns whether the rules allow this edit of an empty State.
-fn is_allowed(make_edit: fn(edit State)) -> Bool {
+// Returns whether the rules let someone in `role` make this edit of an empty State.
+fn is_allowed(role: Role, make_edit: fn(edit State)) -> Bool {
   before = State {}
-  var after = copy before, tx = saved_state.fake_tx("ann", Moment.epoch())
+  var after = copy before, tx = saved_state.fake_tx("ann", Moment.epoch(), role.rank)
   make_edit(edit after)
   saved_state.run_rules(before, after, edit tx)
   tx.broken_rule is none
@@ -18,6 +18,10 @@ fn add_rules(edit state: State, count: Int) {
 }
 
 test "the grammar has at most 500 rules" {
-  expect is_allowed(state => add_rules(edit state, 500))
-  expect not is_allowed(state => add_rules(edit state, 501))
+  expect is_allowed(:contributor, state => add_rules(edit state, 500))
+  expect not is_allowed(:contributor, state => add_rules(edit state, 501))
+}
+
+test "only contributors edit the draft" {
+  expect not is_allowed(:reader, state => add_rules(edit state, 1))
 }
