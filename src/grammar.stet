@@ -12,6 +12,8 @@ fn is_rule_name(text: Str) -> Bool {
     and text.bytes.all(c => c is 'a'..='z' | '0'..='9' | '_')
 }
 
+pub const max_literal_size = 40
+
 pub type Terminal = literal(Text) | name | number | string
 pub type Symbol = rule(Text) | terminal(Terminal)
 
@@ -33,7 +35,7 @@ fn read_symbol(word: Str) -> Symbol? {
   if is_rule_name(word) { return :rule(word) }
 
   literal = try (try word.strip_prefix("'")).strip_suffix("'")
-  if literal.size > 40 or not characters.is_word_or_signs(literal) { return none }
+  if literal.size > max_literal_size or not characters.is_word_or_signs(literal) { return none }
   :terminal(:literal(literal))
 }
 
