@@ -1,0 +1,81 @@
+// How code is spoken. A spoken form is lower-case words with one space between them, so two things
+// are spoken identically just when their spoken forms are equal.
+import unicode
+import ./characters
+import ./grammar
+
+// A keyword, a run of signs, a number, or the quote around a string.
+pub type Nameable = Text
+  where it.size <= grammar.max_literal_size
+      and (characters.is_word_or_signs(it) or is_number(it) or it == `"`),
+    "must be one word, number or run of signs, of up to 40 bytes"
+
+fn is_number(text: Str) -> Bool {
+  not text.is_empty() and text.char_list().all(unicode.is_digit)
+}
+
+// An empty name makes its symbol silent.
+pub type SpokenName = Text
+  where it.size <= 40
+      and it.char_list().all(c => characters.is_letter_or_digit(c) or c is ' ' | '-'),
+    "must be up to 40 bytes of letters, digits, spaces and hyphens"
+
+pub type SpokenNames = Map<Text, SpokenName>
+
+// `unnamed` has the signs that have no spoken name. They stand for themselves in `spoken`.
+pub type Speech { pub readonly spoken: Text = "", pub readonly unnamed: List<Text> = [] }
+
+pub fn Speech.new() -> Speech { Speech {} }
+
+// A token that has no name of its own is spoken piece by piece.
+pub fn Speech.say_token(edit self, names: SpokenNames, token: Str) {
+  if names.get(token) is some(name) { return @say_words(name) }
+  for piece in pieces(token) {
+    if names.get(piece) is some(name) {
+      @say_words(name)
+    } else if is_word(piece) {
+      @say_words(piece)
+    } else {
+      @unnamed.push_unique(piece)
+      @append(piece)
+    }
+  }
+}
+
+// Says the letters and digits of `text`. Anything else only separates words.
+pub fn Speech.say_words(edit self, text: Str) {
+  for piece in pieces(text) {
+    if is_word(piece) { @append(unicode.nfc(unicode.lower(piece))) }
+  }
+}
+
+fn Speech.append(edit self, word: Str) {
+  if not @spoken.is_empty() { @spoken.push(' ') }
+  @spoken.add(word)
+}
+
+fn is_word(piece: Str) -> Bool { piece.char_list().all(characters.is_letter_or_digit) }
+
+// Splits `text` into words and single signs, and drops its whitespace.
+fn pieces(text: Str) -> List<Str> {
+  var found = List<Str>(), start = 0, previous = Char(' ')
+  for (at, c) in unicode.char_indices(text) {
+    if not is_same_word(previous, c) {
+      if not previous.is_space() { found.push(text[start..at]) }
+      start = at
+    }
+
+    previous = c
+  }
+
+  if not previous.is_space() { found.push(text[start..]) }
+  found
+}
+
+// A screen reader says `maxSize2` as three words.
+fn is_same_word(previous: Char, next: Char) -> Bool {
+  characters.is_letter_or_digit(previous)
+    and characters.is_letter_or_digit(next)
+    and unicode.is_digit(previous) == unicode.is_digit(next)
+    and not (unicode.is_lower(previous) and unicode.is_upper(next))
+}

@@ -1,0 +1,40 @@
+const sample_names: SpokenNames = Map.of_pairs([
+  ("<", "Less-Than"),
+  ("=", "equals"),
+  ("<=", " at  most "),
+  ("_", ""),
+  (`"`, "quote"),
+  ("fn", "function"),
+  ("4", "for"),
+])
+
+fn say(tokens: [Str]) -> Speech {
+  var speech = Speech()
+  for token in tokens { speech.say_token(sample_names, token) }
+  speech
+}
+
+expect say(["a", "<", "b"]).spoken == "a less than b"
+expect say(["fn", "<=", "=<"]).spoken == "function at most equals less than"
+expect say([`"Hi  there=4"`]).spoken == "quote hi there equals for quote"
+expect say(["_"]) == Speech()
+expect say([each("maxSize2", "max_size_2", "MAX_SIZE2")]).spoken == "max size 2"
+expect say(["CAFE\u{301}"]).spoken == say(["café"]).spoken
+expect say(["a", "@", `"@!"`]).unnamed == ["@", "!"]
+
+expect Nameable.of(each("while", "<=", "42", `"`, "/", "_")) is not none
+expect Nameable.of(each("", "a b", "a+", `""`)) is none
+expect SpokenName.of(each("", "open-paren 2", "größer")) is not none
+expect SpokenName.of(each("(", "a, b")) is none
+
+test "no sign is dropped unless it was made silent" (token: Text) {
+  var speech = Speech()
+  speech.say_token(Map(), token)
+  for c in token.chars {
+    if c.is_space() or characters.is_letter_or_digit(c) { continue }
+    expect speech.unnamed.has("{c}") and speech.spoken.contains("{c}")
+  }
+
+  words: List<Str> = unicode.words(speech.spoken)
+  expect speech.spoken == words.join(" ")
+}
