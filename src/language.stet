@@ -1,0 +1,41 @@
+// A grammar and its spoken names, ready to parse and speak examples.
+import ./earley { Outcome, Parser, Reading }
+import ./grammar { Grammar }
+import ./speech { Speech, SpokenNames }
+import ./tokens { Token, Tokenizer }
+
+pub type Code = Text where it.size <= 2_000
+
+pub type Language { tokenizer: Tokenizer, parser: Parser, names: SpokenNames }
+
+pub fn Language.new(rules: Grammar, names: SpokenNames) -> Language {
+  Language { tokenizer: Tokenizer(rules), parser: Parser(rules), names }
+}
+
+pub fn Language.tokens(self, code: Code) -> List<Token> { @tokenizer.split(code) }
+
+// The steps that an example may take depend only on its size. So its outcome is the same on every
+// machine and in every draft, and a draft's limits on its size also bound the time to check it.
+pub fn Language.parse(self, code: Code) -> Outcome {
+  @parser.parse(@tokens(code), max_steps: 50_000 + 2_000 * code.size)
+}
+
+pub fn Language.speak(self, code: Code) -> Speech {
+  var heard = Speech()
+  for token in @tokens(code) { heard.say_token(@names, token.text) }
+  heard
+}
+
+// Says where each rule's match begins and ends, since brackets are hard to follow by ear.
+pub fn Language.speak_reading(self, reading: Reading) -> Text {
+  var heard = Speech()
+  for part in reading {
+    match part {
+      :begin(rule) => heard.say_words("begin {rule}")
+      :token(token) => heard.say_token(@names, token.text)
+      :end(rule) => heard.say_words("end {rule}")
+    }
+  }
+
+  heard.spoken
+}
