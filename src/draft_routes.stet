@@ -1,13 +1,38 @@
 // The routes by which contributors edit the draft.
+import error
 import json { Json }
 import server/http { Request, Response }
 import server/verbs { Verbs }
 import ./grammar { Alternatives, Rule, RuleName }
 import ./roles { Contributor }
+import ./speech { Nameable, SpokenName, SpokenNames }
 import ./state { database }
 
 pub fn add_routes(edit router: http.Router<Text>) {
+  router.read("GET /draft", show_draft)
   router.write("PUT /draft/rules/:name", put_rule)
+  router.write("DELETE /draft/rules/:name", delete_rule)
+
+  // A symbol such as `.` or `/` wouldn't survive in a path.
+  router.write("PUT /draft/names", put_name)
+  router.write("DELETE /draft/names", delete_name)
+}
+
+data ShownDraft is Json {
+  revision: Int,
+  grammar: Map<Text, Alternatives>,
+  spoken_names: SpokenNames,
+}
+
+fn show_draft(_: Contributor, request: Request) -> ShownDraft {
+  database.read(request, state => ShownDraft {
+    revision: state.revision,
+    grammar: Map.of(
+      state.grammar_rules.all().to_list(),
+      ((name, rule)) => (name, rule.alternatives),
+    ),
+    spoken_names: state.spoken_names.all().to_map(),
+  })
 }
 
 data SentRule is Json { alternatives: Alternatives }
@@ -16,5 +41,32 @@ fn put_rule(by: Contributor, request: Request, name: RuleName, sent: SentRule) -
   database.write(request, by.caller, (state, _) => {
     state.grammar_rules.put(name, Rule { alternatives: sent.alternatives })
     http.json_of(200, sent)
+  })
+}
+
+fn delete_rule(by: Contributor, request: Request, name: RuleName) -> Response {
+  database.write(request, by.caller, (state, _) => {
+    if not state.grammar_rules.has(name) { fail error.not_found() }
+    state.grammar_rules.remove(name)
+    http.empty(204)
+  })
+}
+
+data SentName is Json { symbol: Nameable, spoken: SpokenName }
+
+fn put_name(by: Contributor, request: Request, sent: SentName) -> Response {
+  database.write(request, by.caller, (state, _) => {
+    state.spoken_names.put(sent.symbol, sent.spoken)
+    http.json_of(200, sent)
+  })
+}
+
+data WantedName is http.Query { symbol: Nameable }
+
+fn delete_name(by: Contributor, request: Request, wanted: WantedName) -> Response {
+  database.write(request, by.caller, (state, _) => {
+    if not state.spoken_names.has(wanted.symbol) { fail error.not_found() }
+    state.spoken_names.remove(wanted.symbol)
+    http.empty(204)
   })
 }

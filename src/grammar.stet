@@ -66,7 +66,12 @@ pub Alternative is FromText {
 
 // A repeated alternative would give an example two readings that nobody could tell apart.
 pub type Alternatives = List<Alternative>
-  where not it.is_empty() and are_distinct(it), "must have at least one alternative, and none twice"
+  where not it.is_empty() and are_distinct(it) and is_short(it),
+    "must have one or more different alternatives, of up to 4,000 bytes in all"
+
+fn is_short(alternatives: [Alternative]) -> Bool {
+  alternatives.sum(alternative => "{alternative}".size) <= 4_000
+}
 
 fn are_distinct(alternatives: [Alternative]) -> Bool {
   Set.of(alternatives.map(alternative => "{alternative}")).size == alternatives.size

@@ -16,3 +16,8 @@ test "a rule needs an alternative, and can't repeat one" {
   expect json.try_decode<Alternatives>(`[]`) is none
   expect json.try_decode<Alternatives>(`["a b","a  b"]`) is none
 }
+
+test "a rule has at most 4,000 bytes" {
+  expect json.try_decode<Alternatives>(json.encode(["a ".repeat(1_999) + "ab"])) is not none
+  expect json.try_decode<Alternatives>(json.encode(["a ".repeat(1_999) + "ab", "c"])) is none
+}

@@ -64,6 +64,31 @@ test "a rule is saved if its name and its notation are right" with scenarios {
   })
 }
 
+fn name_symbol(by: TestClient, symbol: Str, spoken: Str) -> Int {
+  by.put("/draft/names", json.object().put("symbol", symbol).put("spoken", spoken).finish())
+    .status()
+}
+
+test "the draft shows its rules and spoken names, and its revision counts its changes"
+    with scenarios {
+  with_server(() => {
+    ann = appointed("ann", :contributor)
+    expect ann.get("/draft").body == `{"revision":0,"grammar":{},"spoken_names":{}}`
+
+    expect ann.put("/draft/rules/program", any_name).status() == 200
+    expect name_symbol(ann, "/", "over") == 200 and name_symbol(ann, "/", "over") == 200
+    expect name_symbol(ann, "/", "/") == 400 and name_symbol(ann, "a/", "over") == 400
+    expect ann.get("/draft").body
+      == `{"revision":2,"grammar":{"program":["NAME"]},"spoken_names":{"/":"over"}}`
+
+    for path in ["/draft/rules/program", "/draft/names?symbol=%2F"] {
+      expect ann.delete(path).status() == 204 and ann.delete(path).status() == 404
+    }
+
+    expect ann.get("/draft").body == `{"revision":4,"grammar":{},"spoken_names":{}}`
+  })
+}
+
 test "an old session needs the password to delete the account" with scenarios {
   with_server(() => {
     ann = sign_up("ann")
@@ -79,6 +104,8 @@ fn set_up_customer(name: Str) -> Customer {
   reader = sign_up("{name}-reader")
   expect appoint(maintainer, "{name}-reader", :reader) == 204
   expect contributor.put("/draft/rules/program", any_name).status() == 200
+  expect name_symbol(contributor, "+", "plus") == 200 and name_symbol(contributor, "x", "ex") == 200
+  expect contributor.delete("/draft/names?symbol=x").status() == 204
   Customer {
     people: [maintainer, contributor, reader],
     refused: [(reader, "/draft/*"), (reader, "/members/*"), (contributor, "/members/*")],

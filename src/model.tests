@@ -12,7 +12,8 @@ pub fn count_parses(rules: Grammar, input: [Terminal?]) -> Int {
     for name, rule in rules {
       for from in 0..=input.size {
         for to in from..=input.size {
-          total = rule.alternatives.sum(each => count_matches(counts, each.symbols, input, from, to))
+          total =
+            rule.alternatives.sum(each => count_matches(counts, each.symbols, input, from, to))
           if total > 0 { deeper[(name, from, to)] = min(total, 2) }
         }
       }
@@ -29,10 +30,16 @@ fn count_matches(counts: Counts, symbols: [Symbol], input: [Terminal?], from: In
   for middle in from..=to {
     ways = match first {
       :rule(name) => counts.get((name, from, middle)) else 0
-      :terminal(terminal) => if middle == from + 1 and input[from] == some(terminal) { 1 } else { 0 }
+      :terminal(terminal) => if middle == from + 1 and input[from] == some(terminal) {
+        1
+      } else {
+        0
+      }
     }
 
-    if ways > 0 { total += ways * count_matches(counts, symbols[1..], input, middle, to) }
+    if ways > 0 {
+      total += ways * count_matches(counts, symbols[1..], input, middle, to)
+    }
   }
 
   total

@@ -4,22 +4,34 @@ import server/saved_state { Tx }
 import server/store
 import ./grammar { Rule }
 import ./roles { Role }
+import ./speech { SpokenName }
 
-pub type State { pub grammar_rules: store.Table<Text, Rule> = store.Table() }
+pub type State {
+  pub readonly revision: Int = 0,  // This goes up with each change to the draft.
+  pub grammar_rules: store.Table<Text, Rule> = store.Table(),
+  pub spoken_names: store.Table<Text, SpokenName> = store.Table(),  // by symbol
+}
+
 pub State is store.Tables
 
 pub const database = saved_state.Database<State>.new()
 
 fn State.has_draft_of(self, before: State) -> Bool {
   @grammar_rules.all_changes(before.grammar_rules, (_, _, _) => false)
+    and @spoken_names.all_changes(before.spoken_names, (_, _, _) => false)
 }
 
 pub State is saved_state.Stored {
   keeps_members = true
 
+  fn add_to_change(before: State, edit after: State, edit _tx: Tx) {
+    if not after.has_draft_of(before) { after.revision += 1 }
+  }
+
   // This runs after every change, whichever route made it. If a rule is broken, nothing is saved.
   fn rules(before: State, after: State, edit tx: Tx) {
-    State { grammar_rules } = after  // A new table won't compile until it's listed here.
+    // A new table won't compile until it's listed here.
+    State { revision: _, grammar_rules, spoken_names } = after
 
     is_contributor = tx.role >= Role.contributor.rank
     tx.guard_rule("only contributors edit the draft", is_contributor or after.has_draft_of(before))
@@ -28,6 +40,11 @@ pub State is saved_state.Stored {
       "the grammar has at most 500 rules",
       grammar_rules.size() <= 500,
       message: "The grammar can have at most 500 rules.",
+    )
+    tx.guard_rule(
+      "the draft has at most 2,000 spoken names",
+      spoken_names.size() <= 2_000,
+      message: "The draft can have at most 2,000 spoken names.",
     )
   }
 }

@@ -17,6 +17,15 @@ fn add_rules(edit state: State, count: Int) {
   }
 }
 
+fn add_names(edit state: State, count: Int) {
+  for i in 0..count { state.spoken_names.put("{i}", "number") }
+}
+
+test "the draft has at most 2,000 spoken names" {
+  expect is_allowed(:contributor, state => add_names(edit state, 2_000))
+  expect not is_allowed(:contributor, state => add_names(edit state, 2_001))
+}
+
 test "the grammar has at most 500 rules" {
   expect is_allowed(:contributor, state => add_rules(edit state, 500))
   expect not is_allowed(:contributor, state => add_rules(edit state, 501))
@@ -24,4 +33,5 @@ test "the grammar has at most 500 rules" {
 
 test "only contributors edit the draft" {
   expect not is_allowed(:reader, state => add_rules(edit state, 1))
+  expect not is_allowed(:reader, state => add_names(edit state, 1))
 }
