@@ -4,6 +4,7 @@ import json { Json }
 import server/http { Request, Response }
 import server/verbs { Verbs }
 import ./grammar { Alternatives, Rule, RuleName }
+import ./manual { Blocks, Heading, Page, Slug, Title }
 import ./roles { Contributor }
 import ./speech { Nameable, SpokenName, SpokenNames }
 import ./state { database }
@@ -12,6 +13,9 @@ pub fn add_routes(edit router: http.Router<Text>) {
   router.read("GET /draft", show_draft)
   router.write("PUT /draft/rules/:name", put_rule)
   router.write("DELETE /draft/rules/:name", delete_rule)
+  router.read("GET /draft/pages/:slug", show_page)
+  router.write("PUT /draft/pages/:slug", put_page)
+  router.write("DELETE /draft/pages/:slug", delete_page)
 
   // A symbol such as `.` or `/` wouldn't survive in a path.
   router.write("PUT /draft/names", put_name)
@@ -22,6 +26,7 @@ data ShownDraft is Json {
   revision: Int,
   grammar: Map<Text, Alternatives>,
   spoken_names: SpokenNames,
+  pages: List<Heading>,
 }
 
 fn show_draft(_: Contributor, request: Request) -> ShownDraft {
@@ -32,6 +37,7 @@ fn show_draft(_: Contributor, request: Request) -> ShownDraft {
       ((name, rule)) => (name, rule.alternatives),
     ),
     spoken_names: state.spoken_names.all().to_map(),
+    pages: state.pages.all().to_list().map(((slug, page)) => Heading { slug, title: page.title }),
   })
 }
 
@@ -67,6 +73,26 @@ fn delete_name(by: Contributor, request: Request, wanted: WantedName) -> Respons
   database.write(request, by.caller, (state, _) => {
     if not state.spoken_names.has(wanted.symbol) { fail error.not_found() }
     state.spoken_names.remove(wanted.symbol)
+    http.empty(204)
+  })
+}
+
+fn show_page(_: Contributor, slug: Slug) -> Page { error.found(database.state().pages.get(slug)) }
+
+data SentPage is Json { title: Title, blocks: Blocks }
+
+// A page is saved whatever its examples do, since the grammar for them may still be to come.
+fn put_page(by: Contributor, request: Request, slug: Slug, sent: SentPage) -> Response {
+  database.write(request, by.caller, (state, _) => {
+    state.pages.put(slug, Page { title: sent.title, blocks: sent.blocks })
+    http.json_of(200, sent)
+  })
+}
+
+fn delete_page(by: Contributor, request: Request, slug: Slug) -> Response {
+  database.write(request, by.caller, (state, _) => {
+    if not state.pages.has(slug) { fail error.not_found() }
+    state.pages.remove(slug)
     http.empty(204)
   })
 }

@@ -3,6 +3,7 @@ import json
 import server/access_test { Customer }
 import server/request_search
 import server/scenarios { TestClient, anonymous, as_user, day, wait }
+import ./manual { Block, Example, Page, Prose }
 
 fn with_server(scenario: fn()) {
   scenarios.run(main, settings: ["OWNER_NAME=olga", "OWNER_PASSWORD=olga password"], scenario)
@@ -73,19 +74,59 @@ test "the draft shows its rules and spoken names, and its revision counts its ch
     with scenarios {
   with_server(() => {
     ann = appointed("ann", :contributor)
-    expect ann.get("/draft").body == `{"revision":0,"grammar":{},"spoken_names":{}}`
+    expect ann.get("/draft").body == `{"revision":0,"grammar":{},"spoken_names":{},"pages":[]}`
 
     expect ann.put("/draft/rules/program", any_name).status() == 200
     expect name_symbol(ann, "/", "over") == 200 and name_symbol(ann, "/", "over") == 200
     expect name_symbol(ann, "/", "/") == 400 and name_symbol(ann, "a/", "over") == 400
     expect ann.get("/draft").body
-      == `{"revision":2,"grammar":{"program":["NAME"]},"spoken_names":{"/":"over"}}`
+      == `{"revision":2,"grammar":{"program":["NAME"]},"spoken_names":{"/":"over"},"pages":[]}`
 
     for path in ["/draft/rules/program", "/draft/names?symbol=%2F"] {
       expect ann.delete(path).status() == 204 and ann.delete(path).status() == 404
     }
 
-    expect ann.get("/draft").body == `{"revision":4,"grammar":{},"spoken_names":{}}`
+    expect ann.get("/draft").body == `{"revision":4,"grammar":{},"spoken_names":{},"pages":[]}`
+  })
+}
+
+fn valid(code: Str) -> Block { :example(Example { code, marked: :valid }) }
+
+fn invalid(code: Str) -> Block { :example(Example { code, marked: :invalid }) }
+
+fn put_page(by: TestClient, slug: Str, blocks: [Block]) -> Int {
+  by.put("/draft/pages/{slug}", json.encode(Page { title: "About {slug}", blocks })).status()
+}
+
+test "a page is saved, listed and deleted" with scenarios {
+  with_server(() => {
+    ann = appointed("ann", :contributor)
+    expect put_page(ann, "sums", [:prose(Prose { text: "Hi." }), valid("a"), invalid("+")]) == 200
+    expect put_page(ann, "names", []) == 200
+    expect ann.get("/draft").json_at("pages.0") == `{"slug":"names","title":"About names"}`
+    expect ann.get("/draft/pages/sums").json_at("blocks.2")
+      == `{"type":"example","code":"+","marked":"invalid"}`
+
+    unmarked = `{"title":"Sums","blocks":[{"type":"example","code":"a"}]}`
+    expect ann.put("/draft/pages/sums", unmarked).status() == 400
+
+    expect ann.delete("/draft/pages/sums").status() == 204
+    expect ann.delete("/draft/pages/sums").status() == 404
+    expect ann.get("/draft/pages/sums").status() == 404
+  })
+}
+
+test "a full manual has room again once a page is deleted" with scenarios {
+  with_server(() => {
+    ann = appointed("ann", :contributor)
+    for i in 0..10 {
+      expect put_page(ann, "full-{i}", List.filled(500, valid("a"))) == 200
+    }
+
+    expect put_page(ann, "more", [valid("a")]) == 409
+    expect put_page(ann, "full-0", List.filled(500, valid("b"))) == 200
+    expect ann.delete("/draft/pages/full-0").status() == 204
+    expect put_page(ann, "more", [valid("a")]) == 200
   })
 }
 
@@ -106,6 +147,7 @@ fn set_up_customer(name: Str) -> Customer {
   expect contributor.put("/draft/rules/program", any_name).status() == 200
   expect name_symbol(contributor, "+", "plus") == 200 and name_symbol(contributor, "x", "ex") == 200
   expect contributor.delete("/draft/names?symbol=x").status() == 204
+  expect put_page(contributor, name, [valid(name), invalid("+")]) == 200
   Customer {
     people: [maintainer, contributor, reader],
     refused: [(reader, "/draft/*"), (reader, "/members/*"), (contributor, "/members/*")],

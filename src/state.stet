@@ -3,6 +3,7 @@
 import server/saved_state { Tx }
 import server/store
 import ./grammar { Rule }
+import ./manual { Page }
 import ./roles { Role }
 import ./speech { SpokenName }
 
@@ -10,6 +11,11 @@ pub type State {
   pub readonly revision: Int = 0,  // This goes up with each change to the draft.
   pub grammar_rules: store.Table<Text, Rule> = store.Table(),
   pub spoken_names: store.Table<Text, SpokenName> = store.Table(),  // by symbol
+  pub pages: store.Table<Text, Page> = store.Table(),               // by slug
+
+  // Totals over the pages, which bound the work of checking the draft.
+  example_count: Int = 0,
+  code_size: Int = 0,
 }
 
 pub State is store.Tables
@@ -19,6 +25,7 @@ pub const database = saved_state.Database<State>.new()
 fn State.has_draft_of(self, before: State) -> Bool {
   @grammar_rules.all_changes(before.grammar_rules, (_, _, _) => false)
     and @spoken_names.all_changes(before.spoken_names, (_, _, _) => false)
+    and @pages.all_changes(before.pages, (_, _, _) => false)
 }
 
 pub State is saved_state.Stored {
@@ -26,12 +33,14 @@ pub State is saved_state.Stored {
 
   fn add_to_change(before: State, edit after: State, edit _tx: Tx) {
     if not after.has_draft_of(before) { after.revision += 1 }
+    after.example_count += Int(after.pages.total_change(before.pages, page => page.examples().size))
+    after.code_size += Int(after.pages.total_change(before.pages, page => page.code_size()))
   }
 
   // This runs after every change, whichever route made it. If a rule is broken, nothing is saved.
   fn rules(before: State, after: State, edit tx: Tx) {
     // A new table won't compile until it's listed here.
-    State { revision: _, grammar_rules, spoken_names } = after
+    State { revision: _, grammar_rules, spoken_names, pages, example_count, code_size } = after
 
     is_contributor = tx.role >= Role.contributor.rank
     tx.guard_rule("only contributors edit the draft", is_contributor or after.has_draft_of(before))
@@ -45,6 +54,11 @@ pub State is saved_state.Stored {
       "the draft has at most 2,000 spoken names",
       spoken_names.size() <= 2_000,
       message: "The draft can have at most 2,000 spoken names.",
+    )
+    tx.guard_rule(
+      "the manual is within its limits",
+      pages.size() <= 500 and example_count <= 5_000 and code_size <= 500_000,
+      message: "The manual can have at most 500 pages, 5,000 examples and 500,000 bytes of code.",
     )
   }
 }

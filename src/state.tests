@@ -1,6 +1,7 @@
 // These tests break each rule in `State.rules` on purpose. The routes never do, so nothing else
 // would notice if a rule were weakened or removed.
 import ./grammar { Alternative }
+import ./manual { Block, Example }
 
 // Returns whether the rules let someone in `role` make this edit of an empty State.
 fn is_allowed(role: Role, make_edit: fn(edit State)) -> Bool {
@@ -26,6 +27,23 @@ test "the draft has at most 2,000 spoken names" {
   expect not is_allowed(:contributor, state => add_names(edit state, 2_001))
 }
 
+fn add_pages(edit state: State, count: Int, examples_each: Int, code_size: Int) {
+  example = Example { code: "a".repeat(code_size), marked: :valid }
+  for i in 0..count {
+    state.pages.put("page-{i}", Page {
+      title: "A page",
+      blocks: List.filled(examples_each, Block.example(example)),
+    })
+  }
+}
+
+test "the manual is within its limits" {
+  expect is_allowed(:contributor, state => add_pages(edit state, 500, 10, 100))
+  expect not is_allowed(:contributor, state => add_pages(edit state, 501, 0, 0))
+  expect not is_allowed(:contributor, state => add_pages(edit state, 500, 11, 1))
+  expect not is_allowed(:contributor, state => add_pages(edit state, 500, 10, 101))
+}
+
 test "the grammar has at most 500 rules" {
   expect is_allowed(:contributor, state => add_rules(edit state, 500))
   expect not is_allowed(:contributor, state => add_rules(edit state, 501))
@@ -34,4 +52,5 @@ test "the grammar has at most 500 rules" {
 test "only contributors edit the draft" {
   expect not is_allowed(:reader, state => add_rules(edit state, 1))
   expect not is_allowed(:reader, state => add_names(edit state, 1))
+  expect not is_allowed(:reader, state => add_pages(edit state, 1, 0, 0))
 }
