@@ -130,6 +130,30 @@ test "a full manual has room again once a page is deleted" with scenarios {
   })
 }
 
+fn put_rule(by: TestClient, name: Str, alternatives: [Str]) -> Int {
+  by.put("/draft/rules/{name}", json.object().put("alternatives", alternatives).finish()).status()
+}
+
+test "trying an example shows its competing readings, until the grammar is mended" with scenarios {
+  with_server(() => {
+    ann = appointed("ann", :contributor)
+    expect put_rule(ann, "program", ["program '-' program", "NAME"]) == 200
+    expect name_symbol(ann, "-", "minus") == 200
+
+    before = ann.post("/draft/try", `{"code":"a-b-c"}`)
+    expect before.text_at("verdict") == "ambiguous" and before.int_at("readings.size") == 2
+    expect before.text_at("spoken") == "a minus b minus c"
+
+    expect put_rule(ann, "program", ["program '-' NAME", "NAME"]) == 200
+    after = ann.post("/draft/try", `{"code":"a-b-c"}`)
+    expect after.text_at("verdict") == "one_parse"
+    expect after.text_at("readings.0.tree") == "(program (program (program a) '-' b) '-' c)"
+
+    expect ann.post("/draft/try", `{"code":"a b"}`).json_at("stuck_at")
+      == `{"position":2,"token":"b"}`
+  })
+}
+
 test "an old session needs the password to delete the account" with scenarios {
   with_server(() => {
     ann = sign_up("ann")

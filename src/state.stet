@@ -3,6 +3,7 @@
 import server/saved_state { Tx }
 import server/store
 import ./grammar { Rule }
+import ./language { Language }
 import ./manual { Page }
 import ./roles { Role }
 import ./speech { SpokenName }
@@ -21,6 +22,10 @@ pub type State {
 pub State is store.Tables
 
 pub const database = saved_state.Database<State>.new()
+
+pub fn State.language(self) -> Language {
+  Language(@grammar_rules.all().to_map(), @spoken_names.all().to_map())
+}
 
 fn State.has_draft_of(self, before: State) -> Bool {
   @grammar_rules.all_changes(before.grammar_rules, (_, _, _) => false)
