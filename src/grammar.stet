@@ -78,3 +78,12 @@ fn are_distinct(alternatives: [Alternative]) -> Bool {
 }
 
 pub data Rule { alternatives: Alternatives }
+
+pub fn symbols_in(rules: Grammar) -> List<Symbol> {
+  var symbols = List<Symbol>()
+  for _, rule in rules {
+    for alternative in rule.alternatives { symbols.extend(alternative.symbols) }
+  }
+
+  symbols
+}

@@ -3,7 +3,8 @@ import json
 import server/access_test { Customer }
 import server/request_search
 import server/scenarios { TestClient, anonymous, as_user, day, wait }
-import ./manual { Block, Example, Page, Prose }
+import ./manual { Block, Page, Prose }
+import ./samples { invalid, valid }
 
 fn with_server(scenario: fn()) {
   scenarios.run(main, settings: ["OWNER_NAME=olga", "OWNER_PASSWORD=olga password"], scenario)
@@ -90,10 +91,6 @@ test "the draft shows its rules and spoken names, and its revision counts its ch
   })
 }
 
-fn valid(code: Str) -> Block { :example(Example { code, marked: :valid }) }
-
-fn invalid(code: Str) -> Block { :example(Example { code, marked: :invalid }) }
-
 fn put_page(by: TestClient, slug: Str, blocks: [Block]) -> Int {
   by.put("/draft/pages/{slug}", json.encode(Page { title: "About {slug}", blocks })).status()
 }
@@ -151,6 +148,27 @@ test "trying an example shows its competing readings, until the grammar is mende
 
     expect ann.post("/draft/try", `{"code":"a b"}`).json_at("stuck_at")
       == `{"position":2,"token":"b"}`
+  })
+}
+
+test "the report says what holds a release, and where" with scenarios {
+  with_server(() => {
+    ann = appointed("ann", :contributor)
+    expect put_rule(ann, "program", ["program '-' program", "NAME", "numbr"]) == 200
+    expect put_page(ann, "sums", [valid("a"), :prose(Prose { text: "Hi." }), valid("a-b-c")]) == 200
+
+    held = ann.get("/draft/report")
+    expect held.json_at("releasable") == "false" and held.int_at("revision") == 2
+    expect held.json_at("undefined_rules") == `["numbr"]`
+    expect held.json_at("unnamed_symbols") == `["-"]`
+    expect held.int_at("not_as_marked.size") == 1
+    expect held.text_at("not_as_marked.0.page") == "sums"
+      and held.int_at("not_as_marked.0.number") == 2
+    expect held.int_at("not_as_marked.0.explanation.readings.size") == 2
+
+    expect put_rule(ann, "program", ["program '-' NAME", "NAME"]) == 200
+    expect name_symbol(ann, "-", "minus") == 200
+    expect ann.get("/draft/report").json_at("releasable") == "true"
   })
 }
 

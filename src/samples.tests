@@ -1,5 +1,8 @@
 // Helpers that several modules' tests share.
+import ./draft { Draft }
 import ./grammar { Alternative, Grammar, Rule }
+import ./manual { Block, Example, Page }
+import ./speech { SpokenNames }
 
 // Reads lines such as `sum = sum '+' NAME | NAME`.
 pub fn grammar_of(lines: [Str]) -> Grammar {
@@ -15,4 +18,16 @@ pub fn grammar_of(lines: [Str]) -> Grammar {
   }
 
   rules
+}
+
+pub fn valid(code: Str) -> Block { :example(Example { code, marked: :valid }) }
+
+pub fn invalid(code: Str) -> Block { :example(Example { code, marked: :invalid }) }
+
+// A draft with one page.
+pub fn draft_of(lines: [Str], spoken_names: [(Str, Str)], blocks: [Block]) -> Draft {
+  var names = SpokenNames(), pages = Map<Text, Page>()
+  for (symbol, spoken) in spoken_names { names[symbol] = spoken }
+  pages["intro"] = Page { title: "Introduction", blocks }
+  Draft { rules: grammar_of(lines), names, pages }
 }

@@ -2,6 +2,7 @@
 // synced to a log on disk before its response is sent.
 import server/saved_state { Tx }
 import server/store
+import ./draft { Draft }
 import ./grammar { Rule }
 import ./language { Language }
 import ./manual { Page }
@@ -25,6 +26,15 @@ pub const database = saved_state.Database<State>.new()
 
 pub fn State.language(self) -> Language {
   Language(@grammar_rules.all().to_map(), @spoken_names.all().to_map())
+}
+
+pub fn State.draft(self) -> Draft {
+  Draft {
+    revision: @revision,
+    rules: @grammar_rules.all().to_map(),
+    names: @spoken_names.all().to_map(),
+    pages: @pages.all().to_map(),
+  }
 }
 
 fn State.has_draft_of(self, before: State) -> Bool {

@@ -10,12 +10,8 @@ pub type Tokenizer { literals: Set<Text> }
 
 pub fn Tokenizer.new(rules: Grammar) -> Tokenizer {
   var literals = Set<Text>()
-  for _, rule in rules {
-    for alternative in rule.alternatives {
-      for symbol in alternative.symbols {
-        if symbol is :terminal(:literal(text)) { literals.add(text) }
-      }
-    }
+  for symbol in grammar.symbols_in(rules) {
+    if symbol is :terminal(:literal(text)) { literals.add(text) }
   }
 
   Tokenizer { literals }

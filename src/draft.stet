@@ -1,0 +1,28 @@
+// All of the draft at one revision, as a plain value that can be checked outside the store.
+import ./earley
+import ./grammar { Grammar }
+import ./language { Language }
+import ./manual { Example, Page }
+import ./speech { SpokenNames }
+
+pub data Draft {
+  revision: Int = 0,
+  rules: Grammar,
+  names: SpokenNames,
+  pages: Map<Text, Page>,  // by slug
+}
+
+pub fn Draft.language(self) -> Language { Language(@rules, @names) }
+
+pub fn Draft.examples(self) -> List<Example> { @pages.values().flat_map(page => page.examples()) }
+
+// A misspelled rule matches nothing, so an invalid example could pass for the wrong reason.
+pub fn Draft.undefined_rules(self) -> List<Text> {
+  var used = Set<Text>()
+  used.add(earley.start_rule)
+  for symbol in grammar.symbols_in(@rules) {
+    if symbol is :rule(name) { used.add(name) }
+  }
+
+  used.keys().filter(name => not @rules.has(name))
+}
