@@ -30,8 +30,9 @@ pub data Explanation is Json {
 
 pub fn explain(language: Language, code: Code) -> Explanation {
   outcome = language.parse(code)
+  verdict = verdict_of(outcome)
   var readings = List<Reading>(), stuck_at: Stuck? = none
-  match outcome {
+  match take outcome {
     :no_parse(accepted) => stuck_at = Stuck {
       position: accepted + 1,
       token: language.tokens(code).get(accepted)?.text,
@@ -43,7 +44,7 @@ pub fn explain(language: Language, code: Code) -> Explanation {
 
   speech = language.speak(code)
   Explanation {
-    verdict: verdict_of(outcome),
+    verdict,
     spoken: speech.spoken,
     unnamed_symbols: speech.unnamed,
     readings: readings.map(reading => ShownReading {

@@ -1,4 +1,6 @@
 // A grammar and its spoken names, ready to parse and speak examples.
+import codec
+import sha256
 import ./earley { Outcome, Parser, Reading }
 import ./grammar { Grammar }
 import ./speech { Speech, SpokenNames }
@@ -38,4 +40,24 @@ pub fn Language.speak_reading(self, reading: Reading) -> Text {
   }
 
   heard.spoken
+}
+
+// A fingerprint of a parse tree. A name, a number or a string counts by its kind and by how it's
+// spoken, since its spelling isn't structure, but which words fall inside it is.
+pub fn Language.structure(self, reading: Reading) -> Text {
+  var lines = ""
+  for part in reading {
+    match part {
+      :begin(rule) => lines.add("({rule}\n")
+      :token(token) => {
+        terminal = token.terminal else panic("a parsed token is one of the grammar's")
+        var heard = Speech()
+        heard.say_token(@names, token.text)
+        lines.add("{terminal} {heard.spoken}\n")
+      }
+      :end(_) => lines.add(")\n")
+    }
+  }
+
+  codec.hex(sha256.sha256(lines))
 }

@@ -172,6 +172,32 @@ test "the report says what holds a release, and where" with scenarios {
   })
 }
 
+// With silent brackets, `a - (b - c)` and `a - b - c` sound alike.
+fn draft_a_clash(by: TestClient) {
+  expect put_rule(by, "program", ["program '-' term", "term"]) == 200
+  expect put_rule(by, "term", ["NAME", "'(' program ')'"]) == 200
+  expect name_symbol(by, "-", "minus") == 200
+  expect name_symbol(by, "(", "") == 200 and name_symbol(by, ")", "") == 200
+  expect put_page(by, "brackets", [valid("a - (b - c)")]) == 200
+  expect put_page(by, "sums", [valid("a - b - c"), invalid("a -")]) == 200
+}
+
+test "the report shows examples that sound alike, until a bracket is spoken" with scenarios {
+  with_server(() => {
+    ann = appointed("ann", :contributor)
+    draft_a_clash(ann)
+    held = ann.get("/draft/report")
+    expect held.json_at("releasable") == "false" and held.int_at("clashes.size") == 1
+    expect held.text_at("clashes.0.spoken") == "a minus b minus c"
+    expect held.text_at("clashes.0.examples.0.page") == "brackets"
+    expect held.text_at("clashes.0.examples.1.page") == "sums"
+    expect held.int_at("clashes.0.examples.1.explanation.readings.size") == 1
+
+    expect name_symbol(ann, "(", "the group") == 200
+    expect ann.get("/draft/report").json_at("releasable") == "true"
+  })
+}
+
 test "an old session needs the password to delete the account" with scenarios {
   with_server(() => {
     ann = sign_up("ann")

@@ -1,4 +1,5 @@
 // Checks a whole draft, and decides whether it can be released.
+import ./clashes { Clash, Sample }
 import ./draft { Draft }
 import ./explanation { Verdict }
 import ./language { Code, Language }
@@ -6,10 +7,15 @@ import ./manual { Example, Mark }
 import ./speech { Speech }
 
 // What the draft's language makes of one piece of code.
-pub data Check { verdict: Verdict, speech: Speech }
+pub data Check { verdict: Verdict, speech: Speech, structure: Text? }
 
 fn check_code(language: Language, code: Code) -> Check {
-  Check { verdict: explanation.verdict_of(language.parse(code)), speech: language.speak(code) }
+  outcome = language.parse(code)
+  Check {
+    verdict: explanation.verdict_of(outcome),
+    speech: language.speak(code),
+    structure: if outcome is :one_parse(reading) { language.structure(reading) } else { none },
+  }
 }
 
 pub table agrees(marked: Mark, verdict: Verdict) -> Bool {
@@ -41,8 +47,22 @@ pub fn Review.is_as_marked(self, example: Example) -> Bool {
   agrees(example.marked, @check_of(example).verdict)
 }
 
+// An example that's ambiguous or too complex holds the release anyway, and has no one structure to
+// compare.
+pub fn Review.clashes(self) -> List<Clash> {
+  var samples = List<Sample>()
+  for code, check in @checks {
+    if check.verdict is :one_parse | :no_parse {
+      samples.push(Sample { code, spoken: check.speech.spoken, structure: check.structure })
+    }
+  }
+
+  clashes.find(samples)
+}
+
 pub fn Review.is_releasable(self) -> Bool {
   @draft.undefined_rules().is_empty()
     and @draft.examples()
       .all(example => @is_as_marked(example) and @check_of(example).speech.unnamed.is_empty())
+    and @clashes().is_empty()
 }
