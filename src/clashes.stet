@@ -21,7 +21,20 @@ pub fn find(samples: [Sample]) -> List<Clash> {
   found
 }
 
+pub fn Clash.codes(self) -> List<Text> { @samples.map(sample => sample.code) }
+
 // The id changes whenever the clash does, so it names just what a maintainer saw in a report.
 pub fn Clash.id(self) -> Text {
   codec.hex(sha256.sha256(json.encode(@samples.sorted_by(sample => sample.code[..]))))
+}
+
+pub type Reason = Text where not it.is_blank() and it.size <= 2_000, "must have 1 to 2,000 bytes"
+
+// A maintainer's decision that these examples may sound alike. `recorded_by` is their member id.
+pub data Exception { clash: Clash, reason: Reason, recorded_by: Text, recorded_at: Moment }
+
+// An exception stops covering a clash once an example joins it, or one of its examples has another
+// structure or spoken form, since no maintainer has seen that.
+pub fn Exception.covers(self, clash: Clash) -> Bool {
+  clash.samples.all(sample => @clash.samples.has(sample))
 }

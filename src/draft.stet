@@ -1,4 +1,5 @@
 // All of the draft at one revision, as a plain value that can be checked outside the store.
+import ./clashes { Clash, Exception }
 import ./earley
 import ./grammar { Grammar }
 import ./language { Language }
@@ -10,6 +11,7 @@ pub data Draft {
   rules: Grammar,
   names: SpokenNames,
   pages: Map<Text, Page>,  // by slug
+  exceptions: List<Exception> = [],
 }
 
 pub fn Draft.language(self) -> Language { Language(@rules, @names) }
@@ -25,4 +27,8 @@ pub fn Draft.undefined_rules(self) -> List<Text> {
   }
 
   used.keys().filter(name => not @rules.has(name))
+}
+
+pub fn Draft.exception_for(self, clash: Clash) -> read Exception? {
+  @exceptions.first_where(exception => exception.covers(clash))
 }

@@ -198,6 +198,60 @@ test "the report shows examples that sound alike, until a bracket is spoken" wit
   })
 }
 
+fn first_clash(by: TestClient) -> Text { by.get("/draft/report").text_at("clashes.0.id") }
+
+fn excuse(by: TestClient, clash: Str) -> Int {
+  by.put("/draft/exceptions/{clash}", `{"reason":"The page is about this."}`).status()
+}
+
+fn is_releasable(by: TestClient) -> Bool { by.get("/draft/report").json_at("releasable") == "true" }
+
+test "a maintainer records an exception, and withdraws it" with scenarios {
+  with_server(() => {
+    (mia, ann) = (appointed("mia", :maintainer), appointed("ann", :contributor))
+    draft_a_clash(ann)
+    clash = first_clash(ann)
+    expect excuse(ann, clash) == 403 and excuse(mia, "0123") == 404
+    expect mia.put("/draft/exceptions/{clash}", `{"reason":" "}`).status() == 400
+    expect not is_releasable(ann)
+
+    expect excuse(mia, clash) == 204 and is_releasable(ann)
+    expect ann.get("/draft/report").text_at("clashes.0.exception") == "The page is about this."
+    listed = ann.get("/draft/exceptions")
+    expect listed.text_at("exceptions.0.id") == clash
+    expect listed.text_at("exceptions.0.recorded_by") == "mia"
+    expect listed.json_at("exceptions.0.examples") == `["a - (b - c)","a - b - c"]`
+
+    expect ann.delete("/draft/exceptions/{clash}").status() == 403
+    expect mia.delete("/draft/exceptions/{clash}").status() == 204
+    expect mia.delete("/draft/exceptions/{clash}").status() == 404
+    expect not is_releasable(ann)
+  })
+}
+
+test "an exception covers only what its maintainer saw" with scenarios {
+  with_server(() => {
+    mia = appointed("mia", :maintainer)
+    draft_a_clash(mia)
+    clash = first_clash(mia)
+    expect excuse(mia, clash) == 204
+
+    // An example may be repeated elsewhere, and the grammar may grow around it.
+    expect put_page(mia, "again", [valid("a - b - c")]) == 200
+    expect put_rule(mia, "term", ["NUMBER", "NAME", "'(' program ')'"]) == 200
+    expect is_releasable(mia)
+
+    match each("example", "structure", "speech") {
+      "example" => expect put_page(mia, "again", [valid("(a - b) - c")]) == 200
+      "structure" => expect put_rule(mia, "program", ["term '-' program", "term"]) == 200
+      else => expect name_symbol(mia, "-", "less") == 200
+    }
+
+    expect not is_releasable(mia) and excuse(mia, clash) == 404
+    expect excuse(mia, first_clash(mia)) == 204 and is_releasable(mia)
+  })
+}
+
 test "an old session needs the password to delete the account" with scenarios {
   with_server(() => {
     ann = sign_up("ann")
@@ -212,13 +266,19 @@ fn set_up_customer(name: Str) -> Customer {
   contributor = appointed("{name}-contributor", :contributor)
   reader = sign_up("{name}-reader")
   expect appoint(maintainer, "{name}-reader", :reader) == 204
-  expect contributor.put("/draft/rules/program", any_name).status() == 200
-  expect name_symbol(contributor, "+", "plus") == 200 and name_symbol(contributor, "x", "ex") == 200
+  expect name_symbol(contributor, "x", "ex") == 200
   expect contributor.delete("/draft/names?symbol=x").status() == 204
-  expect put_page(contributor, name, [valid(name), invalid("+")]) == 200
+  draft_a_clash(contributor)
+  expect put_page(contributor, name, [valid(name)]) == 200
+  expect excuse(maintainer, first_clash(maintainer)) == 204
   Customer {
     people: [maintainer, contributor, reader],
-    refused: [(reader, "/draft/*"), (reader, "/members/*"), (contributor, "/members/*")],
+    refused: [
+      (reader, "/draft/*"),
+      (reader, "/members/*"),
+      (contributor, "/members/*"),
+      (contributor, "PUT DELETE /draft/exceptions/*"),
+    ],
   }
 }
 

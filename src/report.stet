@@ -14,7 +14,8 @@ pub data Report is Json {
   clashes: List<ShownClash>,
 }
 
-pub data ShownClash { id: Text, spoken: Text, examples: List<Finding> }
+// `exception` is the reason that a maintainer gave for allowing it.
+pub data ShownClash { id: Text, spoken: Text, examples: List<Finding>, exception: Text? }
 
 // `number` counts the examples on the page, from 1.
 pub data Finding {
@@ -51,7 +52,8 @@ pub fn Report.new(review: Review) -> Report {
       }
     }
 
-    shown_clashes.push(ShownClash { id: clash.id(), spoken: clash.spoken, examples })
+    exception = review.draft.exception_for(clash)?.reason
+    shown_clashes.push(ShownClash { id: clash.id(), spoken: clash.spoken, examples, exception })
   }
 
   Report {

@@ -64,5 +64,5 @@ pub fn Review.is_releasable(self) -> Bool {
   @draft.undefined_rules().is_empty()
     and @draft.examples()
       .all(example => @is_as_marked(example) and @check_of(example).speech.unnamed.is_empty())
-    and @clashes().is_empty()
+    and @clashes().all(clash => @draft.exception_for(clash) is not none)
 }

@@ -1,12 +1,14 @@
-// The routes that check the draft.
+// The routes that check the draft, and record exceptions to what they find.
+import error
 import json { Json }
-import server/http { Request }
+import server/http { Request, Response }
 import server/verbs { Verbs }
+import ./clashes { Exception, Reason }
 import ./explanation { Explanation }
 import ./language { Code }
 import ./report { Report }
 import ./review { Review }
-import ./roles { Contributor }
+import ./roles { Contributor, Maintainer }
 import ./state { database }
 
 // For a route that parses examples, with room for the largest draft.
@@ -16,7 +18,11 @@ pub fn add_routes(edit router: http.Router<Text>) {
   router.with(parsing, group => {
     group.read("POST /draft/try", try_example)
     group.read("GET /draft/report", show_report)
+    group.write("PUT /draft/exceptions/:id", record_exception)
   })
+
+  router.read("GET /draft/exceptions", list_exceptions)
+  router.write("DELETE /draft/exceptions/:id", withdraw_exception)
 }
 
 data Trial is Json { code: Code }
@@ -27,4 +33,64 @@ fn try_example(_: Contributor, request: Request, trial: Trial) -> Explanation {
 
 fn show_report(_: Contributor, request: Request) -> Report {
   database.read(request, state => Report(Review(state.draft())))
+}
+
+data SentException is Json { reason: Reason }
+
+// The draft may change between the read and the write. That's safe, since an exception holds the
+// examples that it's for, and covers no others.
+fn record_exception(by: Maintainer, request: Request, id: Str, sent: SentException) -> Response {
+  clash = database.read(request, state => {
+    error.found(Review(state.draft()).clashes().first_where(each => each.id() == id))
+  })
+
+  database.write(request, by, (state, tx) => {
+    exception = Exception {
+      clash,
+      reason: sent.reason,
+      recorded_by: tx.user_id,
+      recorded_at: tx.now,
+    }
+
+    state.exceptions.put(id, exception)
+    http.empty(204)
+  })
+}
+
+fn withdraw_exception(by: Maintainer, request: Request, id: Str) -> Response {
+  database.write(request, by, (state, _) => {
+    if not state.exceptions.has(id) { fail error.not_found() }
+    state.exceptions.remove(id)
+    http.empty(204)
+  })
+}
+
+// `recorded_by` is a name, and is left out once that member has deleted their account.
+data ListedException {
+  id: Text,
+  spoken: Text,
+  examples: List<Text>,
+  reason: Text,
+  recorded_by: Text?,
+  recorded_at: Moment,
+}
+
+data ExceptionList is Json { exceptions: List<ListedException>, next: Text? }
+
+data Cursor is http.Query { from: Text = "" }
+
+fn list_exceptions(_: Contributor, request: Request, cursor: Cursor) -> ExceptionList {
+  people = database.members()
+  database.read(request, state => {
+    page = state.exceptions.all().page(cursor.from, 100, (id, exception) => ListedException {
+      id,
+      spoken: exception.clash.spoken,
+      examples: exception.clash.codes(),
+      reason: exception.reason,
+      recorded_by: people.get(exception.recorded_by)?.name,
+      recorded_at: exception.recorded_at,
+    })
+
+    ExceptionList { exceptions: page.items, next: page.next }
+  })
 }

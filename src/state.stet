@@ -2,6 +2,7 @@
 // synced to a log on disk before its response is sent.
 import server/saved_state { Tx }
 import server/store
+import ./clashes { Exception }
 import ./draft { Draft }
 import ./grammar { Rule }
 import ./language { Language }
@@ -14,6 +15,7 @@ pub type State {
   pub grammar_rules: store.Table<Text, Rule> = store.Table(),
   pub spoken_names: store.Table<Text, SpokenName> = store.Table(),  // by symbol
   pub pages: store.Table<Text, Page> = store.Table(),               // by slug
+  pub exceptions: store.Table<Text, Exception> = store.Table(),     // by their clash's id
 
   // Totals over the pages, which bound the work of checking the draft.
   example_count: Int = 0,
@@ -34,6 +36,7 @@ pub fn State.draft(self) -> Draft {
     rules: @grammar_rules.all().to_map(),
     names: @spoken_names.all().to_map(),
     pages: @pages.all().to_map(),
+    exceptions: @exceptions.all().values(),
   }
 }
 
@@ -41,6 +44,7 @@ fn State.has_draft_of(self, before: State) -> Bool {
   @grammar_rules.all_changes(before.grammar_rules, (_, _, _) => false)
     and @spoken_names.all_changes(before.spoken_names, (_, _, _) => false)
     and @pages.all_changes(before.pages, (_, _, _) => false)
+    and @exceptions.all_changes(before.exceptions, (_, _, _) => false)
 }
 
 pub State is saved_state.Stored {
@@ -55,10 +59,24 @@ pub State is saved_state.Stored {
   // This runs after every change, whichever route made it. If a rule is broken, nothing is saved.
   fn rules(before: State, after: State, edit tx: Tx) {
     // A new table won't compile until it's listed here.
-    State { revision: _, grammar_rules, spoken_names, pages, example_count, code_size } = after
+    State {
+      revision: _,
+      grammar_rules,
+      spoken_names,
+      pages,
+      exceptions,
+      example_count,
+      code_size,
+    } = after
 
     is_contributor = tx.role >= Role.contributor.rank
     tx.guard_rule("only contributors edit the draft", is_contributor or after.has_draft_of(before))
+
+    is_maintainer = tx.role >= Role.maintainer.rank
+    tx.guard_rule(
+      "only maintainers record or withdraw exceptions",
+      exceptions.all_changes(before.exceptions, (_, _, _) => is_maintainer),
+    )
 
     tx.guard_rule(
       "the grammar has at most 500 rules",
@@ -74,6 +92,11 @@ pub State is saved_state.Stored {
       "the manual is within its limits",
       pages.size() <= 500 and example_count <= 5_000 and code_size <= 500_000,
       message: "The manual can have at most 500 pages, 5,000 examples and 500,000 bytes of code.",
+    )
+    tx.guard_rule(
+      "the draft has at most 5,000 exceptions",
+      exceptions.size() <= 5_000,
+      message: "The draft can have at most 5,000 exceptions.",
     )
   }
 }

@@ -1,5 +1,6 @@
 // These tests break each rule in `State.rules` on purpose. The routes never do, so nothing else
 // would notice if a rule were weakened or removed.
+import ./clashes { Clash }
 import ./grammar { Alternative }
 import ./manual { Block, Example }
 
@@ -53,4 +54,21 @@ test "only contributors edit the draft" {
   expect not is_allowed(:reader, state => add_rules(edit state, 1))
   expect not is_allowed(:reader, state => add_names(edit state, 1))
   expect not is_allowed(:reader, state => add_pages(edit state, 1, 0, 0))
+}
+
+fn add_exceptions(edit state: State, count: Int) {
+  exception = Exception {
+    clash: Clash { spoken: "a", samples: [] },
+    reason: "harmless",
+    recorded_by: "ann",
+    recorded_at: Moment.epoch(),
+  }
+
+  for i in 0..count { state.exceptions.put("{i}", exception) }
+}
+
+test "only maintainers record exceptions, and at most 5,000" {
+  expect not is_allowed(:contributor, state => add_exceptions(edit state, 1))
+  expect is_allowed(:maintainer, state => add_exceptions(edit state, 5_000))
+  expect not is_allowed(:maintainer, state => add_exceptions(edit state, 5_001))
 }
