@@ -1,0 +1,50 @@
+// What readers get. Spoken forms are saved with an edition, so no later change can alter them.
+import json { Json }
+import ./grammar { Grammar }
+import ./language { Code }
+import ./manual { Heading, Mark, Prose }
+import ./speech { SpokenNames }
+
+// `revision` is the draft's, and `released_by` is a member id.
+pub data Edition { revision: Int, released_at: Moment, released_by: Text }
+
+// All of an edition that isn't on a page.
+pub data FrontMatter {
+  rules: Grammar,
+  names: SpokenNames,
+  contents: List<Heading>,
+  sound_alikes: List<SoundAlike>,
+}
+
+// A clash that a maintainer allowed, which listeners should know about.
+pub data SoundAlike { spoken: Text, examples: List<Text>, reason: Text }
+
+pub data SpokenExample { code: Code, marked: Mark, spoken: Text }
+
+pub type SpokenBlock = prose(Prose) | example(SpokenExample)
+pub SpokenBlock is Json { tag = :member("type") }
+
+pub data SpokenPage is Json { title: Text, blocks: List<SpokenBlock> }
+
+pub fn SpokenPage.examples(self) -> List<SpokenExample> {
+  @blocks.filter_map(block => if block is :example(example) { example } else { none })
+}
+
+// The whole page as text to read aloud. A spoken form has no punctuation, so the full stop after
+// it can't be mistaken for part of the example.
+pub fn SpokenPage.script(self) -> Text {
+  var script = "{@title}\n"
+  for block in @blocks {
+    match block {
+      :prose(prose) => script.add("\n{prose.text}\n")
+      :example(example) => script.add("\n{announce(example.marked)}: {example.spoken}. End of example.\n")
+    }
+  }
+
+  script
+}
+
+table announce(marked: Mark) -> Str {
+  :valid   => "Valid example"
+  :invalid => "Invalid example"
+}
