@@ -32,10 +32,7 @@ data ShownDraft is Json {
 fn show_draft(_: Contributor, request: Request) -> ShownDraft {
   database.read(request, state => ShownDraft {
     revision: state.revision,
-    grammar: Map.of(
-      state.grammar_rules.all().to_list(),
-      ((name, rule)) => (name, rule.alternatives),
-    ),
+    grammar: grammar.shown(state.grammar_rules.all().to_map()),
     spoken_names: state.spoken_names.all().to_map(),
     pages: state.pages.all().to_list().map(((slug, page)) => Heading { slug, title: page.title }),
   })

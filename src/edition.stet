@@ -37,7 +37,8 @@ pub fn SpokenPage.script(self) -> Text {
   for block in @blocks {
     match block {
       :prose(prose) => script.add("\n{prose.text}\n")
-      :example(example) => script.add("\n{announce(example.marked)}: {example.spoken}. End of example.\n")
+      :example(example) =>
+        script.add("\n{announce(example.marked)}: {example.spoken}. End of example.\n")
     }
   }
 

@@ -87,3 +87,8 @@ pub fn symbols_in(rules: Grammar) -> List<Symbol> {
 
   symbols
 }
+
+// The grammar as clients are sent it.
+pub fn shown(rules: Grammar) -> Map<Text, Alternatives> {
+  Map.of_pairs(rules.map((name, rule) => (name, rule.alternatives)))
+}

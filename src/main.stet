@@ -11,6 +11,7 @@ import server/members
 import server/saved_state
 import ./accounts
 import ./draft_routes
+import ./edition_routes
 import ./review_routes
 import ./roles { Role }
 import ./state { database }
@@ -19,6 +20,7 @@ fn add_routes(edit router: http.Router<Text>) {
   accounts.add_routes(edit router)
   draft_routes.add_routes(edit router)
   review_routes.add_routes(edit router)
+  edition_routes.add_routes(edit router)
   router.health("/healthz", () => true)
 }
 

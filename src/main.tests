@@ -2,7 +2,7 @@
 import json
 import server/access_test { Customer }
 import server/request_search
-import server/scenarios { TestClient, anonymous, as_user, day, wait }
+import server/scenarios { Reply, TestClient, anonymous, as_user, day, wait }
 import ./manual { Block, Page, Prose }
 import ./samples { invalid, valid }
 
@@ -252,6 +252,66 @@ test "an exception covers only what its maintainer saw" with scenarios {
   })
 }
 
+fn release_revision(by: TestClient, revision: Int) -> Reply {
+  by.post("/editions", json.object().put("revision", revision).finish())
+}
+
+fn revision_now(by: TestClient) -> Int { by.get("/draft").int_at("revision") }
+
+fn release_now(by: TestClient) -> Reply { release_revision(by, revision_now(by)) }
+
+test "a clash holds a release until it has an exception, and readers are told of it"
+    with scenarios {
+  with_server(() => {
+    (mia, ann, reader) =
+      (appointed("mia", :maintainer), appointed("ann", :contributor), anonymous())
+    draft_a_clash(ann)
+    expect release_now(mia).text_at("error") == "held"
+    expect reader.get("/editions").int_at("editions.size") == 0
+    expect reader.get("/editions/1").status() == 404
+
+    expect excuse(mia, first_clash(mia)) == 204
+    expect release_now(ann).status() == 403
+    expect release_now(mia).int_at("number") == 1
+    expect release_now(mia).text_at("error") == "already_released"
+
+    edition = reader.get("/editions/1")
+    expect edition.json_at("grammar.program") == `["program '-' term","term"]`
+    expect edition.text_at("pages.1.slug") == "sums"
+    expect edition.json_at("sound_alikes.0.examples") == `["a - (b - c)","a - b - c"]`
+    expect reader.get("/editions/1/pages/sums").json_at("blocks.1")
+      == `{"type":"example","code":"a -","marked":"invalid","spoken":"a minus"}`
+    expect reader.get("/editions/1/pages/brackets/spoken").body
+      == "About brackets\n\nValid example: a minus b minus c. End of example.\n"
+    expect reader.get("/editions/1/pages/missing").status() == 404
+  })
+}
+
+fn draft_sums(by: TestClient) {
+  expect put_rule(by, "program", ["program '-' NAME", "NAME"]) == 200
+  expect name_symbol(by, "-", "minus") == 200
+  expect put_page(by, "sums", [valid("a - b"), valid("a"), invalid("a -")]) == 200
+}
+
+test "an edition is the draft that was reviewed, whatever happens to the draft later"
+    with scenarios {
+  with_server(() => {
+    mia = appointed("mia", :maintainer)
+    draft_sums(mia)
+    reviewed = revision_now(mia)
+    expect name_symbol(mia, "-", "less") == 200
+    expect release_revision(mia, reviewed).text_at("error") == "draft_changed"
+    expect release_now(mia).status() == 201
+
+    paths = ["/editions/1", "/editions/1/pages/sums"]
+    released = paths.map(path => anonymous().get(path).body)
+    expect name_symbol(mia, "-", "dash") == 200 and put_page(mia, "sums", [valid("b - c")]) == 200
+    expect release_now(mia).int_at("number") == 2
+    expect paths.map(path => anonymous().get(path).body) == released
+    expect anonymous().get("/editions").int_at("editions.0.number") == 2
+  })
+}
+
 test "an old session needs the password to delete the account" with scenarios {
   with_server(() => {
     ann = sign_up("ann")
@@ -271,11 +331,14 @@ fn set_up_customer(name: Str) -> Customer {
   draft_a_clash(contributor)
   expect put_page(contributor, name, [valid(name)]) == 200
   expect excuse(maintainer, first_clash(maintainer)) == 204
+  expect release_now(maintainer).status() == 201
   Customer {
     people: [maintainer, contributor, reader],
     refused: [
       (reader, "/draft/*"),
       (reader, "/members/*"),
+      (reader, "POST /editions"),
+      (contributor, "POST /editions"),
       (contributor, "/members/*"),
       (contributor, "PUT DELETE /draft/exceptions/*"),
     ],
@@ -285,7 +348,9 @@ fn set_up_customer(name: Str) -> Customer {
 // This finds every route by itself, including any that's added later.
 test "each route refuses the roles that it isn't for" with scenarios {
   set_time_limit(5m)
-  access_test.run(with_server, set_up_customer, [:shared("/*")])
+
+  // Everyone works on one draft, and its editions are public.
+  access_test.run(with_server, set_up_customer, [:shared("/*"), :shared_reply("GET /editions/*")])
 }
 
 // This sends thousands of generated requests, and fails if one breaks a rule in state.stet, causes

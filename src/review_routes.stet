@@ -77,7 +77,8 @@ data ListedException {
 
 data ExceptionList is Json { exceptions: List<ListedException>, next: Text? }
 
-data Cursor is http.Query { from: Text = "" }
+// `from` is the `next` of a list's previous reply.
+pub data Cursor is http.Query { from: Text = "" }
 
 fn list_exceptions(_: Contributor, request: Request, cursor: Cursor) -> ExceptionList {
   people = database.members()

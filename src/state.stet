@@ -2,6 +2,7 @@
 // synced to a log on disk before its response is sent.
 import server/saved_state { Tx }
 import server/store
+import ./archive { Archive }
 import ./clashes { Exception }
 import ./draft { Draft }
 import ./grammar { Rule }
@@ -16,6 +17,7 @@ pub type State {
   pub spoken_names: store.Table<Text, SpokenName> = store.Table(),  // by symbol
   pub pages: store.Table<Text, Page> = store.Table(),               // by slug
   pub exceptions: store.Table<Text, Exception> = store.Table(),     // by their clash's id
+  pub archive: Archive = Archive(),
 
   // Totals over the pages, which bound the work of checking the draft.
   example_count: Int = 0,
@@ -65,6 +67,7 @@ pub State is saved_state.Stored {
       spoken_names,
       pages,
       exceptions,
+      archive,
       example_count,
       code_size,
     } = after
@@ -77,6 +80,19 @@ pub State is saved_state.Stored {
       "only maintainers record or withdraw exceptions",
       exceptions.all_changes(before.exceptions, (_, _, _) => is_maintainer),
     )
+    tx.guard_rule(
+      "only maintainers release editions",
+      archive.editions.all_changes(before.archive.editions, (_, _, _) => is_maintainer),
+    )
+    tx.guard_rule(
+      "a new edition is of the draft as it stands",
+      archive.editions.all_new_values(
+        before.archive.editions,
+        edition => edition.revision,
+        revision => revision == before.revision,
+      ),
+    )
+    tx.guard_rule("a released edition never changes", archive.keeps_editions_of(before.archive))
 
     tx.guard_rule(
       "the grammar has at most 500 rules",

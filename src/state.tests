@@ -3,6 +3,9 @@
 import ./clashes { Clash }
 import ./grammar { Alternative }
 import ./manual { Block, Example }
+import ./release
+import ./review { Review }
+import ./samples { draft_of }
 
 // Returns whether the rules let someone in `role` make this edit of an empty State.
 fn is_allowed(role: Role, make_edit: fn(edit State)) -> Bool {
@@ -71,4 +74,25 @@ test "only maintainers record exceptions, and at most 5,000" {
   expect not is_allowed(:contributor, state => add_exceptions(edit state, 1))
   expect is_allowed(:maintainer, state => add_exceptions(edit state, 5_000))
   expect not is_allowed(:maintainer, state => add_exceptions(edit state, 5_001))
+}
+
+fn publish(edit state: State, revision: Int) {
+  reviewed = Draft { ..draft_of(["program = NAME"], [], []), revision }
+  prepared = release.prepare(Review(reviewed)) else panic("held")
+  _ = state.archive.publish(prepared, saved_state.fake_tx("ann", Moment.epoch()))
+}
+
+test "only maintainers release editions, and only of the draft as it stands" {
+  expect is_allowed(:maintainer, state => publish(edit state, revision: 0))
+  expect not is_allowed(:contributor, state => publish(edit state, revision: 0))
+  expect not is_allowed(:maintainer, state => publish(edit state, revision: 1))
+}
+
+test "a released edition never changes" {
+  var before = State {}, tx = saved_state.fake_tx("ann", Moment.epoch(), Role.owner.rank)
+  publish(edit before, revision: 0)
+  var after = copy before
+  after.archive = Archive()
+  saved_state.run_rules(before, after, edit tx)
+  expect tx.broken_rule?.text() == "a released edition never changes"
 }

@@ -1,0 +1,26 @@
+import ./release
+import ./review { Review }
+import ./samples { draft_of, valid }
+
+fn publish_one(edit archive: Archive) {
+  prepared =
+    release.prepare(Review(draft_of(["program = NAME"], [], [valid("a")]))) else panic("held")
+  _ = archive.publish(prepared, saved_state.fake_tx("mia", Moment.epoch()))
+}
+
+fn keeps_first_edition(make_edit: fn(edit Archive)) -> Bool {
+  var before = Archive {}
+  publish_one(edit before)
+  var after = copy before
+  make_edit(edit after)
+  after.keeps_editions_of(before)
+}
+
+test "an edition can be followed by another, and can't be changed" {
+  blank = SpokenPage { title: "Blank", blocks: [] }
+  expect keeps_first_edition(archive => publish_one(edit archive))
+  expect not keeps_first_edition(archive => archive.editions.remove(1))
+  expect not keeps_first_edition(archive => archive.front_matter.remove(1))
+  expect not keeps_first_edition(archive => archive.pages.put((1, "intro"), blank))
+  expect not keeps_first_edition(archive => archive.pages.put((1, "extra"), blank))
+}
