@@ -1,13 +1,18 @@
 // The released editions, numbered from 1. Only this module can edit them.
 import server/saved_state { Tx }
 import server/store
-import ./edition { Edition, FrontMatter, SpokenPage }
+import ./edition { BrokenExample, Edition, FrontMatter, OlderExample, SpokenExample, SpokenPage }
 import ./release { Release }
 
 pub type Archive {
   pub readonly editions: store.Table<Int, Edition> = store.Table(),
   pub readonly front_matter: store.Table<Int, FrontMatter> = store.Table(),
   pub readonly pages: store.Table<(Int, Text), SpokenPage> = store.Table(),  // by edition and slug
+  // by edition, in order
+  pub readonly broken: store.Table<(Int, Int), BrokenExample> = store.Table(),
+
+  // Every example that was ever published as valid, by its code.
+  once_valid: store.Table<Text, OlderExample> = store.Table(),
 }
 
 pub Archive is store.Tables { may edit }
@@ -20,6 +25,11 @@ pub fn Archive.has_released(self, revision: Int) -> Bool {
   @editions.get(@latest())?.revision == revision
 }
 
+// These come newest first, since a reader is likeliest to have met those.
+pub fn Archive.older_examples(self) -> List<OlderExample> {
+  @once_valid.all().values().sorted_by(example => (-example.edition, example.page[..]))
+}
+
 // Returns the new edition's number.
 pub fn Archive.publish(edit self, release: Release, tx: Tx) -> Int {
   number = @latest() + 1
@@ -30,17 +40,26 @@ pub fn Archive.publish(edit self, release: Release, tx: Tx) -> Int {
   })
 
   @front_matter.insert(number, release.front)
-  for slug, page in release.pages { @pages.insert((number, slug), page) }
+  for index, broken in release.broken { @broken.insert((number, index), broken) }
+  for slug, page in release.pages {
+    @pages.insert((number, slug), page)
+    for SpokenExample { code, marked, spoken } in page.examples() {
+      if marked is :valid {
+        @once_valid.put(code, OlderExample { code, spoken, edition: number, page: slug })
+      }
+    }
+  }
+
   number
 }
 
 // Whether every edition in `before` is still here, with nothing changed, removed or added to it.
 pub fn Archive.keeps_editions_of(self, before: Archive) -> Bool {
-  Archive { editions, front_matter, pages } = self  // A new table won't compile until it's listed.
-  editions.all_changes(before.editions, (number, _, _) => not before.editions.has(number))
-    and front_matter.all_changes(
-      before.front_matter,
-      (number, _, _) => not before.editions.has(number),
-    )
-    and pages.all_changes(before.pages, ((number, _), _, _) => not before.editions.has(number))
+  // A new table won't compile until it's listed here.
+  Archive { editions, front_matter, pages, broken, once_valid: _ } = self
+  released = before.editions
+  editions.all_changes(before.editions, (number, _, _) => not released.has(number))
+    and front_matter.all_changes(before.front_matter, (number, _, _) => not released.has(number))
+    and pages.all_changes(before.pages, ((number, _), _, _) => not released.has(number))
+    and broken.all_changes(before.broken, ((number, _), _, _) => not released.has(number))
 }

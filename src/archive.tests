@@ -4,7 +4,7 @@ import ./samples { draft_of, valid }
 
 fn publish_one(edit archive: Archive) {
   prepared =
-    release.prepare(Review(draft_of(["program = NAME"], [], [valid("a")]))) else panic("held")
+    release.prepare(Review(draft_of(["program = NAME"], [], [valid("a")])), []) else panic("held")
   _ = archive.publish(prepared, saved_state.fake_tx("mia", Moment.epoch()))
 }
 
@@ -23,4 +23,10 @@ test "an edition can be followed by another, and can't be changed" {
   expect not keeps_first_edition(archive => archive.front_matter.remove(1))
   expect not keeps_first_edition(archive => archive.pages.put((1, "intro"), blank))
   expect not keeps_first_edition(archive => archive.pages.put((1, "extra"), blank))
+  expect not keeps_first_edition(archive => {
+    archive.broken.put((1, 0), BrokenExample {
+      example: archive.older_examples()[0],
+      verdict: :no_parse,
+    })
+  })
 }

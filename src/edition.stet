@@ -1,5 +1,6 @@
 // What readers get. Spoken forms are saved with an edition, so no later change can alter them.
 import json { Json }
+import ./explanation { Verdict }
 import ./grammar { Grammar }
 import ./language { Code }
 import ./manual { Heading, Mark, Prose }
@@ -18,6 +19,13 @@ pub data FrontMatter {
 
 // A clash that a maintainer allowed, which listeners should know about.
 pub data SoundAlike { spoken: Text, examples: List<Text>, reason: Text }
+
+// An example that was published as valid, as it was in the last edition to do so.
+pub data OlderExample is Json { code: Code, spoken: Text, edition: Int, page: Text }
+
+// An older example that a later grammar finds no parse for. `verdict` is `no_parse`, or
+// `too_complex` if the search was cut short.
+pub data BrokenExample is Json { example: OlderExample, verdict: Verdict }
 
 pub data SpokenExample { code: Code, marked: Mark, spoken: Text }
 

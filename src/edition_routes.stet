@@ -3,7 +3,7 @@ import error
 import json { Json }
 import server/http { Anyone, Created, Reply, Request, Response }
 import server/verbs { Verbs }
-import ./edition { SoundAlike, SpokenPage }
+import ./edition { BrokenExample, SoundAlike, SpokenPage }
 import ./grammar { Alternatives }
 import ./manual { Heading, Slug }
 import ./release
@@ -19,6 +19,7 @@ pub fn add_routes(edit router: http.Router<Text>) {
   router.read("GET /editions/:number", show_edition)
   router.read("GET /editions/:number/pages/:slug", show_page)
   router.read("GET /editions/:number/pages/:slug/spoken", speak_page)
+  router.read("GET /editions/:number/no-longer-parse", list_broken)
 }
 
 // The revision of the draft that the maintainer reviewed.
@@ -28,9 +29,13 @@ data ListedEdition is Json { number: Int, revision: Int, released_at: Moment }
 
 // The slow part runs before the change, so that it doesn't hold up other writers. Every refusal
 // comes from inside the change, so that a retry with an idempotency key still gets its first reply.
+//
+// The older examples can't have changed meanwhile either, since that takes a release of this same
+// revision.
 fn release_edition(by: Maintainer, request: Request, reviewed: Reviewed) -> Response {
-  (checked_revision, prepared) =
-    database.read(request, state => { (state.revision, release.prepare(Review(state.draft()))) })
+  (checked_revision, prepared) = database.read(request, state => {
+    (state.revision, release.prepare(Review(state.draft()), state.archive.older_examples()))
+  })
 
   database.write(request, by, (state, tx) => {
     if checked_revision != reviewed.revision or state.revision != reviewed.revision {
@@ -95,4 +100,14 @@ fn speak_page(_: Anyone, number: Int, slug: Slug) -> Response {
 
 fn published_page(number: Int, slug: Slug) -> SpokenPage {
   error.found(database.state().archive.pages.get((number, slug)))
+}
+
+data BrokenList is Json { examples: List<BrokenExample>, next: Text? }
+
+fn list_broken(_: Anyone, request: Request, number: Int, cursor: Cursor) -> BrokenList {
+  database.read(request, state => {
+    if not state.archive.editions.has(number) { fail error.not_found() }
+    page = state.archive.broken.all().under(number).page(cursor.from, 100, (_, broken) => broken)
+    BrokenList { examples: page.items, next: page.next }
+  })
 }

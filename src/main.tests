@@ -312,6 +312,44 @@ test "an edition is the draft that was reviewed, whatever happens to the draft l
   })
 }
 
+fn no_longer_parse(number: Int) -> Reply { anonymous().get("/editions/{number}/no-longer-parse") }
+
+test "an edition lists what any earlier one called valid, and it can't parse" with scenarios {
+  with_server(() => {
+    mia = appointed("mia", :maintainer)
+    draft_sums(mia)
+    expect release_now(mia).status() == 201
+
+    // The second edition drops the page, and the third drops the syntax.
+    expect mia.delete("/draft/pages/sums").status() == 204 and release_now(mia).status() == 201
+    expect put_rule(mia, "program", ["NAME"]) == 200 and release_now(mia).status() == 201
+    expect put_rule(mia, "program", ["NAME '-' NAME"]) == 200 and release_now(mia).status() == 201
+
+    expect no_longer_parse(1).json_at("examples") == "[]"
+    expect no_longer_parse(2).json_at("examples") == "[]"
+    expect no_longer_parse(3).json_at("examples")
+      == `[{"example":{"code":"a - b","spoken":"a minus b","edition":1,"page":"sums"},"verdict":"no_parse"}]`
+    expect no_longer_parse(4).int_at("examples.size") == 1
+    expect no_longer_parse(4).text_at("examples.0.example.code") == "a"
+    expect no_longer_parse(5).status() == 404
+  })
+}
+
+test "a long list of older examples comes in parts" with scenarios {
+  with_server(() => {
+    mia = appointed("mia", :maintainer)
+    expect put_rule(mia, "program", ["NAME"]) == 200
+    expect put_page(mia, "names", List.filled_by(150, i => valid("a{i}"))) == 200
+    expect release_now(mia).status() == 201
+    expect put_rule(mia, "program", ["NUMBER"]) == 200 and put_page(mia, "names", []) == 200
+    expect release_now(mia).status() == 201
+
+    first = no_longer_parse(2)
+    rest = anonymous().get("/editions/2/no-longer-parse?from={first.text_at("next")}")
+    expect first.int_at("examples.size") == 100 and rest.int_at("examples.size") == 50
+  })
+}
+
 test "an old session needs the password to delete the account" with scenarios {
   with_server(() => {
     ann = sign_up("ann")
@@ -328,6 +366,8 @@ fn set_up_customer(name: Str) -> Customer {
   expect appoint(maintainer, "{name}-reader", :reader) == 204
   expect name_symbol(contributor, "x", "ex") == 200
   expect contributor.delete("/draft/names?symbol=x").status() == 204
+  expect put_rule(contributor, "spare", ["NAME"]) == 200
+  expect contributor.delete("/draft/rules/spare").status() == 204
   draft_a_clash(contributor)
   expect put_page(contributor, name, [valid(name)]) == 200
   expect excuse(maintainer, first_clash(maintainer)) == 204

@@ -1,5 +1,9 @@
 // Turns a draft that passed its review into an edition.
-import ./edition { FrontMatter, SoundAlike, SpokenBlock, SpokenExample, SpokenPage }
+import ./edition {
+  BrokenExample, FrontMatter, OlderExample, SoundAlike, SpokenBlock, SpokenExample, SpokenPage,
+}
+import ./explanation
+import ./language { Language }
 import ./manual { Block, Heading, Page }
 import ./review { Review }
 
@@ -8,10 +12,11 @@ pub type Release {
   pub readonly revision: Int,
   pub readonly front: FrontMatter,
   pub readonly pages: Map<Text, SpokenPage>,  // by slug
+  pub readonly broken: List<BrokenExample>,
 }
 
 // Returns none if the release is held.
-pub fn prepare(review: Review) -> Release? {
+pub fn prepare(review: Review, older: [OlderExample]) -> Release? {
   if not review.is_releasable() { return none }
 
   draft = review.draft
@@ -25,7 +30,22 @@ pub fn prepare(review: Review) -> Release? {
     sound_alikes: sound_alikes(review),
   }
 
-  Release { revision: draft.revision, front, pages }
+  Release {
+    revision: draft.revision,
+    front,
+    pages,
+    broken: broken_examples(draft.language(), older),
+  }
+}
+
+fn broken_examples(language: Language, older: [OlderExample]) -> List<BrokenExample> {
+  var broken = List<BrokenExample>()
+  for example in older {
+    verdict = explanation.verdict_of(language.parse(example.code))
+    if verdict is :no_parse | :too_complex { broken.push(BrokenExample { example, verdict }) }
+  }
+
+  broken
 }
 
 fn spoken_page(review: Review, page: Page) -> SpokenPage {

@@ -78,7 +78,7 @@ test "only maintainers record exceptions, and at most 5,000" {
 
 fn publish(edit state: State, revision: Int) {
   reviewed = Draft { ..draft_of(["program = NAME"], [], []), revision }
-  prepared = release.prepare(Review(reviewed)) else panic("held")
+  prepared = release.prepare(Review(reviewed), []) else panic("held")
   _ = state.archive.publish(prepared, saved_state.fake_tx("ann", Moment.epoch()))
 }
 
