@@ -1,5 +1,6 @@
 // These tests run the real server on a simulated network, disk and clock.
 import json
+import tasks
 import server/access_test { Customer }
 import server/request_search
 import server/scenarios { Reply, TestClient, anonymous, as_user, day, wait }
@@ -347,6 +348,61 @@ test "a long list of older examples comes in parts" with scenarios {
     first = no_longer_parse(2)
     rest = anonymous().get("/editions/2/no-longer-parse?from={first.text_at("next")}")
     expect first.int_at("examples.size") == 100 and rest.int_at("examples.size") == 50
+  })
+}
+
+// With `only: []` there are no faults, and just the order of the server's tasks changes.
+test "when two maintainers release at once, there's one edition" with scenarios {
+  with_server(() => {
+    people = [appointed("mia", :maintainer), appointed("max", :maintainer)]
+    draft_sums(people[0])
+    revision = revision_now(people[0])
+    statuses = simulate(
+      only: [],
+      () => tasks.map_index(2, i => release_revision(people[i], revision).status()),
+    )
+    expect statuses.sorted() == [201, 409]
+    expect anonymous().get("/editions").int_at("editions.size") == 1
+  })
+}
+
+test "an edit that races with a release is never published unchecked" with scenarios {
+  with_server(() => {
+    (mia, ann) = (appointed("mia", :maintainer), appointed("ann", :contributor))
+    draft_sums(ann)
+    revision = revision_now(mia)
+    statuses = simulate(only: [], () => tasks.map_index(3, i => match i {
+      0 => release_revision(mia, revision).status()
+      1 => put_rule(ann, "program", ["NUMBER"])
+      else => put_page(ann, "sums", [valid("- -")])
+    }))
+
+    expect statuses[1] == 200 and statuses[2] == 200
+    if statuses[0] == 201 {
+      expect anonymous().get("/editions/1").json_at("grammar.program")
+        == `["program '-' NAME","NAME"]`
+      expect anonymous().get("/editions/1/pages/sums").text_at("blocks.0.code") == "a - b"
+    } else {
+      expect statuses[0] == 409 and anonymous().get("/editions/1").status() == 404
+    }
+  })
+}
+
+// This runs many times, each with a crash, a power loss, a full disk or a failed sync.
+test "whatever fails, an edition is saved whole or not at all, and a retry doesn't make another"
+    with scenarios {
+  with_server(() => {
+    mia = appointed("mia", :maintainer)
+    draft_sums(mia)
+    (revision, retrying) = (revision_now(mia), mia.with_header("idempotency-key", "first"))
+    reply = simulate(() => release_revision(retrying, revision))
+
+    is_saved = anonymous().get("/editions/1").status() == 200
+    expect is_saved == (anonymous().get("/editions/1/pages/sums").status() == 200)
+    if reply.end is :status(201) { expect is_saved }
+
+    expect release_revision(retrying, revision).int_at("number") == 1
+    expect anonymous().get("/editions").int_at("editions.size") == 1
   })
 }
 
