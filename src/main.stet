@@ -38,7 +38,9 @@ fn main() {
 
   // Check the settings first, since opening the data may upgrade it, and that can't be undone.
   http_config.validate(host)
-  with saved_state.Store = database.open() {
+
+  // An edition is saved in one change, and the largest is over the usual 64 MiB.
+  with saved_state.Store = database.open(saved_state.Options { max_change_bytes: 256 << 20 }) {
     members.add_admin_from_env("OWNER_NAME", "OWNER_PASSWORD", database, role: Role.owner.rank)
     cores.each(config.core_count(port), _ => {
       http.serve(
