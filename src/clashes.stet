@@ -11,14 +11,34 @@ pub data Sample is Json { code: Text, spoken: Text, structure: Text? }
 pub data Clash { spoken: Text, samples: List<Sample> }
 
 pub fn find(samples: [Sample]) -> List<Clash> {
-  var found = List<Clash>()
-  for spoken, alike in samples.group_by(sample => sample.spoken) {
-    if alike.any(sample => sample.structure != alike[0].structure) {
-      found.push(Clash { spoken, samples: alike })
+  // Any two that sound alike and differ in structure are found together.
+  claim every a in samples {
+    every b in samples {
+      if a.spoken == b.spoken and a.structure != b.structure {
+        any clash in result { clash.samples.has(a) and clash.samples.has(b) }
+      }
     }
   }
 
+  groups = samples.group_by(sample => sample.spoken)
+  var found = List<Clash>()
+  for spoken, alike in groups {
+    invariant every key, group in groups {
+      _rest.has(key) or is_uniform(group) or found.has(Clash { spoken: key, samples: group })
+    }
+
+    if not is_uniform(alike) { found.push(Clash { spoken, samples: alike }) }
+  }
+
+  prove every sample in samples {
+    groups.get(sample.spoken) is some(group) and group.has(sample)
+  }
+
   found
+}
+
+fn is_uniform(samples: [Sample]) -> Bool {
+  samples.all(sample => sample.structure == samples[0].structure)
 }
 
 pub fn Clash.codes(self) -> List<Text> { @samples.map(sample => sample.code) }

@@ -16,7 +16,15 @@ pub data Draft {
 
 pub fn Draft.language(self) -> Language { Language(@rules, @names) }
 
-pub fn Draft.examples(self) -> List<Example> { @pages.values().flat_map(page => page.examples()) }
+pub fn Draft.examples(self) -> List<Example> {
+  claim every _, page in @pages {
+    every block in page.blocks {
+      if block is :example(example) { result.has(example) }
+    }
+  }
+
+  @pages.values().flat_map(page => page.examples())
+}
 
 // A misspelled rule matches nothing, so an invalid example could pass for the wrong reason.
 pub fn Draft.undefined_rules(self) -> List<Text> {

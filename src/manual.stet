@@ -22,6 +22,10 @@ pub type Blocks = List<Block> where it.size <= 500, "must have at most 500 block
 pub data Page is Json { title: Title, blocks: Blocks }
 
 pub fn Page.examples(self) -> List<Example> {
+  claim every block in @blocks {
+    if block is :example(example) { result.has(example) }
+  }
+
   @blocks.filter_map(block => if block is :example(example) { example } else { none })
 }
 

@@ -1,4 +1,6 @@
 // Turns a draft that passed its review into an edition.
+import ./clashes { Sample }
+import ./draft { Draft }
 import ./edition {
   BrokenExample, FrontMatter, OlderExample, SoundAlike, SpokenBlock, SpokenExample, SpokenPage,
 }
@@ -17,12 +19,48 @@ pub type Release {
 
 // Returns none if the release is held.
 pub fn prepare(review: Review, older: [OlderExample]) -> Release? {
+  // The edition is the draft, and nothing else.
+  claim if result is some(release) {
+    release.revision == review.draft.revision
+      and identical(release.front.rules, review.draft.rules)
+      and identical(release.front.names, review.draft.names)
+      and every slug, _ in review.draft.pages { release.pages.has(slug) }
+  }
+
+  claim if result is some(release) {
+    every slug, spoken in release.pages {
+      review.draft.pages.get(slug) is some(page) and is_spoken_page(review, page, spoken)
+    }
+  }
+
+  // Each example parses as it's marked, and has all of its spoken form.
+  claim if result is some(release) {
+    every _, page in release.pages {
+      every block in page.blocks {
+        if block is :example(example) { is_true_to(review.draft.language(), example) }
+      }
+    }
+  }
+
+  // Two examples that sound alike have one structure, or one exception has them both.
+  claim if result is some(release) {
+    every _, page_a in release.pages {
+      every _, page_b in release.pages {
+        every block_a in page_a.blocks {
+          every block_b in page_b.blocks {
+            if block_a is :example(a) and block_b is :example(b) { may_coexist(review.draft, a, b) }
+          }
+        }
+      }
+    }
+  }
+
+  claim if result is some(release) { lists_broken(review.draft.language(), older, release.broken) }
+
   if not review.is_releasable() { return none }
 
   draft = review.draft
-  var pages = Map<Text, SpokenPage>()
-  for slug, page in draft.pages { pages[slug] = spoken_page(review, page) }
-
+  pages = spoken_pages(review)
   front = FrontMatter {
     rules: draft.rules,
     names: draft.names,
@@ -39,6 +77,8 @@ pub fn prepare(review: Review, older: [OlderExample]) -> Release? {
 }
 
 fn broken_examples(language: Language, older: [OlderExample]) -> List<BrokenExample> {
+  claim lists_broken(language, older, result)
+
   var broken = List<BrokenExample>()
   for example in older {
     verdict = explanation.verdict_of(language.parse(example.code))
@@ -48,7 +88,20 @@ fn broken_examples(language: Language, older: [OlderExample]) -> List<BrokenExam
   broken
 }
 
+fn spoken_pages(review: Review) -> Map<Text, SpokenPage> {
+  claim every slug, _ in review.draft.pages { result.has(slug) }
+  claim every slug, spoken in result {
+    review.draft.pages.get(slug) is some(page) and is_spoken_page(review, page, spoken)
+  }
+
+  var pages = Map<Text, SpokenPage>()
+  for slug, page in review.draft.pages { pages[slug] = spoken_page(review, page) }
+  pages
+}
+
 fn spoken_page(review: Review, page: Page) -> SpokenPage {
+  claim is_spoken_page(review, page, result)
+
   SpokenPage { title: page.title, blocks: page.blocks.map(block => spoken_block(review, block)) }
 }
 
@@ -69,4 +122,64 @@ fn sound_alikes(review: Review) -> List<SoundAlike> {
       review.draft.exception_for(clash) else panic("a releasable draft's clashes are excused")
     SoundAlike { spoken: clash.spoken, examples: clash.codes(), reason: exception.reason }
   })
+}
+
+// The terms that the claims above are stated in.
+
+spec fn is_true_to(language: Language, example: SpokenExample) -> Bool {
+  speech = language.speak(example.code)
+  example.spoken == speech.spoken and speech.unnamed.is_empty() and match example.marked {
+    :valid => language.parse(example.code) is :one_parse(_)
+    :invalid => language.parse(example.code) is :no_parse(_)
+  }
+}
+
+spec fn sample_of(language: Language, example: SpokenExample) -> Sample {
+  Sample {
+    code: example.code,
+    spoken: example.spoken,
+    structure: if language.parse(example.code) is :one_parse(reading) {
+      language.structure(reading)
+    } else {
+      none
+    },
+  }
+}
+
+spec fn may_coexist(draft: Draft, a: SpokenExample, b: SpokenExample) -> Bool {
+  (first, second) = (sample_of(draft.language(), a), sample_of(draft.language(), b))
+  a.spoken != b.spoken or first.structure == second.structure or any exception in draft.exceptions {
+    exception.clash.samples.has(first) and exception.clash.samples.has(second)
+  }
+}
+
+spec fn lists_broken(language: Language, older: [OlderExample], broken: [BrokenExample]) -> Bool {
+  has_all = every example in older {
+    if language.parse(example.code) is :no_parse(_) {
+      broken.has(BrokenExample { example, verdict: :no_parse })
+    }
+  }
+
+  has_all and every listed in broken {
+    older.has(listed.example) and match language.parse(listed.example.code) {
+      :no_parse(_) => listed.verdict is :no_parse
+      :too_complex => listed.verdict is :too_complex
+      else => false
+    }
+  }
+}
+
+spec fn is_spoken_page(review: Review, page: Page, spoken: SpokenPage) -> Bool {
+  spoken.title == page.title
+    and spoken.blocks.size == page.blocks.size
+    and every i, block in spoken.blocks {
+      match block {
+        :prose(prose) => page.blocks[i] == :prose(prose)
+        :example(example) => page.blocks[i] is :example(written)
+          and written.code == example.code
+          and written.marked == example.marked
+          and review.checks.get(example.code) is some(check)
+          and example.spoken == check.speech.spoken
+      }
+    }
 }

@@ -92,7 +92,9 @@ pub State is saved_state.Stored {
         revision => revision == before.revision,
       ),
     )
-    tx.guard_rule("a released edition never changes", archive.keeps_editions_of(before.archive))
+    kept =
+      tx.keeps_rule("a released edition never changes", archive.keeps_editions_of(before.archive))
+    proved require kept
 
     tx.guard_rule(
       "the grammar has at most 500 rules",
