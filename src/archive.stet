@@ -32,6 +32,9 @@ pub fn Archive.older_examples(self) -> List<OlderExample> {
 
 // Returns the new edition's number.
 pub fn Archive.publish(edit self, release: Release, tx: Tx) -> Int {
+  claim @front_matter.row(result) is some(front) and identical(front, release.front)
+  claim every slug, page in release.pages { @pages.row((result, slug)) == page }
+
   number = @latest() + 1
   @editions.insert(number, Edition {
     revision: release.revision,
