@@ -50,6 +50,7 @@ test "only the owner can demote a maintainer" with scenarios {
   with_server(() => {
     (mia, max) = (appointed("mia", :maintainer), appointed("max", :maintainer))
     expect appoint(mia, "max", :reader) == 403 and appoint(mia, "olga", :reader) == 403
+    expect appoint(mia, "mia", :owner) == 403
     expect appoint(mia, "nobody", :reader) == 404
     expect appoint(owner(), "max", :reader) == 204
     expect max.put("/draft/rules/program", any_name).status() == 403

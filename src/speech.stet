@@ -14,11 +14,16 @@ fn is_number(text: Str) -> Bool {
   not text.is_empty() and text.char_list().all(unicode.is_digit)
 }
 
-// An empty name makes its symbol silent.
+// An empty name makes its symbol silent. No other can, so naming `-` "-" is refused.
 pub type SpokenName = Text
-  where it.size <= 40
-      and it.char_list().all(c => characters.is_letter_or_digit(c) or c is ' ' | '-'),
-    "must be up to 40 bytes of letters, digits, spaces and hyphens"
+  where it.size <= 40 and (it.is_empty() or is_words(it)),
+    "must be empty, or words of up to 40 bytes with spaces or hyphens between"
+
+fn is_words(text: Str) -> Bool {
+  chars = text.char_list()
+  chars.any(characters.is_letter_or_digit)
+    and chars.all(c => characters.is_letter_or_digit(c) or c is ' ' | '-')
+}
 
 pub type SpokenNames = Map<Text, SpokenName>
 
@@ -44,9 +49,20 @@ pub fn Speech.say_token(edit self, names: SpokenNames, token: Str) {
 
 // Says the letters and digits of `text`. Anything else only separates words.
 pub fn Speech.say_words(edit self, text: Str) {
-  for piece in pieces(text) {
-    if is_word(piece) { @append(unicode.nfc(unicode.lower(piece))) }
+  plain = plain_letters(text)
+  for piece in pieces(plain) {
+    if is_word(piece) { @append(unicode.lower(piece)) }
   }
+}
+
+// Invisible characters and styles of letter can't be heard, so they mustn't hide a clash.
+fn plain_letters(text: Str) -> Text {
+  var visible = ""
+  for c in text.chars {
+    if not unicode.is_default_ignorable(c) { visible.push_char(c) }
+  }
+
+  unicode.nfkc(visible)
 }
 
 fn Speech.append(edit self, word: Str) {

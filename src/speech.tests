@@ -20,12 +20,13 @@ expect say([`"Hi  there=4"`]).spoken == "quote hi there equals for quote"
 expect say(["_"]) == Speech()
 expect say([each("maxSize2", "max_size_2", "MAX_SIZE2")]).spoken == "max size 2"
 expect say(["CAFE\u{301}"]).spoken == say(["café"]).spoken
+expect say([each("ｓｕｍ", "𝑠𝑢𝑚", "su\u{fe0f}m")]).spoken == "sum"
 expect say(["a", "@", `"@!"`]).unnamed == ["@", "!"]
 
 expect Nameable.of(each("while", "<=", "42", `"`, "/", "_")) is not none
 expect Nameable.of(each("", "a b", "a+", `""`)) is none
 expect SpokenName.of(each("", "open-paren 2", "größer")) is not none
-expect SpokenName.of(each("(", "a, b")) is none
+expect SpokenName.of(each("(", "a, b", "-", " ")) is none
 
 test "no sign is dropped unless it was made silent" (token: Text) {
   var speech = Speech()
