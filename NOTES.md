@@ -21,7 +21,28 @@ SPEC.md is silent on these. Each has the answer that the service gives today.
 2. No edition has two examples with different structures that are spoken identically, unless a
    maintainer recorded an exception for those very examples.
 3. An edition is the draft that its maintainer reviewed, and it never changes afterward.
-4. An edition lists every older example that no longer parses, and none that still does.
+4. An edition lists every older example that no longer parses, and none that's known to parse.
 5. Only contributors edit the draft. Only maintainers record exceptions and release editions.
 6. Every published example has a spoken version, and no symbol is left out of it unless a
    contributor made that symbol silent.
+
+## Other rules
+- An example that's ambiguous holds a release, however it's marked.
+- The parser may take a number of steps that grows with the example's size. Past that, the verdict
+  is `too_complex`, which holds a release. It takes a long, very ambiguous example, or a
+  right-recursive list of many hundreds of items, which can be written left-recursively instead.
+- An older example that's `too_complex` doesn't hold a release. It's listed with that verdict.
+- An older example is listed once, as it last appeared, for as long as editions can't parse it.
+- An ambiguous example is shown with two of its readings, though it may have more. A report stops
+  explaining examples after about 1 MB, but still lists them all.
+- An exception carries over to later editions, even if its maintainer leaves. It stops covering a
+  clash once another example joins it, or an example's code, structure or spoken form changes.
+- An edition shows each allowed clash with its maintainer's reason, but not their name.
+- Pages are in the order of their slugs. Prose is read as written, and isn't checked.
+- If two contributors save the same rule, name or page, the later one replaces the earlier.
+- Saving something unchanged doesn't make a new revision, and a revision is released at most once.
+- What someone wrote stays when they delete their account. If the owner leaves, the operator can
+  start the server with a new `OWNER_NAME`.
+- A draft may have 500 rules of 4,000 bytes, 2,000 spoken names of 40 bytes, 5,000 exceptions, and
+  500 pages of 64 KiB and 500 blocks. It may have 5,000 examples of 2,000 bytes, and 500,000 bytes of
+  them in all.

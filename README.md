@@ -1,4 +1,104 @@
 # A Manual That Parses
 
-An HTTP service that publishes an invented language's grammar and manual together. SPEC.md says
-what it's for, and NOTES.md has its rules.
+An HTTP service that publishes an invented language's grammar and manual together. Contributors
+draft grammar rules, spoken names for symbols, and pages whose examples are marked valid or invalid.
+The service parses every example, shows competing readings, and finds examples that sound alike.
+Maintainers release editions, which anyone can read or have read aloud.
+
+## Running it
+Build it with `stet build`, and name its owner at the first start:
+
+```sh
+OWNER_NAME=olga OWNER_PASSWORD='a long password' tmp/main
+```
+
+It listens on `HOST` and `PORT` (127.0.0.1:8080), and keeps its data in the folder `DATA` (data/).
+This drafts a small language, and releases it:
+
+```sh
+site=127.0.0.1:8080
+token=$(curl -s $site/login --json '{"name":"olga","password":"a long password"}' |
+  sed 's/.*"token":"\([^"]*\)".*/\1/')
+send() { curl -s -w '\n' -H "Authorization: Bearer $token" -X "$1" "$site$2" ${3:+--json} ${3:+"$3"}; }
+
+send PUT /draft/names '{"symbol":"-","spoken":"minus"}'
+send PUT /draft/rules/program "{\"alternatives\":[\"program '-' program\",\"NAME\"]}"
+send PUT /draft/pages/subtraction '{"title":"Subtraction","blocks":[
+  {"type":"prose","text":"Subtraction goes from left to right."},
+  {"type":"example","code":"a - b - c","marked":"valid"},
+  {"type":"example","code":"a -","marked":"invalid"}]}'
+send GET /draft/report    # held: a - b - c has two readings
+
+send PUT /draft/rules/program "{\"alternatives\":[\"program '-' NAME\",\"NAME\"]}"
+send GET /draft/report    # releasable, at revision 4
+send POST /editions '{"revision":4}'
+curl -s $site/editions/1/pages/subtraction/spoken
+```
+
+## Grammar and speech
+A rule is a list of alternatives, and every example is parsed as the rule `program`. An alternative
+is a row of these, with spaces between. An empty one matches where there's nothing.
+
+- A rule's name, such as `sum`. Any context-free grammar will do, including a left-recursive one.
+- A keyword or a run of signs in single quotes, such as `'while'` or `'<='`.
+- `NAME`, which is any word that isn't a keyword, `NUMBER`, which is digits, or `STRING`, which runs
+  from one double quote to the next.
+
+Whitespace only separates tokens, and the longest run of signs that the grammar has is one token.
+
+A token is spoken by its spoken name. One that has none is spoken piece by piece, so `maxSize2` is
+"max size 2", and each sign in it needs a name, including `_` and `"`. An empty name makes a symbol
+silent.
+
+## Routes
+Bodies are JSON. A list with a `next` goes on at `?from=NEXT`. A role includes those before it.
+
+Anyone:
+- `POST /join` and `POST /login` take `name` and `password`, and return a `token`. With that,
+  `POST /logout` ends the session, and `DELETE /me` the account.
+- `GET /editions` lists the editions, newest first.
+- `GET /editions/N` has the grammar, spoken names, contents, and examples allowed to sound alike.
+- `GET /editions/N/pages/SLUG` is a page, with each example's spoken form.
+- `GET /editions/N/pages/SLUG/spoken` is the page as plain text to read aloud.
+- `GET /editions/N/no-longer-parse` lists the older examples that this edition can't parse.
+
+Contributors:
+- `GET /draft` has the revision, grammar, spoken names and contents.
+- `PUT /draft/rules/NAME` takes `alternatives`, and `DELETE` removes the rule.
+- `PUT /draft/names` takes `symbol` and `spoken`, and `DELETE /draft/names?symbol=S` removes one.
+- `PUT /draft/pages/SLUG` takes `title` and `blocks`. It has `GET` and `DELETE` too.
+- `POST /draft/try` takes `code`, and returns its verdict, its spoken form and up to two readings,
+  each as a tree and in words. If there's no parse, it says at which token it got stuck.
+- `GET /draft/report` lists all that holds a release: `undefined_rules`, `unnamed_symbols`, examples
+  that are `not_as_marked`, and `clashes`, which are examples that sound alike.
+- `GET /draft/exceptions` lists the exceptions.
+
+Maintainers:
+- `PUT /draft/exceptions/ID` takes a `reason`, and allows the clash that has that id in the report.
+  `DELETE` withdraws it.
+- `POST /editions` takes the `revision` that was reviewed. It's refused with 409 and `held`,
+  `draft_changed` or `already_released`.
+- `PUT /members/NAME/role` takes a `role` of `reader`, `contributor` or `maintainer`. Only the owner
+  can demote a maintainer.
+
+## What's proved, and what's only tested
+Proved, for every draft:
+- In a release, the parser finds one parse for each valid example and none for each invalid one.
+  Each example has the spoken form that the draft's names give it, with no sign reported unnamed.
+- If two of a release's examples have one spoken form and different structures, then one exception
+  has them both, with those very structures and that spoken form.
+- A release has the draft's own grammar, spoken names and pages, and those are what's stored.
+- Of the older examples that it's given, a release lists each that the parser finds no parse for,
+  and none that it finds a parse for.
+- No route changes an edition once it's released.
+
+Checked at every change to the data: the role of whoever edits the draft, records an exception or
+releases, that a new edition is of the draft's current revision, and the draft's size.
+
+Only tested:
+- That the parser's count of parses is right. It's compared with a plain, separate count on 2,000
+  random grammars, for every input of up to five tokens, and each reading is checked to be a parse.
+- Splitting code into tokens, speaking it, and telling structures apart, which is by SHA-256.
+- That a good draft is released, gathering the draft and the older examples from the store, and what
+  reports and other replies say.
+- Releases that race with edits or each other, or meet a crash or a bad disk, and the largest draft.
