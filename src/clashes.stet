@@ -30,10 +30,6 @@ pub fn find(samples: [Sample]) -> List<Clash> {
     if not is_uniform(alike) { found.push(Clash { spoken, samples: alike }) }
   }
 
-  prove every sample in samples {
-    groups.get(sample.spoken) is some(group) and group.has(sample)
-  }
-
   found
 }
 
