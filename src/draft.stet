@@ -1,6 +1,5 @@
 // All of the draft at one revision, as a plain value that can be checked outside the store.
 import ./clashes { Clash, Exception }
-import ./earley
 import ./grammar { Grammar }
 import ./language { Language }
 import ./manual { Example, Page }
@@ -29,7 +28,7 @@ pub fn Draft.examples(self) -> List<Example> {
 // A misspelled rule matches nothing, so an invalid example could pass for the wrong reason.
 pub fn Draft.undefined_rules(self) -> List<Text> {
   var used = Set<Text>()
-  used.add(earley.start_rule)
+  used.add(grammar.start_rule)
   for symbol in grammar.symbols_in(@rules) {
     if symbol is :rule(name) { used.add(name) }
   }

@@ -5,10 +5,8 @@
 // two ways in which it was reached, which is enough to tell one parse from several, even where
 // there are endlessly many.
 import ./grammar { Grammar, Terminal }
+import ./layout { Layout, accept_slot, start_slot }
 import ./tokens { Token }
-
-// Every example is parsed as this rule.
-pub const start_rule = "program"
 
 // A parse tree, written out from left to right. It's flat, since a tree can be very deep.
 pub type Reading = List<Part>
@@ -20,52 +18,10 @@ pub type Outcome =
   | ambiguous(Reading, Reading)
   | too_complex  // The steps ran out, so nothing is known.
 
-// A place in an alternative, named by what comes next. Rules are numbered.
-type Slot = rule(Int) | terminal(Terminal) | end_of(rule: Int) | accept
+pub type Parser { pub readonly layout: Layout }
+  claim @layout.is_faithful()
 
-// `alternatives` has the first slot of each of a rule's alternatives. A rule that's used and never
-// defined has none.
-data NumberedRule { name: Text, alternatives: List<Int> = [] }
-
-// Slots 0 and 1 are before and after the start rule, so a whole parse is always one item.
-pub type Parser {
-  slots: List<Slot> = [],
-  rules: List<NumberedRule> = [],
-  numbers: Map<Text, Int> = Map(),
-}
-
-const accept_slot = 1
-
-pub fn Parser.new(rules: Grammar) -> Parser {
-  var parser = Parser {}
-  start = parser.number(start_rule)
-  parser.slots = [:rule(start), :accept]
-  for name, rule in rules {
-    number = parser.number(name)
-    for alternative in rule.alternatives {
-      parser.rules[number].alternatives.push(parser.slots.size)
-      for symbol in alternative.symbols {
-        slot: Slot = match symbol {
-          :rule(used) => :rule(parser.number(used))
-          :terminal(terminal) => :terminal(terminal)
-        }
-
-        parser.slots.push(slot)
-      }
-
-      parser.slots.push(:end_of(number))
-    }
-  }
-
-  parser
-}
-
-fn Parser.number(edit self, name: Str) -> Int {
-  if @numbers.get(name) is some(number) { return number }
-  @numbers[name] = @rules.size
-  @rules.push(NumberedRule { name })
-  @rules.size - 1
-}
+pub fn Parser.new(rules: Grammar) -> Parser { Parser { layout: Layout(rules) } }
 
 // `max_steps` bounds the time, the memory and the size of the readings.
 pub fn Parser.parse(self, tokens: [Token], max_steps: Int) -> Outcome {
@@ -101,7 +57,7 @@ type Column {
 }
 
 fn Parser.search(self, edit chart: Chart, tokens: [Token]) -> Outcome {
-  chart.add(Item { slot: 0, origin: 0, first: :predicted })
+  chart.add(Item { slot: start_slot, origin: 0, first: :predicted })
   var column = Column { position: 0, first_item: 0 }
   for position, token in tokens {
     @fill(edit chart, edit column, token.terminal)
@@ -124,7 +80,7 @@ fn Parser.search(self, edit chart: Chart, tokens: [Token]) -> Outcome {
 fn Parser.fill(self, edit chart: Chart, edit column: Column, next: Terminal?) {
   var id = column.first_item
   while id < chart.items.size {
-    match @slots[chart.items[id].slot] {
+    match @layout.slots[chart.items[id].slot] {
       :terminal(terminal) => if next == some(terminal) { column.scanned.push(id) }
       :rule(rule) => {
         if not chart.waiting.has((column.position, rule)) {
@@ -150,9 +106,9 @@ fn Parser.fill(self, edit chart: Chart, edit column: Column, next: Terminal?) {
 }
 
 fn Parser.predict(self, edit chart: Chart, position: Int, rule: Int, next: Terminal?) {
-  for slot in @rules[rule].alternatives {
+  for slot in @layout.rules[rule].starts {
     chart.spend(1)
-    if @slots[slot] is :terminal(terminal) and next != some(terminal) { continue }
+    if @layout.slots[slot] is :terminal(terminal) and next != some(terminal) { continue }
     chart.add(Item { slot, origin: position, first: :predicted })
   }
 }
@@ -198,7 +154,7 @@ fn Parser.read(
   while pending.pop() is some(next) {
     chart.spend(steps_to_keep)
     match next {
-      :begin(rule) => parts.push(:begin(@rules[rule].name))
+      :begin(rule) => parts.push(:begin(@layout.rules[rule].name))
       :item(id) => {
         var way = chart.items[id].first
         if chart.items[id].second is some(second) {
@@ -214,7 +170,7 @@ fn Parser.read(
             pending.push(:item(previous))
           }
           :completed(previous, rule, child) => {
-            parts.push(:end(@rules[rule].name))
+            parts.push(:end(@layout.rules[rule].name))
             pending.extend([:item(previous), :begin(rule), :item(child)])
           }
         }

@@ -3,6 +3,9 @@ import ./characters
 
 pub type Grammar = Map<Text, Rule>
 
+// Every example is parsed as this rule.
+pub const start_rule = "program"
+
 pub type RuleName = Text
   where is_rule_name(it), "must be 1 to 40 of a-z, 0-9 and _, and begin with a letter"
 
@@ -78,6 +81,10 @@ fn are_distinct(alternatives: [Alternative]) -> Bool {
 }
 
 pub data Rule { alternatives: Alternatives }
+
+pub spec fn is_alternative(rules: Grammar, name: Str, symbols: [Symbol]) -> Bool {
+  rules.get(name) is some(rule) and any each in rule.alternatives { each.symbols == symbols }
+}
 
 pub fn symbols_in(rules: Grammar) -> List<Symbol> {
   var symbols = List<Symbol>()
