@@ -4,19 +4,25 @@
 // An item says that the start of an alternative matches a stretch of the tokens. It keeps the first
 // two ways in which it was reached, which is enough to tell one parse from several, even where
 // there are endlessly many.
+part earley_proof/sound
+
 import ./grammar { Grammar, Terminal }
 import ./layout { Layout, accept_slot, start_slot }
+import ./parses { Part, Reading }
 import ./tokens { Token }
-
-// A parse tree, written out from left to right. It's flat, since a tree can be very deep.
-pub type Reading = List<Part>
-pub type Part = begin(rule: Text) | token(Token) | end(rule: Text)
 
 pub type Outcome =
   | no_parse(tokens_accepted: Int)
   | one_parse(Reading)
   | ambiguous(Reading, Reading)
   | too_complex  // The steps ran out, so nothing is known.
+
+pub spec fn is_right(rules: Grammar, tokens: [Token], outcome: Outcome) -> Bool {
+  match outcome {
+    :one_parse(reading) | :ambiguous(reading, _) => parses.is_parse(rules, tokens, reading)
+    :no_parse(_) | :too_complex => true
+  }
+}
 
 pub type Parser { pub readonly layout: Layout }
   claim @layout.is_faithful()
@@ -25,7 +31,9 @@ pub fn Parser.new(rules: Grammar) -> Parser { Parser { layout: Layout(rules) } }
 
 // `max_steps` bounds the time, the memory and the size of the readings.
 pub fn Parser.parse(self, tokens: [Token], max_steps: Int) -> Outcome {
-  var chart = Chart { steps_left: max_steps }
+  claim is_right(@layout.source, tokens, result)
+
+  var chart = Chart { steps_left: max_steps, input: proof_only(Input { layout: @layout, tokens }) }
   @search(edit chart, tokens) catch OutOfSteps(_) { :too_complex }
 }
 
@@ -35,13 +43,17 @@ type OutOfSteps {}
 const steps_to_keep = 8
 
 // How an item was reached, from items that are named by their index in the chart.
-type Way = predicted | scanned(previous: Int) | completed(previous: Int, rule: Int, child: Int)
+type Way =
+  | predicted
+  | scanned(previous: Int, position: Int)
+  | completed(previous: Int, rule: Int, child: Int)
 
-// `origin` is the position where the alternative began. A first way only names earlier items, so
-// following first ways always ends.
-data Item { slot: Int, origin: Int, first: Way, second: Way? = none }
+// `origin` is the position where the alternative began, and `end` is where it has got to. A first
+// way only names earlier items, so following first ways always ends.
+data Item { slot: Int, origin: Int, end: ProofOnly<Int>, first: Way, second: Way? = none }
 
 type Chart {
+  input: ProofOnly<Input>,
   steps_left: Int,
   items: List<Item> = [],
   waiting: Map<(Int, Int), List<Int>> = Map(),  // the items that need a rule, by position and rule
@@ -57,47 +69,66 @@ type Column {
 }
 
 fn Parser.search(self, edit chart: Chart, tokens: [Token]) -> Outcome {
-  chart.add(Item { slot: start_slot, origin: 0, first: :predicted })
+  proved require identical(chart.input.layout, @layout) and chart.input.tokens == tokens
+  proved require chart.items.is_empty() and chart.waiting.is_empty()
+  claim if succeeds { is_right(@layout.source, tokens, result) }
+
+  chart.add(Item { slot: start_slot, origin: 0, end: proof_only(0), first: :predicted })
   var column = Column { position: 0, first_item: 0 }
   for position, token in tokens {
+    invariant column.position == position and chart.is_sound(column)
+
     @fill(edit chart, edit column, token.terminal)
     if column.scanned.is_empty() { return :no_parse(tokens_accepted: position) }
-
-    first_item = chart.items.size
-    for id in column.scanned { chart.add(chart.items[id].advanced(:scanned(id))) }
-    column = Column { position: position + 1, first_item }
+    column = chart.scan(column)
   }
 
   @fill(edit chart, edit column, none)
   root = column.completed.get((accept_slot, 0)) else return :no_parse(tokens_accepted: tokens.size)
+  proof reading_matches(chart.input, chart.items, root)
+  prove @layout.is_in_place(start_slot)
   (first, has_fork) = @read(edit chart, tokens, root, takes_fork: false)
   if not has_fork { return :one_parse(first) }
   :ambiguous(first, @read(edit chart, tokens, root, takes_fork: true).0)
 }
 
+// Starts the next column, with the items that the token moves on.
+fn Chart.scan(edit self, column: Column) -> Column {
+  proved require @is_sound(column) and column.position < @input.tokens.size
+  claim if succeeds { result.position == column.position + 1 and @is_sound(result) }
+
+  next = Column { position: column.position + 1, first_item: @items.size }
+  for id in column.scanned {
+    invariant @is_sound(next) and grows(old @items, @items)
+
+    @add(@items[id].advanced(:scanned(id, column.position), next.position))
+  }
+
+  next
+}
+
 // Adds every item that ends at the column's position. An item that needs a rule meets each match of
 // that rule exactly once, when the later of the two has its turn. Twice would look like ambiguity.
 fn Parser.fill(self, edit chart: Chart, edit column: Column, next: Terminal?) {
+  proved require identical(chart.input.layout, @layout)
+    and next == chart.input.next(column.position)
+  proved require chart.is_sound(column)
+  claim if succeeds { chart.is_sound(column) }
+
   var id = column.first_item
   while id < chart.items.size {
+    invariant chart.is_sound(column) and column.first_item <= id
+
     match @layout.slots[chart.items[id].slot] {
       :terminal(terminal) => if next == some(terminal) { column.scanned.push(id) }
       :rule(rule) => {
         if not chart.waiting.has((column.position, rule)) {
-          @predict(edit chart, column.position, rule, next)
+          @predict(edit chart, column, rule, next)
         }
 
-        chart.waiting.get_or_insert((column.position, rule), []).push(id)
-        if column.empty_matches.get(rule) is some(children) {
-          for child in copy children { chart.complete(edit column, id, rule, child) }
-        }
+        chart.wait(edit column, id, rule)
       }
-      :end_of(rule) => {
-        origin = chart.items[id].origin
-        if origin == column.position { column.empty_matches.get_or_insert(rule, []).push(id) }
-        parents = chart.waiting.get((origin, rule)) else panic("a rule is only tried for an item")
-        for parent in copy parents { chart.complete(edit column, parent, rule, id) }
-      }
+      :end_of(rule) => chart.finish(edit column, id, rule)
       :accept => {}
     }
 
@@ -105,19 +136,67 @@ fn Parser.fill(self, edit chart: Chart, edit column: Column, next: Terminal?) {
   }
 }
 
-fn Parser.predict(self, edit chart: Chart, position: Int, rule: Int, next: Terminal?) {
+fn Parser.predict(self, edit chart: Chart, column: Column, rule: Int, next: Terminal?) {
+  proved require identical(chart.input.layout, @layout)
+    and next == chart.input.next(column.position)
+  proved require chart.is_sound(column)
+  claim if succeeds {
+    chart.is_sound(column) and grows(old chart.items, chart.items)
+  }
+
+  origin = column.position
   for slot in @layout.rules[rule].starts {
+    invariant chart.is_sound(column) and grows(old chart.items, chart.items)
+
     chart.spend(1)
     if @layout.slots[slot] is :terminal(terminal) and next != some(terminal) { continue }
-    chart.add(Item { slot, origin: position, first: :predicted })
+    chart.add(Item { slot, origin, end: proof_only(origin), first: :predicted })
   }
 }
 
-fn Item.advanced(self, way: Way) -> Item { Item { slot: @slot + 1, origin: @origin, first: way } }
+// The turn of an item that needs `rule`.
+fn Chart.wait(edit self, edit column: Column, id: Int, rule: Int) {
+  proved require @is_sound(column) and column.first_item <= id < @items.size
+  proved require @input.needs(@items[id], rule)
+  claim if succeeds { @is_sound(column) }
+
+  @waiting.get_or_insert((column.position, rule), []).push(id)
+  children = column.empty_matches.get(rule) else return
+  for child in copy children {
+    invariant @is_sound(column) and grows(old @items, @items)
+
+    @complete(edit column, id, rule, child)
+  }
+}
+
+// The turn of an item that matches all of `rule`.
+fn Chart.finish(edit self, edit column: Column, id: Int, rule: Int) {
+  proved require @is_sound(column) and column.first_item <= id < @items.size
+  proved require @input.finishes(@items[id], rule)
+  claim if succeeds { @is_sound(column) }
+
+  origin = @items[id].origin
+  if origin == column.position { column.empty_matches.get_or_insert(rule, []).push(id) }
+  parents = @waiting.get((origin, rule)) else panic("a rule is only tried for an item")
+  for parent in copy parents {
+    invariant @is_sound(column) and grows(old @items, @items)
+
+    @complete(edit column, parent, rule, id)
+  }
+}
+
+fn Item.advanced(self, way: Way, end: Int) -> Item {
+  Item { slot: @slot + 1, origin: @origin, end: proof_only(end), first: way }
+}
 
 fn Chart.complete(edit self, edit column: Column, parent: Int, rule: Int, child: Int) {
+  proved require @is_sound(column)
+  proved require 0 <= parent < @items.size and column.first_item <= child < @items.size
+  proved require @input.fits(@items[parent], rule, @items[child])
+  claim if succeeds { @is_sound(column) and grows(old @items, @items) }
+
   @spend(1)
-  item = @items[parent].advanced(:completed(parent, rule, child))
+  item = @items[parent].advanced(:completed(parent, rule, child), column.position)
   if column.completed.get((item.slot, item.origin)) is some(known) {
     if @items[known].second is none { @items[known].second = item.first }
     return
@@ -149,9 +228,19 @@ fn Parser.read(
   root: Int,
   takes_fork: Bool,
 ) -> (Reading, Bool) {
-  var parts = List<Part>(), pending: List<Pending> = [:item(root)]
-  var position = tokens.size, has_fork = false
+  spec input = old chart.input
+  spec items = old chart.items
+  proved require identical(input.layout, @layout) and input.tokens == tokens
+  proved require input.is_sound(items) and 0 <= root < items.size
+  claim if succeeds and not takes_fork { result.0 == input.reading(items, root) }
+
+  var parts = List<Part>(), pending: List<Pending> = [:item(root)], has_fork = false
   while pending.pop() is some(next) {
+    invariant if not takes_fork {
+      input.can_read(items, pending)
+        and input.unread(items, pending) + parts.reversed() == input.reading(items, root)
+    }
+
     chart.spend(steps_to_keep)
     match next {
       :begin(rule) => parts.push(:begin(@layout.rules[rule].name))
@@ -164,8 +253,7 @@ fn Parser.read(
 
         match way {
           :predicted => {}
-          :scanned(previous) => {
-            position -= 1
+          :scanned(previous, position) => {
             parts.push(:token(tokens[position]))
             pending.push(:item(previous))
           }

@@ -1,7 +1,8 @@
 // What a contributor is told about one example.
 import json { Json }
-import ./earley { Outcome, Reading }
+import ./earley { Outcome }
 import ./language { Code, Language }
+import ./parses { Reading }
 
 pub type Verdict = no_parse | one_parse | ambiguous | too_complex
 

@@ -1,8 +1,9 @@
 // A grammar and its spoken names, ready to parse and speak examples.
 import codec
 import sha256
-import ./earley { Outcome, Parser, Reading }
+import ./earley { Outcome, Parser }
 import ./grammar { Grammar }
+import ./parses { Reading }
 import ./speech { Speech, SpokenNames }
 import ./tokens { Token, Tokenizer }
 
