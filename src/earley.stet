@@ -4,7 +4,7 @@
 // An item says that the start of an alternative matches a stretch of the tokens. It keeps the first
 // two ways in which it was reached, which is enough to tell one parse from several, even where
 // there are endlessly many.
-part earley_proof/sound
+part earley_proof/sound, earley_proof/complete
 
 import ./grammar { Grammar, Terminal }
 import ./layout { Layout, accept_slot, start_slot }
@@ -20,7 +20,8 @@ pub type Outcome =
 pub spec fn is_right(rules: Grammar, tokens: [Token], outcome: Outcome) -> Bool {
   match outcome {
     :one_parse(reading) | :ambiguous(reading, _) => parses.is_parse(rules, tokens, reading)
-    :no_parse(_) | :too_complex => true
+    :no_parse(_) => every reading: Reading { not parses.is_parse(rules, tokens, reading) }
+    :too_complex => true
   }
 }
 
@@ -77,13 +78,19 @@ fn Parser.search(self, edit chart: Chart, tokens: [Token]) -> Outcome {
   var column = Column { position: 0, first_item: 0 }
   for position, token in tokens {
     invariant column.position == position and chart.is_sound(column)
+    invariant chart.has_done(column, column.first_item) and has_item(chart.items, start_slot, 0, 0)
 
     @fill(edit chart, edit column, token.terminal)
-    if column.scanned.is_empty() { return :no_parse(tokens_accepted: position) }
+    if column.scanned.is_empty() {
+      proof finds_parses(chart, column)
+      return :no_parse(tokens_accepted: position)
+    }
+
     column = chart.scan(column)
   }
 
   @fill(edit chart, edit column, none)
+  proof finds_parses(chart, column)
   root = column.completed.get((accept_slot, 0)) else return :no_parse(tokens_accepted: tokens.size)
   proof reading_matches(chart.input, chart.items, root)
   prove @layout.is_in_place(start_slot)
@@ -95,11 +102,18 @@ fn Parser.search(self, edit chart: Chart, tokens: [Token]) -> Outcome {
 // Starts the next column, with the items that the token moves on.
 fn Chart.scan(edit self, column: Column) -> Column {
   proved require @is_sound(column) and column.position < @input.tokens.size
+  proved require @has_done(column, @items.size)
   claim if succeeds { result.position == column.position + 1 and @is_sound(result) }
+  claim if succeeds {
+    @has_done(result, result.first_item) and grows(old @items, @items)
+  }
 
   next = Column { position: column.position + 1, first_item: @items.size }
-  for id in column.scanned {
+  for at, id in column.scanned {
     invariant @is_sound(next) and grows(old @items, @items)
+    invariant every done in column.scanned[..at] {
+      has_item(@items, @items[done].slot + 1, @items[done].origin, next.position)
+    }
 
     @add(@items[id].advanced(:scanned(id, column.position), next.position))
   }
@@ -112,12 +126,17 @@ fn Chart.scan(edit self, column: Column) -> Column {
 fn Parser.fill(self, edit chart: Chart, edit column: Column, next: Terminal?) {
   proved require identical(chart.input.layout, @layout)
     and next == chart.input.next(column.position)
-  proved require chart.is_sound(column)
-  claim if succeeds { chart.is_sound(column) }
+  proved require chart.is_sound(column) and chart.has_done(column, column.first_item)
+  claim if succeeds {
+    chart.is_sound(column) and grows(old chart.items, chart.items)
+  }
+
+  claim if succeeds { chart.has_done(column, chart.items.size) }
 
   var id = column.first_item
   while id < chart.items.size {
     invariant chart.is_sound(column) and column.first_item <= id
+    invariant chart.has_done(column, id) and grows(old chart.items, chart.items)
 
     match @layout.slots[chart.items[id].slot] {
       :terminal(terminal) => if next == some(terminal) { column.scanned.push(id) }
@@ -144,9 +163,16 @@ fn Parser.predict(self, edit chart: Chart, column: Column, rule: Int, next: Term
     chart.is_sound(column) and grows(old chart.items, chart.items)
   }
 
+  claim if succeeds {
+    chart.input.has_predicted(chart.items, rule, column.position)
+  }
+
   origin = column.position
-  for slot in @layout.rules[rule].starts {
+  for at, slot in @layout.rules[rule].starts {
     invariant chart.is_sound(column) and grows(old chart.items, chart.items)
+    invariant every done in @layout.rules[rule].starts[..at] {
+      chart.input.reaches(chart.items, done, origin, origin)
+    }
 
     chart.spend(1)
     if @layout.slots[slot] is :terminal(terminal) and next != some(terminal) { continue }
@@ -157,13 +183,17 @@ fn Parser.predict(self, edit chart: Chart, column: Column, rule: Int, next: Term
 // The turn of an item that needs `rule`.
 fn Chart.wait(edit self, edit column: Column, id: Int, rule: Int) {
   proved require @is_sound(column) and column.first_item <= id < @items.size
-  proved require @input.needs(@items[id], rule)
-  claim if succeeds { @is_sound(column) }
+  proved require @input.needs(@items[id], rule) and @has_done(column, id)
+  proved require @input.has_predicted(@items, rule, column.position)
+  claim if succeeds { @is_sound(column) and grows(old @items, @items) }
+  claim if succeeds { @has_done(column, id + 1) }
 
   @waiting.get_or_insert((column.position, rule), []).push(id)
   children = column.empty_matches.get(rule) else return
-  for child in copy children {
+  spec matched = children
+  for at, child in copy children {
     invariant @is_sound(column) and grows(old @items, @items)
+    invariant every done in matched[..at] { @input.have_met(@items, id, done) }
 
     @complete(edit column, id, rule, child)
   }
@@ -172,14 +202,17 @@ fn Chart.wait(edit self, edit column: Column, id: Int, rule: Int) {
 // The turn of an item that matches all of `rule`.
 fn Chart.finish(edit self, edit column: Column, id: Int, rule: Int) {
   proved require @is_sound(column) and column.first_item <= id < @items.size
-  proved require @input.finishes(@items[id], rule)
-  claim if succeeds { @is_sound(column) }
+  proved require @input.finishes(@items[id], rule) and @has_done(column, id)
+  claim if succeeds { @is_sound(column) and grows(old @items, @items) }
+  claim if succeeds { @has_done(column, id + 1) }
 
   origin = @items[id].origin
   if origin == column.position { column.empty_matches.get_or_insert(rule, []).push(id) }
   parents = @waiting.get((origin, rule)) else panic("a rule is only tried for an item")
-  for parent in copy parents {
+  spec waiting = parents
+  for at, parent in copy parents {
     invariant @is_sound(column) and grows(old @items, @items)
+    invariant every done in waiting[..at] { @input.have_met(@items, done, id) }
 
     @complete(edit column, parent, rule, id)
   }
@@ -194,6 +227,7 @@ fn Chart.complete(edit self, edit column: Column, parent: Int, rule: Int, child:
   proved require 0 <= parent < @items.size and column.first_item <= child < @items.size
   proved require @input.fits(@items[parent], rule, @items[child])
   claim if succeeds { @is_sound(column) and grows(old @items, @items) }
+  claim if succeeds { @input.have_met(@items, parent, child) }
 
   @spend(1)
   item = @items[parent].advanced(:completed(parent, rule, child), column.position)

@@ -115,13 +115,18 @@ pub spec fn Layout.invents_nothing(self) -> Bool {
 // A symbol leads on to the next slot, and a rule ends only after one of its alternatives.
 pub spec fn Layout.is_in_place(self, slot: Int) -> Bool {
   0 <= slot < @slots.size == @prefixes.size and match @slots[slot] {
-    :accept => true
-    :end_of(rule) =>
-      rule < @rules.size and is_alternative(@source, @rules[rule].name, @prefixes[slot])
+    :accept => @starts_anew(slot + 1)
+    :end_of(rule) => @starts_anew(slot + 1)
+      and rule < @rules.size
+      and is_alternative(@source, @rules[rule].name, @prefixes[slot])
     else => slot + 1 < @slots.size
       and @symbol_at(slot) is some(symbol)
       and @prefixes[slot + 1] == @prefixes[slot] + [symbol]
   }
+}
+
+pub spec fn Layout.starts_anew(self, slot: Int) -> Bool {
+  if @prefixes.get(slot) is some(prefix) { prefix.is_empty() }
 }
 
 pub spec fn Layout.symbol_at(self, slot: Int) -> Symbol? {
@@ -139,16 +144,29 @@ pub spec fn Layout.starts_are_right(self) -> Bool {
 }
 
 pub spec fn Layout.has_alternative(self, name: Str, symbols: [Symbol]) -> Bool {
-  @numbers.get(name) is some(rule) and @rule_has(rule, symbols)
+  @numbers.get(name) is some(rule)
+    and rule < @rules.size
+    and any start in @rules[rule].starts { @ends_at(rule, symbols, start + symbols.size) }
 }
 
-pub spec fn Layout.rule_has(self, rule: Size, symbols: [Symbol]) -> Bool {
-  rule < @rules.size and any start in @rules[rule].starts {
-    end = start + symbols.size
-    end < @slots.size == @prefixes.size
-      and @slots[end] == :end_of(rule)
-      and @prefixes[end] == symbols
-  }
+pub spec fn Layout.ends_at(self, rule: Size, symbols: [Symbol], slot: Int) -> Bool {
+  0 <= slot < @slots.size == @prefixes.size
+    and @slots[slot] == :end_of(rule)
+    and @prefixes[slot] == symbols
+}
+
+// The last slot of one of a rule's alternatives.
+pub spec fn Layout.end_of(self, rule: Size, symbols: [Symbol]) -> Int {
+  opaque
+
+  require @is_faithful(), rule < @rules.size, is_alternative(@source, @rules[rule].name, symbols)
+  claim @ends_at(rule, symbols, result)
+  claim any start in @rules[rule].starts { start + symbols.size == result }
+
+  prove @has_alternative(@rules[rule].name, symbols)
+
+  start = @rules[rule].starts.first_where(each => @ends_at(rule, symbols, each + symbols.size))
+  (start else never) + symbols.size
 }
 
 spec fn Layout.is_numbered(self) -> Bool {

@@ -73,7 +73,13 @@ spec fn Chart.is_sound(self, column: Column) -> Bool {
       }
     })
     and (every key, id in column.completed {
-      column.first_item <= id < @items.size and key == (@items[id].slot, @items[id].origin)
+      column.first_item <= id < @items.size
+        and key == (@items[id].slot, @items[id].origin)
+        and @items[id].first is :completed(_, _, _)
+    })
+    and (every id in column.first_item..@items.size {
+      item = @items[id]
+      if item.first is :completed(_, _, _) { column.completed.get((item.slot, item.origin)) == id }
     })
     and every id in column.scanned {
       column.first_item <= id < @items.size and @input.scans(@items[id])
