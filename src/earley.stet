@@ -4,7 +4,7 @@
 // An item says that the start of an alternative matches a stretch of the tokens. It keeps the first
 // two ways in which it was reached, which is enough to tell one parse from several, even where
 // there are endlessly many.
-part earley_proof/sound, earley_proof/complete
+part earley_proof/sound, earley_proof/complete, earley_proof/only
 
 import ./grammar { Grammar, Terminal }
 import ./layout { Layout, accept_slot, start_slot }
@@ -19,8 +19,9 @@ pub type Outcome =
 
 pub spec fn is_right(rules: Grammar, tokens: [Token], outcome: Outcome) -> Bool {
   match outcome {
-    :one_parse(reading) | :ambiguous(reading, _) => parses.is_parse(rules, tokens, reading)
-    :no_parse(_) => every reading: Reading { not parses.is_parse(rules, tokens, reading) }
+    :one_parse(reading) => parses.is_only_parse(rules, tokens, reading)
+    :ambiguous(reading, _) => parses.is_parse(rules, tokens, reading)
+    :no_parse(_) => parses.has_no_parse(rules, tokens)
     :too_complex => true
   }
 }
@@ -95,7 +96,16 @@ fn Parser.search(self, edit chart: Chart, tokens: [Token]) -> Outcome {
   proof reading_matches(chart.input, chart.items, root)
   prove @layout.is_in_place(start_slot)
   (first, has_fork) = @read(edit chart, tokens, root, takes_fork: false)
-  if not has_fork { return :one_parse(first) }
+  if not has_fork {
+    prove every other: Reading {
+      if parses.is_parse(@layout.source, tokens, other) { other == first }
+    } by {
+      has_one_match(chart.input, chart.items, root, other)
+    }
+
+    return :one_parse(first)
+  }
+
   :ambiguous(first, @read(edit chart, tokens, root, takes_fork: true).0)
 }
 
@@ -266,13 +276,17 @@ fn Parser.read(
   spec items = old chart.items
   proved require identical(input.layout, @layout) and input.tokens == tokens
   proved require input.is_sound(items) and 0 <= root < items.size
-  claim if succeeds and not takes_fork { result.0 == input.reading(items, root) }
+  claim if succeeds and not takes_fork {
+    result.0 == input.reading(items, root) and result.1 == forks(items, root)
+  }
 
   var parts = List<Part>(), pending: List<Pending> = [:item(root)], has_fork = false
   while pending.pop() is some(next) {
     invariant if not takes_fork {
       input.can_read(items, pending)
         and input.unread(items, pending) + parts.reversed() == input.reading(items, root)
+        and forks(items, root)
+          == (has_fork or any each in pending { each is :item(id) and forks(items, id) })
     }
 
     chart.spend(steps_to_keep)

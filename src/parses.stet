@@ -10,6 +10,16 @@ pub spec fn is_parse(rules: Grammar, tokens: [Token], reading: [Part]) -> Bool {
   matches(rules, tokens, [:rule(start_rule)], 0, tokens.size, reading)
 }
 
+pub spec fn is_only_parse(rules: Grammar, tokens: [Token], reading: [Part]) -> Bool {
+  is_parse(rules, tokens, reading) and every other: Reading {
+    if is_parse(rules, tokens, other) { other == reading }
+  }
+}
+
+pub spec fn has_no_parse(rules: Grammar, tokens: [Token]) -> Bool {
+  every reading: Reading { not is_parse(rules, tokens, reading) }
+}
+
 // Whether `reading` is a way for the row `symbols` to match `tokens[from..to]`. The last symbol
 // takes the end of both, and the other symbols take the rest.
 pub spec fn matches(

@@ -21,6 +21,11 @@ spec fn Input.reaches(self, items: [Item], slot: Int, origin: Int, end: Int) -> 
     or (@layout.slots.get(slot) is some(:terminal(terminal)) and @next(end) != some(terminal))
 }
 
+// The alternative that `slot` is in was tried at `origin`.
+spec fn Input.has_begun(self, items: [Item], slot: Int, origin: Int) -> Bool {
+  @layout.prefixes.get(slot) is some(prefix) and @reaches(items, slot - prefix.size, origin, origin)
+}
+
 spec fn Input.has_predicted(self, items: [Item], rule: Int, position: Int) -> Bool {
   0 <= rule < @layout.rules.size
     and every start in @layout.rules[rule].starts { @reaches(items, start, position, position) }
@@ -102,7 +107,7 @@ proof fn finds_match(
   reading: [Part],
 ) {
   require input.is_closed(items), input.matches(slot, origin, end, reading)
-  require input.reaches(items, slot - input.layout.prefixes[slot].size, origin, origin)
+  require input.has_begun(items, slot, origin)
   decreases reading.size
   claim input.reaches(items, slot, origin, end)
 

@@ -55,6 +55,7 @@ spec fn Input.fits(self, parent: Item, rule: Int, child: Item) -> Bool {
 // The chart is sound, and its indexes list only items that belong in them.
 spec fn Chart.is_sound(self, column: Column) -> Bool {
   @input.is_sound(@items)
+    and are_merged(@items)
     and 0 <= column.position <= @input.tokens.size
     and 0 <= column.first_item <= @items.size
     and (every id, item in @items {
