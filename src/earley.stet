@@ -29,7 +29,11 @@ pub spec fn is_right(rules: Grammar, tokens: [Token], outcome: Outcome) -> Bool 
 pub type Parser { pub readonly layout: Layout }
   claim @layout.is_faithful()
 
-pub fn Parser.new(rules: Grammar) -> Parser { Parser { layout: Layout(rules) } }
+pub fn Parser.new(rules: Grammar) -> Parser {
+  claim identical(result.layout.source, rules)
+
+  Parser { layout: Layout(rules) }
+}
 
 // `max_steps` bounds the time, the memory and the size of the readings.
 pub fn Parser.parse(self, tokens: [Token], max_steps: Int) -> Outcome {

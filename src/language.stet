@@ -12,6 +12,8 @@ pub type Code = Text where it.size <= 2_000
 pub type Language { tokenizer: Tokenizer, parser: Parser, names: SpokenNames }
 
 pub fn Language.new(rules: Grammar, names: SpokenNames) -> Language {
+  claim identical(result.rules(), rules)
+
   Language { tokenizer: Tokenizer(rules), parser: Parser(rules), names }
 }
 
@@ -20,7 +22,22 @@ pub fn Language.tokens(self, code: Code) -> List<Token> { @tokenizer.split(code)
 // The steps that an example may take depend only on its size. So its outcome is the same on every
 // machine and in every draft, and a draft's limits on its size also bound the time to check it.
 pub fn Language.parse(self, code: Code) -> Outcome {
+  claim earley.is_right(@rules(), @tokens(code), result)
+
   @parser.parse(@tokens(code), max_steps: 50_000 + 2_000 * code.size)
+}
+
+pub spec fn Language.rules(self) -> Grammar { @parser.layout.source }
+
+// These two are facts about the grammar, whatever the parser says.
+pub spec fn Language.has_one_parse(self, code: Code) -> Bool {
+  opaque
+  any reading: Reading { parses.is_only_parse(@rules(), @tokens(code), reading) }
+}
+
+pub spec fn Language.has_no_parse(self, code: Code) -> Bool {
+  opaque
+  parses.has_no_parse(@rules(), @tokens(code))
 }
 
 pub fn Language.speak(self, code: Code) -> Speech {

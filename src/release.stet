@@ -33,7 +33,12 @@ pub fn prepare(review: Review, older: [OlderExample]) -> Release? {
     }
   }
 
-  // Each example parses as it's marked, and has all of its spoken form.
+  // Under the edition's own grammar, a valid example has exactly one parse and an invalid one has
+  // none. Each has all of its spoken form.
+  claim if result is some(release) {
+    identical(review.draft.language().rules(), release.front.rules)
+  }
+
   claim if result is some(release) {
     every _, page in release.pages {
       every block in page.blocks {
@@ -129,8 +134,8 @@ fn sound_alikes(review: Review) -> List<SoundAlike> {
 spec fn is_true_to(language: Language, example: SpokenExample) -> Bool {
   speech = language.speak(example.code)
   example.spoken == speech.spoken and speech.unnamed.is_empty() and match example.marked {
-    :valid => language.parse(example.code) is :one_parse(_)
-    :invalid => language.parse(example.code) is :no_parse(_)
+    :valid => language.has_one_parse(example.code) and language.parse(example.code) is :one_parse(_)
+    :invalid => language.has_no_parse(example.code) and language.parse(example.code) is :no_parse(_)
   }
 }
 
@@ -160,9 +165,15 @@ spec fn lists_broken(language: Language, older: [OlderExample], broken: [BrokenE
     }
   }
 
-  has_all and every listed in broken {
+  misses_none = every example in older {
+    if language.has_no_parse(example.code) {
+      any listed in broken { listed.example == example }
+    }
+  }
+
+  has_all and misses_none and every listed in broken {
     older.has(listed.example) and match language.parse(listed.example.code) {
-      :no_parse(_) => listed.verdict is :no_parse
+      :no_parse(_) => listed.verdict is :no_parse and language.has_no_parse(listed.example.code)
       :too_complex => listed.verdict is :too_complex
       else => false
     }

@@ -31,13 +31,16 @@ pub type Review {
   pub readonly checks: Map<Code, Check>,  // by code
 }
   claim every code, check in @checks { is_check_of(@draft.language(), code, check) }
+  claim identical(@draft.language().rules(), @draft.rules)
 
 // What a Check has to say, in terms of the language alone.
 pub spec fn is_check_of(language: Language, code: Code, check: Check) -> Bool {
   check.speech == language.speak(code) and match language.parse(code) {
-    :no_parse(_) => check.verdict is :no_parse and check.structure is none
-    :one_parse(reading) =>
-      check.verdict is :one_parse and check.structure == language.structure(reading)
+    :no_parse(_) =>
+      language.has_no_parse(code) and check.verdict is :no_parse and check.structure is none
+    :one_parse(reading) => language.has_one_parse(code)
+      and check.verdict is :one_parse
+      and check.structure == language.structure(reading)
     :ambiguous(_, _) => check.verdict is :ambiguous
     :too_complex => check.verdict is :too_complex
   }
