@@ -20,9 +20,13 @@ pub fn find(samples: [Sample]) -> List<Clash> {
     }
   }
 
+  // Nothing else is found.
+  claim every clash in result { is_clash_of(samples, clash) }
+
   groups = samples.group_by(sample => sample.spoken)
   var found = List<Clash>()
   for spoken, alike in groups {
+    invariant every clash in found { is_clash_of(samples, clash) }
     invariant every key, group in groups {
       _rest.has(key) or is_uniform(group) or found.has(Clash { spoken: key, samples: group })
     }
@@ -31,6 +35,16 @@ pub fn find(samples: [Sample]) -> List<Clash> {
   }
 
   found
+}
+
+spec fn is_clash_of(samples: [Sample], clash: Clash) -> Bool {
+  clash.is_real() and every sample in clash.samples { samples.has(sample) }
+}
+
+pub spec fn Clash.is_real(self) -> Bool {
+  (every sample in @samples { sample.spoken == @spoken }) and any a in @samples {
+    any b in @samples { a.structure != b.structure }
+  }
 }
 
 fn is_uniform(samples: [Sample]) -> Bool {

@@ -22,18 +22,34 @@ pub fn Draft.examples(self) -> List<Example> {
     }
   }
 
+  claim every example in result {
+    any _, page in @pages { page.blocks.has(:example(example)) }
+  }
+
   @pages.values().flat_map(page => page.examples())
 }
 
 // A misspelled rule matches nothing, so an invalid example could pass for the wrong reason.
 pub fn Draft.undefined_rules(self) -> List<Text> {
+  claim result.is_empty() == grammar.defines_its_rules(@rules)
+
   var used = Set<Text>()
   used.add(grammar.start_rule)
-  for symbol in grammar.symbols_in(@rules) {
+  symbols = grammar.symbols_in(@rules)
+  for at, symbol in symbols {
+    invariant every name: Text {
+      used.has(name) == (name == grammar.start_rule or symbols[..at].has(:rule(name)))
+    }
+
     if symbol is :rule(name) { used.add(name) }
   }
 
-  used.keys().filter(name => not @rules.has(name))
+  undefined = used.keys().filter(name => not @rules.has(name))
+  prove every name: Text {
+    if used.has(name) and not @rules.has(name) { undefined.has(name) }
+  }
+
+  undefined
 }
 
 pub fn Draft.exception_for(self, clash: Clash) -> read Exception? {

@@ -86,13 +86,25 @@ pub spec fn is_alternative(rules: Grammar, name: Str, symbols: [Symbol]) -> Bool
   rules.get(name) is some(rule) and any each in rule.alternatives { each.symbols == symbols }
 }
 
+pub spec fn mentions(rules: Grammar, symbol: Symbol) -> Bool {
+  any _, rule in rules {
+    any alternative in rule.alternatives { alternative.symbols.has(symbol) }
+  }
+}
+
+pub spec fn defines_its_rules(rules: Grammar) -> Bool {
+  rules.has(start_rule) and every name: Text {
+    if mentions(rules, :rule(name)) { rules.has(name) }
+  }
+}
+
 pub fn symbols_in(rules: Grammar) -> List<Symbol> {
-  var symbols = List<Symbol>()
-  for _, rule in rules {
-    for alternative in rule.alternatives { symbols.extend(alternative.symbols) }
+  claim every symbol in result { mentions(rules, symbol) }
+  claim every symbol: Symbol {
+    if mentions(rules, symbol) { result.has(symbol) }
   }
 
-  symbols
+  rules.values().flat_map(rule => rule.alternatives.flat_map(alternative => alternative.symbols))
 }
 
 // The grammar as clients are sent it.

@@ -26,6 +26,8 @@ pub fn Page.examples(self) -> List<Example> {
     if block is :example(example) { result.has(example) }
   }
 
+  claim every example in result { @blocks.has(:example(example)) }
+
   @blocks.filter_map(block => if block is :example(example) { example } else { none })
 }
 

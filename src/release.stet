@@ -1,5 +1,4 @@
 // Turns a draft that passed its review into an edition.
-import ./clashes { Sample }
 import ./draft { Draft }
 import ./edition {
   BrokenExample, FrontMatter, OlderExample, SoundAlike, SpokenBlock, SpokenExample, SpokenPage,
@@ -7,7 +6,7 @@ import ./edition {
 import ./explanation
 import ./language { Language }
 import ./manual { Block, Heading, Page }
-import ./review { Review }
+import ./review { Review, is_ready, sample_of }
 
 // Only `prepare` makes one, and the store publishes nothing else.
 pub type Release {
@@ -19,6 +18,9 @@ pub type Release {
 
 // Returns none if the release is held.
 pub fn prepare(review: Review, older: [OlderExample]) -> Release? {
+  // No release is held without cause.
+  claim if is_ready(review.draft) { result is not none }
+
   // The edition is the draft, and nothing else.
   claim if result is some(release) {
     release.revision == review.draft.revision
@@ -139,20 +141,8 @@ spec fn is_true_to(language: Language, example: SpokenExample) -> Bool {
   }
 }
 
-spec fn sample_of(language: Language, example: SpokenExample) -> Sample {
-  Sample {
-    code: example.code,
-    spoken: example.spoken,
-    structure: if language.parse(example.code) is :one_parse(reading) {
-      language.structure(reading)
-    } else {
-      none
-    },
-  }
-}
-
 spec fn may_coexist(draft: Draft, a: SpokenExample, b: SpokenExample) -> Bool {
-  (first, second) = (sample_of(draft.language(), a), sample_of(draft.language(), b))
+  (first, second) = (sample_of(draft.language(), a.code), sample_of(draft.language(), b.code))
   a.spoken != b.spoken or first.structure == second.structure or any exception in draft.exceptions {
     exception.clash.samples.has(first) and exception.clash.samples.has(second)
   }

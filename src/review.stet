@@ -5,6 +5,7 @@ import ./explanation { Verdict }
 import ./language { Code, Language }
 import ./manual { Example, Mark }
 import ./speech { Speech }
+import ./grammar
 
 // What the draft's language makes of one piece of code.
 pub data Check { verdict: Verdict, speech: Speech, structure: Text? }
@@ -31,6 +32,10 @@ pub type Review {
   pub readonly checks: Map<Code, Check>,  // by code
 }
   claim every code, check in @checks { is_check_of(@draft.language(), code, check) }
+  claim every example in @draft.examples() { @checks.has(example.code) }
+  claim every code, _ in @checks {
+    any example in @draft.examples() { example.code == code }
+  }
   claim identical(@draft.language().rules(), @draft.rules)
 
 // What a Check has to say, in terms of the language alone.
@@ -92,8 +97,11 @@ pub fn Review.clashes(self) -> List<Clash> {
     }
   }
 
+  claim every clash in result { @has_clash(clash) }
+
   var samples = List<Sample>()
   for code, check in @checks {
+    invariant every sample in samples { @has_sample(sample) }
     invariant every done, each in @checks {
       _rest.has(done) or not each.is_decided() or samples.has(each.sample(done))
     }
@@ -104,7 +112,61 @@ pub fn Review.clashes(self) -> List<Clash> {
   clashes.find(samples)
 }
 
+pub spec fn Review.has_clash(self, clash: Clash) -> Bool {
+  clash.is_real() and every sample in clash.samples { @has_sample(sample) }
+}
+
+pub spec fn Review.has_sample(self, sample: Sample) -> Bool {
+  @checks.get(sample.code) is some(check) and sample == check.sample(sample.code)
+}
+
+// What a draft needs to be released, in terms of its language alone.
+pub spec fn is_ready(draft: Draft) -> Bool {
+  (language, examples) = (draft.language(), draft.examples())
+  grammar.defines_its_rules(draft.rules)
+    and (every example in examples { passes(language, example) })
+    and every a in examples {
+      every b in examples {
+        (first, second) = (sample_of(language, a.code), sample_of(language, b.code))
+        first.spoken != second.spoken
+          or first.structure == second.structure
+          or is_excused(draft, first.spoken)
+      }
+    }
+}
+
+pub spec fn passes(language: Language, example: Example) -> Bool {
+  language.speak(example.code).unnamed.is_empty() and match example.marked {
+    :valid => language.parse(example.code) is :one_parse(_)
+    :invalid => language.parse(example.code) is :no_parse(_)
+  }
+}
+
+// One exception has every example that's spoken this way.
+pub spec fn is_excused(draft: Draft, spoken: Str) -> Bool {
+  any exception in draft.exceptions {
+    every example in draft.examples() {
+      sample = sample_of(draft.language(), example.code)
+      sample.spoken != spoken or exception.clash.samples.has(sample)
+    }
+  }
+}
+
+pub spec fn sample_of(language: Language, code: Code) -> Sample {
+  Sample {
+    code,
+    spoken: language.speak(code).spoken,
+    structure: if language.parse(code) is :one_parse(reading) {
+      language.structure(reading)
+    } else {
+      none
+    },
+  }
+}
+
 pub fn Review.is_releasable(self) -> Bool {
+  claim if is_ready(@draft) { result }
+  claim if result { grammar.defines_its_rules(@draft.rules) }
   claim if result {
     every _, page in @draft.pages {
       every block in page.blocks {
@@ -131,7 +193,31 @@ pub fn Review.is_releasable(self) -> Bool {
   }
 
   @draft.undefined_rules().is_empty()
-    and @draft.examples()
-      .all(example => @is_as_marked(example) and @check_of(example).speech.unnamed.is_empty())
-    and @clashes().all(clash => @draft.exception_for(clash) is not none)
+    and @do_examples_pass()
+    and @clashes().all(clash => @allows(clash))
+}
+
+fn Review.do_examples_pass(self) -> Bool {
+  claim result == every example in @draft.examples() { passes(@draft.language(), example) }
+
+  @draft.examples()
+    .all(example => @is_as_marked(example) and @check_of(example).speech.unnamed.is_empty())
+}
+
+fn Review.allows(self, clash: Clash) -> Bool {
+  claim if result {
+    any exception in @draft.exceptions {
+      every sample in clash.samples { exception.clash.samples.has(sample) }
+    }
+  }
+
+  claim if @has_clash(clash) and is_ready(@draft) { result } by {
+    prove every sample in clash.samples {
+      any example in @draft.examples() { sample == sample_of(@draft.language(), example.code) }
+    }
+
+    prove is_excused(@draft, clash.spoken)
+  }
+
+  @draft.exception_for(clash) is not none
 }
