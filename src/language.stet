@@ -1,9 +1,8 @@
 // A grammar and its spoken names, ready to parse and speak examples.
-import codec
-import sha256
 import ./earley { Outcome, Parser }
 import ./grammar { Grammar }
-import ./parses { Reading }
+import ./parses { Part, Reading }
+import ./shape { Node, Shape }
 import ./speech { Speech, SpokenNames }
 import ./tokens { Token, Tokenizer }
 
@@ -60,22 +59,63 @@ pub fn Language.speak_reading(self, reading: Reading) -> Text {
   heard.spoken
 }
 
-// A fingerprint of a parse tree. A name, a number or a string counts by its kind and by how it's
+// A fingerprint of a parse tree.
+pub fn Language.structure(self, reading: Reading) -> Text { shape.fingerprint(@shape_of(reading)) }
+
+fn Language.shape_of(self, reading: Reading) -> Shape {
+  claim result.size == reading.size and every i, part in reading { @stands_for(result[i], part) }
+
+  reading.map(part => match part {
+    :begin(rule) => Node.begin(rule)
+    :token(token) => Node.token(
+      kind: token.terminal else panic("a parsed token is one of the grammar's"),
+      spoken: @speak_token(token),
+    )
+    :end(_) => Node.end
+  })
+}
+
+fn Language.speak_token(self, token: Token) -> Text {
+  var heard = Speech()
+  heard.say_token(@names, token.text)
+  heard.spoken
+}
+
+spec fn Language.stands_for(self, node: Node, part: Part) -> Bool {
+  match part {
+    :begin(rule) => node is :begin(name) and name == rule
+    :token(token) => node is :token(kind, spoken)
+      and token.terminal == some(kind)
+      and spoken == @speak_token(token)
+    :end(_) => node is :end
+  }
+}
+
+// The same rules begin and end at the same places. A token counts by its kind and by how it's
 // spoken, since its spelling isn't structure, but which words fall inside it is.
-pub fn Language.structure(self, reading: Reading) -> Text {
-  var lines = ""
-  for part in reading {
+spec fn Language.is_same_tree(self, a: Reading, b: Reading) -> Bool {
+  a.size == b.size and every i, part in a {
     match part {
-      :begin(rule) => lines.add("({rule}\n")
-      :token(token) => {
-        terminal = token.terminal else panic("a parsed token is one of the grammar's")
-        var heard = Speech()
-        heard.say_token(@names, token.text)
-        lines.add("{terminal} {heard.spoken}\n")
-      }
-      :end(_) => lines.add(")\n")
+      :begin(rule) => b[i] == :begin(rule)
+      :token(token) => b[i] is :token(other)
+        and token.terminal == other.terminal
+        and @speak_token(token) == @speak_token(other)
+      :end(_) => b[i] is :end(_)
     }
   }
+}
 
-  codec.hex(sha256.sha256(lines))
+// Two readings have one fingerprint just when they're one tree, unless SHA-256 has a collision.
+pub proof fn structure_tells_trees_apart(language: Language, a: Reading, b: Reading) {
+  require language.structure(a) returns _, language.structure(b) returns _
+
+  spec is_same = language.structure(a) == language.structure(b)
+  claim if is_same {
+    language.is_same_tree(a, b) or shape.collide(language.shape_of(a), language.shape_of(b))
+  }
+
+  claim if language.is_same_tree(a, b) { is_same }
+
+  prove language.is_same_tree(a, b) == (language.shape_of(a) == language.shape_of(b))
+  shape.fingerprint_loses_nothing(language.shape_of(a), language.shape_of(b))
 }

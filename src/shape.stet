@@ -1,0 +1,107 @@
+// The part of a parse tree that counts as its structure, and a fingerprint of that.
+import codec
+import sha256
+import ./grammar { Terminal }
+
+// Neither can be mistaken for what follows it in an outline.
+pub type Line = Text where not it.has('\n')
+pub type Kind = Terminal where if it is :literal(text) { not text.has('\n') and not text.has(' ') }
+
+pub type Shape = List<Node>
+pub type Node = begin(rule: Line) | token(kind: Kind, spoken: Line) | end
+
+// Exceptions are stored with these, so a change to the format would void them all.
+pub fn fingerprint(shape: [Node]) -> Text { codec.hex(sha256.sha256(outline(shape))) }
+
+// Nobody has ever found two texts that do this.
+pub spec fn collide(a: [Node], b: [Node]) -> Bool {
+  outline(a) != outline(b) and sha256.sha256(outline(a)) == sha256.sha256(outline(b))
+}
+
+pub proof fn fingerprint_loses_nothing(a: [Node], b: [Node]) {
+  require fingerprint(a) returns _, fingerprint(b) returns _
+  claim if fingerprint(a) == fingerprint(b) { a == b or collide(a, b) }
+
+  outline_loses_nothing(a, b)
+}
+
+fn outline(shape: [Node]) -> Text {
+  claim result == lines_of(shape)
+
+  var lines = ""
+  for at, node in shape {
+    invariant lines == lines_of(shape[..at])
+
+    match node {
+      :begin(rule) => lines.add("({rule}\n")
+      :token(kind, spoken) => lines.add("{kind} {spoken}\n")
+      :end => lines.add(")\n")
+    }
+  }
+
+  lines
+}
+
+spec fn lines_of(shape: [Node]) -> [u8] { shape.flat_map(node => line_of(node) + ['\n']) }
+
+spec fn line_of(node: Node) -> [u8] {
+  claim not result.has('\n')
+
+  match node {
+    :begin(rule) => "(" + rule
+    :token(kind, spoken) => word_of(kind) + [' '] + spoken
+    :end => ")"
+  }
+}
+
+spec fn word_of(kind: Kind) -> [u8] {
+  claim not result.has('\n') and not result.has(' ')
+  claim result.size > 0 and result[0] != '(' and result[0] != ')'
+
+  match kind {
+    :literal(text) => "'" + text + "'"
+    :name => "NAME"
+    :number => "NUMBER"
+    :string => "STRING"
+  }
+}
+
+proof fn outline_loses_nothing(a: [Node], b: [Node]) {
+  decreases a.size
+  claim if lines_of(a) == lines_of(b) { a == b }
+
+  if not a.is_empty() {
+    prove lines_of(a) == line_of(a[0]) + ['\n'] + lines_of(a[1..])
+  }
+
+  if not b.is_empty() {
+    prove lines_of(b) == line_of(b[0]) + ['\n'] + lines_of(b[1..])
+  }
+
+  if a.is_empty() or b.is_empty() or lines_of(a) != lines_of(b) { return }
+  cut_alike('\n', line_of(a[0]), lines_of(a[1..]), line_of(b[0]), lines_of(b[1..]))
+  line_loses_nothing(a[0], b[0])
+  outline_loses_nothing(a[1..], b[1..])
+}
+
+proof fn line_loses_nothing(a: Node, b: Node) {
+  require line_of(a) == line_of(b)
+  claim a == b
+
+  prove line_of(a)[0] == line_of(b)[0]
+
+  if a is :token(kind_a, spoken_a) and b is :token(kind_b, spoken_b) {
+    cut_alike(' ', word_of(kind_a), spoken_a, word_of(kind_b), spoken_b)
+  }
+}
+
+// A text can be cut at its first separator in only one way.
+proof fn cut_alike(separator: u8, a: [u8], after_a: [u8], b: [u8], after_b: [u8]) {
+  require not a.has(separator), not b.has(separator)
+  require a + [separator] + after_a == b + [separator] + after_b
+  claim a == b and after_a == after_b
+
+  prove (a + [separator] + after_a)[a.size] == separator
+  prove (b + [separator] + after_b)[b.size] == separator
+  prove a.size == b.size
+}
