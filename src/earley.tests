@@ -1,4 +1,5 @@
 import random
+import ./drawn
 import ./grammar { Alternative, Rule, Symbol }
 import ./model
 import ./samples { grammar_of }
@@ -127,4 +128,17 @@ test "the parser agrees with the model on longer inputs" (seed: u32, is_name: [B
   var rng = random.new(seed)
   words: List<Text> = is_name.map(each => if each { "a" } else { "+" })
   _ = expect_model_agrees(random_grammar(edit rng), words.join(" "))
+}
+
+test "the parser agrees with the model on 1,000 larger grammars, for code that's drawn from them" {
+  set_time_limit(120s)
+  var rng = random.new(1), seen = [0, 0, 0]
+  for _ in 0..1_000 {
+    rules = drawn.any_grammar(edit rng)
+    for _ in 0..4 {
+      seen[expect_model_agrees(rules, drawn.any_tokens(edit rng, rules).join(" "))] += 1
+    }
+  }
+
+  expect seen.all(count => count > 400)
 }

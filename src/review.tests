@@ -1,3 +1,6 @@
+import random
+import ./clashes { Exception }
+import ./drawn
 import ./manual { Block }
 import ./samples { draft_of, invalid, valid }
 
@@ -61,3 +64,73 @@ expect not do_clash(valid("a + b"), valid("a+b"))
 expect not do_clash(valid("Total + maxSize"), valid("total + max_size"))
 expect not do_clash(valid("a + (b + c)"), valid("a + c + b"))
 expect not do_clash(invalid("(a"), invalid("a)"))
+
+const confusing_names: [(Str, Str)] = [("+", "plus"), ("(", ""), (")", ""), (`"`, ""), ("1", "a")]
+
+// How a drawn token is heard under those names, with a space after each word.
+table sound_of(token: Str) -> Str {
+  "(" or ")"    => ""
+  "+" or "plus" => "plus "
+  "aA"          => "a a "
+  else          => "a "
+}
+
+// An example as a listener has it, worked out with no use of speech or fingerprints.
+data Heard { code: Code, sound: Text, tree: List<Text>? }
+
+fn hear(language: Language, tokens: [Text]) -> Heard? {
+  code: Code = tokens.join(" ")
+  tree: List<Text>? = match language.parse(code) {
+    :no_parse(_) => none
+    :one_parse(reading) => reading.map(part => match part {
+      :begin(rule) => "begin {rule}"
+      :token(token) => "{token.terminal else panic("unmatched")}: {sound_of(token.text)}"
+      :end(rule) => "end {rule}"
+    })
+    :ambiguous(_, _) | :too_complex => return none
+  }
+
+  Heard { code, sound: tokens.map(token => sound_of(token)).join(""), tree }
+}
+
+fn exception_for(clash: Clash) -> Exception {
+  Exception { clash, reason: "harmless", recorded_by: "mia", recorded_at: Moment.epoch() }
+}
+
+test "a drawn draft's clashes are those of its trees, and each needs its own exception" {
+  set_time_limit(120s)
+  var rng = random.new(1), held = 0
+  for _ in 0..1_000 {
+    rules = drawn.any_grammar(edit rng)
+    language = Language(rules, Map())
+    var examples = List<Heard>()
+    for _ in 0..12 {
+      examples.push_unique(hear(language, drawn.any_tokens(edit rng, rules)) else continue)
+    }
+
+    var expected = List<List<Text>>()
+    for example in examples {
+      alike = examples.filter(other => other.sound == example.sound)
+      if alike.any(other => other.tree != example.tree) {
+        expected.push_unique(alike.map(other => "{other.code}"))
+      }
+    }
+
+    blocks =
+      examples.map(each => if each.tree is none { invalid(each.code) } else { valid(each.code) })
+    draft = Draft { ..draft_of([], confusing_names, blocks), rules }
+    found = Review(draft).clashes()
+    expect found.map(clash => clash.codes()) == expected
+
+    exceptions = found.map(exception_for)
+    expect Review(Draft { ..draft, exceptions }).is_releasable()
+    for left_out in exceptions {
+      others = exceptions.filter(each => each != left_out)
+      expect not Review(Draft { ..draft, exceptions: others }).is_releasable()
+    }
+
+    if not found.is_empty() { held += 1 }
+  }
+
+  expect 200 < held < 800  // Both kinds of draft were really tried.
+}
