@@ -6,7 +6,7 @@ import server/verbs { Verbs }
 import ./grammar { Alternatives, Rule, RuleName }
 import ./manual { Blocks, Heading, Page, Slug, Title }
 import ./roles { Contributor }
-import ./speech { Nameable, SpokenName, SpokenNames }
+import ./speech { Nameable, NewName, SpokenNames }
 import ./state { database }
 
 pub fn add_routes(edit router: http.Router<Text>) {
@@ -55,7 +55,7 @@ fn delete_rule(by: Contributor, request: Request, name: RuleName) -> Response {
   })
 }
 
-data SentName is Json { symbol: Nameable, spoken: SpokenName }
+data SentName is Json { symbol: Nameable, spoken: NewName }
 
 fn put_name(by: Contributor, request: Request, sent: SentName) -> Response {
   database.write(request, by.caller, (state, _) => {

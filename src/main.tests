@@ -82,6 +82,7 @@ test "the draft shows its rules and spoken names, and its revision counts its ch
     expect ann.put("/draft/rules/program", any_name).status() == 200
     expect name_symbol(ann, "/", "over") == 200 and name_symbol(ann, "/", "over") == 200
     expect name_symbol(ann, "/", "/") == 400 and name_symbol(ann, "a/", "over") == 400
+    expect name_symbol(ann, "/", "\u{3164}") == 400
     expect ann.get("/draft").body
       == `{"revision":2,"grammar":{"program":["NAME"]},"spoken_names":{"/":"over"},"pages":[]}`
 

@@ -25,6 +25,8 @@ test "a sign with no spoken name holds a release, even in an invalid example" {
   expect not is_releasable(sums, invalid("a @ b"))
 }
 
+test "an invisible name holds a release" { expect not is_releasable(sums, valid("a + \u{3164}")) }
+
 test "a rule that's used and never defined holds a release" {
   expect not is_releasable(["program = NAME | nmber"], invalid("1"))
   expect not Review(draft_of([], [], [])).is_releasable()

@@ -4,14 +4,18 @@ import unicode
 import ./characters
 import ./grammar
 
-// A keyword, a run of signs, a number, or the quote around a string.
+// A keyword, a run of signs, a number, the quote around a string, or an invisible token.
 pub type Nameable = Text
   where it.size <= grammar.max_literal_size
-      and (characters.is_word_or_signs(it) or is_number(it) or it == `"`),
+      and (characters.is_word_or_signs(it) or is_number(it) or it == `"` or is_invisible(it)),
     "must be one word, number or run of signs, of up to 40 bytes"
 
 fn is_number(text: Str) -> Bool {
   not text.is_empty() and text.char_list().all(unicode.is_digit)
+}
+
+fn is_invisible(text: Str) -> Bool {
+  not text.is_empty() and text.char_list().all(unicode.is_default_ignorable)
 }
 
 // An empty name makes its symbol silent. No other can, so naming `-` "-" is refused.
@@ -25,9 +29,18 @@ fn is_words(text: Str) -> Bool {
     and chars.all(c => characters.is_letter_or_digit(c) or c is ' ' | '-')
 }
 
+// Some letters are invisible, and aren't spoken. A stored name may still be made of those.
+pub type NewName = SpokenName
+  where it.is_empty() or can_be_heard(it), "must be empty, or have a word that can be heard"
+
+fn can_be_heard(text: Str) -> Bool {
+  plain_letters(text).char_list().any(characters.is_letter_or_digit)
+}
+
 pub type SpokenNames = Map<Text, SpokenName>
 
-// `unnamed` has the signs that have no spoken name. They stand for themselves in `spoken`.
+// `unnamed` has the signs and invisible tokens that have no spoken name. They stand for themselves
+// in `spoken`.
 pub type Speech { pub readonly spoken: Text = "", pub readonly unnamed: List<Text> = [] }
 
 pub fn Speech.new() -> Speech { Speech {} }
@@ -35,10 +48,11 @@ pub fn Speech.new() -> Speech { Speech {} }
 // A token that has no name of its own is spoken piece by piece.
 pub fn Speech.say_token(edit self, names: SpokenNames, token: Str) {
   if names.get(token) is some(name) { return @say_words(name) }
+  is_visible = not is_invisible(token)
   for piece in pieces(token) {
     if names.get(piece) is some(name) {
       @say_words(name)
-    } else if is_word(piece) {
+    } else if is_word(piece) and is_visible {
       @say_words(piece)
     } else {
       @unnamed.push_unique(piece)

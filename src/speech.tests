@@ -39,3 +39,25 @@ test "no sign is dropped unless it was made silent" (token: Text) {
   words: List<Str> = unicode.words(speech.spoken)
   expect speech.spoken == words.join(" ")
 }
+
+// U+3164 is a letter, so it's a whole NAME, and it once went unspoken.
+expect say(["a", "\u{3164}", "\u{fe0f}"]).unnamed == ["\u{3164}", "\u{fe0f}"]
+expect say(["\"=\u{fe0f}\""]) == say([`"="`])
+expect NewName.of(each("", "open-paren 2", "a\u{fe0f}")) is not none
+expect NewName.of(each("\u{3164}", "\u{fe0f}", "\u{3164} - \u{115f}")) is none
+
+test "every character is heard, or else needs a name that a contributor can give it" {
+  set_time_limit(120s)
+  for number in 0..=0x10ffff {
+    c = Char.of(u32(number)) else continue
+    if c.is_space() { continue }
+    var speech = Speech()
+    speech.say_token(Map(), "{c}")
+    if speech.unnamed.is_empty() {
+      expect not speech.spoken.is_empty() and NewName.of("{c}") is not none
+    } else {
+      expect speech.unnamed == ["{c}"] and Nameable.of("{c}") is not none
+      expect NewName.of("{c}") is none
+    }
+  }
+}
