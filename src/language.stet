@@ -40,9 +40,25 @@ pub spec fn Language.has_no_parse(self, code: Code) -> Bool {
 }
 
 pub fn Language.speak(self, code: Code) -> Speech {
+  claim if result.unnamed.is_empty() { @has_symbols(result.spoken, code) }
+
   var heard = Speech()
-  for token in @tokens(code) { heard.say_token(@names, token.text) }
+  all = @tokens(code)
+  for at, token in all {
+    invariant if heard.unnamed.is_empty() {
+      every done in all[..at] { speech.has_symbols(heard.spoken, @names, done.text) }
+    }
+
+    heard.say_token(@names, token.text)
+  }
+
   heard
+}
+
+// Each symbol in the code has a name, and `spoken` has that name's words.
+pub spec fn Language.has_symbols(self, spoken: Str, code: Code) -> Bool {
+  opaque
+  every token in @tokens(code) { speech.has_symbols(spoken, @names, token.text) }
 }
 
 // Says where each rule's match begins and ends, since brackets are hard to follow by ear.

@@ -135,10 +135,15 @@ fn sound_alikes(review: Review) -> List<SoundAlike> {
 
 spec fn is_true_to(language: Language, example: SpokenExample) -> Bool {
   speech = language.speak(example.code)
-  example.spoken == speech.spoken and speech.unnamed.is_empty() and match example.marked {
-    :valid => language.has_one_parse(example.code) and language.parse(example.code) is :one_parse(_)
-    :invalid => language.has_no_parse(example.code) and language.parse(example.code) is :no_parse(_)
-  }
+  example.spoken == speech.spoken
+    and speech.unnamed.is_empty()
+    and language.has_symbols(example.spoken, example.code)
+    and match example.marked {
+      :valid =>
+        language.has_one_parse(example.code) and language.parse(example.code) is :one_parse(_)
+      :invalid =>
+        language.has_no_parse(example.code) and language.parse(example.code) is :no_parse(_)
+    }
 }
 
 spec fn may_coexist(draft: Draft, a: SpokenExample, b: SpokenExample) -> Bool {

@@ -40,7 +40,8 @@ pub type Review {
 
 // What a Check has to say, in terms of the language alone.
 pub spec fn is_check_of(language: Language, code: Code, check: Check) -> Bool {
-  check.speech == language.speak(code) and match language.parse(code) {
+  is_spoken = not check.speech.unnamed.is_empty() or language.has_symbols(check.speech.spoken, code)
+  check.speech == language.speak(code) and is_spoken and match language.parse(code) {
     :no_parse(_) =>
       language.has_no_parse(code) and check.verdict is :no_parse and check.structure is none
     :one_parse(reading) => language.has_one_parse(code)

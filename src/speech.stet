@@ -47,26 +47,65 @@ pub fn Speech.new() -> Speech { Speech {} }
 
 // A token that has no name of its own is spoken piece by piece.
 pub fn Speech.say_token(edit self, names: SpokenNames, token: Str) {
+  claim (old @spoken).is_prefix_of(@spoken)
+  claim if @unnamed.is_empty() {
+    (old @unnamed).is_empty() and has_symbols(@spoken, names, token)
+  }
+
   if names.get(token) is some(name) { return @say_words(name) }
-  is_visible = not is_invisible(token)
-  for piece in pieces(token) {
+  if is_invisible(token) { return @say_unnamed(token) }
+  parts = pieces(token)
+  for at, piece in parts {
+    invariant (old @spoken).is_prefix_of(@spoken)
+    invariant if @unnamed.is_empty() {
+      (old @unnamed).is_empty()
+        and every done in parts[..at] { is_word(done) or has_name(@spoken, names, done) }
+    }
+
     if names.get(piece) is some(name) {
       @say_words(name)
-    } else if is_word(piece) and is_visible {
+    } else if is_word(piece) {
       @say_words(piece)
     } else {
-      @unnamed.push_unique(piece)
-      @append(piece)
+      @say_unnamed(piece)
     }
   }
 }
 
+fn Speech.say_unnamed(edit self, symbol: Str) {
+  @unnamed.push_unique(symbol)
+  append(edit @spoken, symbol)
+}
+
+// The token is spoken by its name, or else each sign in it is.
+pub spec fn has_symbols(spoken: Str, names: SpokenNames, token: Str) -> Bool {
+  has_name(spoken, names, token)
+    or (not is_invisible(token) and every c in token.chars {
+      if needs_name(c) { is_utf8("{c}") and has_name(spoken, names, "{c}") }
+    })
+}
+
+pub spec fn has_name(spoken: Str, names: SpokenNames, symbol: Str) -> Bool {
+  names.get(symbol) is some(name) and spoken.contains(spoken_words(name))
+}
+
+spec fn needs_name(c: Char) -> Bool { not c.is_space() and not characters.is_letter_or_digit(c) }
+
 // Says the letters and digits of `text`. Anything else only separates words.
 pub fn Speech.say_words(edit self, text: Str) {
+  claim (old @spoken).is_prefix_of(@spoken) and @spoken.contains(spoken_words(text))
+
+  append(edit @spoken, spoken_words(text))
+}
+
+fn spoken_words(text: Str) -> Text {
+  var spoken = ""
   plain = plain_letters(text)
   for piece in pieces(plain) {
-    if is_word(piece) { @append(unicode.lower(piece)) }
+    if is_word(piece) { append(edit spoken, unicode.lower(piece)) }
   }
+
+  spoken
 }
 
 // Invisible characters and styles of letter can't be heard, so they mustn't hide a clash.
@@ -79,23 +118,38 @@ fn plain_letters(text: Str) -> Text {
   unicode.nfkc(visible)
 }
 
-fn Speech.append(edit self, word: Str) {
-  if not @spoken.is_empty() { @spoken.push(' ') }
-  @spoken.add(word)
+fn append(edit spoken: Text, words: Str) {
+  claim (old spoken).is_prefix_of(spoken) and spoken.contains(words)
+
+  if not spoken.is_empty() and not words.is_empty() { spoken.push(' ') }
+  spoken.add(words)
 }
 
 fn is_word(piece: Str) -> Bool { piece.char_list().all(characters.is_letter_or_digit) }
 
 // Splits `text` into words and single signs, and drops its whitespace.
 fn pieces(text: Str) -> List<Str> {
-  var found = List<Str>(), start = 0, previous = Char(' ')
-  for (at, c) in unicode.char_indices(text) {
+  claim every c in text.chars {
+    if needs_name(c) { result.has("{c}") and not is_word("{c}") }
+  }
+
+  var found = List<Str>(), start = 0, at = 0, previous = Char(' ')
+  for c in text.chars {
+    invariant 0 <= start <= at <= text.size and _rest == text[at..]
+    invariant if needs_name(previous) { text[start..at] == "{previous}" }
+    invariant every each in text.chars {
+      if needs_name(each) {
+        each == previous or found.has("{each}") or any later in _rest.chars { later == each }
+      }
+    }
+
     if not is_same_word(previous, c) {
       if not previous.is_space() { found.push(text[start..at]) }
       start = at
     }
 
     previous = c
+    at += c.utf8_size()
   }
 
   if not previous.is_space() { found.push(text[start..]) }
