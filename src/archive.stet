@@ -27,6 +27,14 @@ pub fn Archive.has_released(self, revision: Int) -> Bool {
 
 // These come newest first, since a reader is likeliest to have met those.
 pub fn Archive.older_examples(self) -> List<OlderExample> {
+  claim every code: Text {
+    if @once_valid.row(code) is some(example) { result.has(example) }
+  }
+
+  claim every example in result {
+    any code: Text { @once_valid.row(code) == example }
+  }
+
   @once_valid.all().values().sorted_by(example => (-example.edition, example.page[..]))
 }
 
@@ -34,6 +42,26 @@ pub fn Archive.older_examples(self) -> List<OlderExample> {
 pub fn Archive.publish(edit self, release: Release, tx: Tx) -> Int {
   claim @front_matter.row(result) is some(front) and identical(front, release.front)
   claim every slug, page in release.pages { @pages.row((result, slug)) == page }
+  claim every index, broken in release.broken { @broken.row((result, index)) == broken }
+
+  // The edition gets no other rows.
+  claim every slug: Text {
+    release.pages.has(slug) or @pages.row((result, slug)) == (old @pages).row((result, slug))
+  }
+
+  claim every index: Int {
+    0 <= index < release.broken.size
+      or @broken.row((result, index)) == (old @broken).row((result, index))
+  }
+
+  // Each valid example is remembered as it is in this edition, and no other is added or lost.
+  claim every code: Text {
+    if any _, page in release.pages { page.has_valid(code) } {
+      @remembers(code, release, result)
+    } else {
+      @once_valid.row(code) == (old @once_valid).row(code)
+    }
+  }
 
   number = @latest() + 1
   @editions.insert(number, Edition {
@@ -45,15 +73,47 @@ pub fn Archive.publish(edit self, release: Release, tx: Tx) -> Int {
   @front_matter.insert(number, release.front)
   for index, broken in release.broken { @broken.insert((number, index), broken) }
   for slug, page in release.pages {
-    @pages.insert((number, slug), page)
-    for SpokenExample { code, marked, spoken } in page.examples() {
-      if marked is :valid {
-        @once_valid.put(code, OlderExample { code, spoken, edition: number, page: slug })
+    invariant every code: Text {
+      if any done, each in release.pages { not _rest.has(done) and each.has_valid(code) } {
+        @remembers(code, release, number)
+      } else {
+        @once_valid.row(code) == (old @once_valid).row(code)
       }
     }
+
+    @pages.insert((number, slug), page)
+    @remember(page, number, slug)
   }
 
   number
+}
+
+pub spec fn Archive.remembers(self, code: Str, release: Release, number: Int) -> Bool {
+  @once_valid.row(code) is some(older)
+    and older.code == code
+    and older.edition == number
+    and release.pages.get(older.page) is some(page)
+    and page.shows(older)
+}
+
+fn Archive.remember(edit self, page: SpokenPage, number: Int, slug: Str) {
+  claim every code: Text {
+    if page.has_valid(code) {
+      @once_valid.row(code) is some(older)
+        and older.code == code
+        and older.edition == number
+        and older.page == slug
+        and page.shows(older)
+    } else {
+      @once_valid.row(code) == (old @once_valid).row(code)
+    }
+  }
+
+  for block in page.blocks {
+    if block is :example(SpokenExample { code, marked: :valid, spoken }) {
+      @once_valid.put(code, OlderExample { code, spoken, edition: number, page: slug })
+    }
+  }
 }
 
 // Whether every edition in `before` is still here, with nothing changed, removed or added to it.
@@ -65,4 +125,14 @@ pub fn Archive.keeps_editions_of(self, before: Archive) -> Bool {
     and front_matter.all_changes(before.front_matter, (number, _, _) => not released.has(number))
     and pages.all_changes(before.pages, ((number, _), _, _) => not released.has(number))
     and broken.all_changes(before.broken, ((number, _), _, _) => not released.has(number))
+}
+
+// Whether each older example in `before` is still here, and any that's new or changed is from a new
+// edition.
+pub fn Archive.keeps_older_examples_of(self, before: Archive) -> Bool {
+  @once_valid.all_changes(before.once_valid, (_, _, now) => {
+    now is some(example)
+      and @editions.has(example.edition)
+      and not before.editions.has(example.edition)
+  })
 }

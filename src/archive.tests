@@ -30,3 +30,18 @@ test "an edition can be followed by another, and can't be changed" {
     })
   })
 }
+
+fn keeps_older_examples(make_edit: fn(edit Archive)) -> Bool {
+  var before = Archive {}
+  publish_one(edit before)
+  var after = copy before
+  make_edit(edit after)
+  after.keeps_older_examples_of(before)
+}
+
+test "an older example changes only with a new edition, and is never forgotten" {
+  made_up = OlderExample { code: each("a", "b"), spoken: "", edition: each(1, 2), page: "intro" }
+  expect keeps_older_examples(archive => publish_one(edit archive))
+  expect not keeps_older_examples(archive => archive.once_valid.remove("a"))
+  expect not keeps_older_examples(archive => archive.once_valid.put(made_up.code, made_up))
+}

@@ -34,8 +34,15 @@ pub SpokenBlock is Json { tag = :member("type") }
 
 pub data SpokenPage is Json { title: Text, blocks: List<SpokenBlock> }
 
-pub fn SpokenPage.examples(self) -> List<SpokenExample> {
-  @blocks.filter_map(block => if block is :example(example) { example } else { none })
+pub spec fn SpokenPage.has_valid(self, code: Str) -> Bool {
+  any block in @blocks {
+    block is :example(example) and example.marked is :valid and example.code == code
+  }
+}
+
+// The page has this code as valid, and speaks it this way.
+pub spec fn SpokenPage.shows(self, older: OlderExample) -> Bool {
+  @blocks.has(:example(SpokenExample { code: older.code, marked: :valid, spoken: older.spoken }))
 }
 
 // The whole page as text to read aloud. A spoken form has no punctuation, so the full stop after

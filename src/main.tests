@@ -338,6 +338,27 @@ test "an edition lists what any earlier one called valid, and it can't parse" wi
   })
 }
 
+test "an example that two editions published is listed once, as it last appeared" with scenarios {
+  with_server(() => {
+    mia = appointed("mia", :maintainer)
+    draft_sums(mia)
+    expect release_now(mia).status() == 201
+
+    expect put_page(mia, "sums", []) == 200 and put_page(mia, "moved", [valid("a - b")]) == 200
+    expect name_symbol(mia, "-", "less") == 200 and release_now(mia).status() == 201
+
+    // Being published as invalid doesn't count as appearing.
+    expect put_rule(mia, "program", ["NAME"]) == 200 and name_symbol(mia, "-", "dash") == 200
+    expect put_page(mia, "moved", [invalid("a - b")]) == 200 and release_now(mia).status() == 201
+    expect put_page(mia, "moved", []) == 200 and release_now(mia).status() == 201
+
+    for number in [3, 4] {
+      expect no_longer_parse(number).json_at("examples")
+        == `[{"example":{"code":"a - b","spoken":"a less b","edition":2,"page":"moved"},"verdict":"no_parse"}]`
+    }
+  })
+}
+
 test "a long list of older examples comes in parts" with scenarios {
   with_server(() => {
     mia = appointed("mia", :maintainer)

@@ -33,6 +33,18 @@ pub fn State.language(self) -> Language {
 }
 
 pub fn State.draft(self) -> Draft {
+  claim result.revision == @revision
+  claim every name: Text { result.rules.get(name) == @grammar_rules.row(name) }
+  claim every symbol: Text { result.names.get(symbol) == @spoken_names.row(symbol) }
+  claim every slug: Text { result.pages.get(slug) == @pages.row(slug) }
+  claim every exception in result.exceptions {
+    any id: Text { @exceptions.row(id) == exception }
+  }
+
+  claim every id: Text {
+    if @exceptions.row(id) is some(exception) { result.exceptions.has(exception) }
+  }
+
   Draft {
     revision: @revision,
     rules: @grammar_rules.all().to_map(),
@@ -95,6 +107,12 @@ pub State is saved_state.Stored {
     kept =
       tx.keeps_rule("a released edition never changes", archive.keeps_editions_of(before.archive))
     proved require kept
+
+    remembered = tx.keeps_rule(
+      "only a new edition changes the older examples, and none is forgotten",
+      archive.keeps_older_examples_of(before.archive),
+    )
+    proved require remembered
 
     tx.guard_rule(
       "the grammar has at most 500 rules",
