@@ -12,6 +12,7 @@ import server/saved_state
 import ./accounts
 import ./draft_routes
 import ./edition_routes
+import ./reader_routes
 import ./review_routes
 import ./roles { Role }
 import ./state { database }
@@ -21,6 +22,7 @@ fn add_routes(edit router: http.Router<Text>) {
   draft_routes.add_routes(edit router)
   review_routes.add_routes(edit router)
   edition_routes.add_routes(edit router)
+  reader_routes.add_routes(edit router)
   router.health("/healthz", () => true)
 }
 

@@ -4,6 +4,7 @@ import tasks
 import server/access_test { Customer }
 import server/request_search
 import server/scenarios { Reply, TestClient, anonymous, as_user, day, wait }
+import server/two_worlds
 import ./manual { Block, Page, Prose }
 import ./samples { invalid, valid }
 
@@ -426,6 +427,37 @@ test "whatever fails, an edition is saved whole or not at all, and a retry doesn
 
     expect release_revision(retrying, revision).int_at("number") == 1
     expect anonymous().get("/editions").int_at("editions.size") == 1
+  })
+}
+
+type Secret = new_page | edited_page | deleted_page | rule | name | exception
+
+test "a reader can't tell that the draft has changed since its edition" with scenarios {
+  set_time_limit(5m)
+  secret = each(Secret.all)
+  two_worlds.run(with_server, worlds => {
+    (mia, bo) = (appointed("mia", :maintainer), sign_up("bo"))
+    draft_a_clash(mia)
+    clash = first_clash(mia)
+    expect excuse(mia, clash) == 204
+    revision = release_now(mia).int_at("revision")
+
+    page = json.encode(Page { title: "Plans", blocks: [valid("unreleased")] })
+    _ = worlds.secretly(owner: mia, outsiders: [bo, anonymous()], () => match secret {
+      :new_page => mia.put("/draft/pages/plans", page)
+      :edited_page => mia.put("/draft/pages/sums", page)
+      :deleted_page => mia.delete("/draft/pages/sums")
+      :rule => mia.put("/draft/rules/program", any_name)
+      :name => mia.put("/draft/names", `{"symbol":"-","spoken":"less"}`)
+      :exception => mia.delete("/draft/exceptions/{clash}")
+    })
+
+    expect release_revision(bo, revision).status() == 403
+    expect bo.post("/draft/try", `{"code":"a - b"}`).status() == 403
+    worlds.also_get(["/editions/1", "/editions/1/no-longer-parse"])
+    for slug in ["plans", "sums"] {
+      worlds.also_get(["/editions/1/pages/{slug}", "/editions/1/pages/{slug}/spoken"])
+    }
   })
 }
 

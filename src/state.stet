@@ -1,5 +1,7 @@
 // The stored data, and the rules that it follows. Rows are kept in memory, and each change is
 // synced to a log on disk before its response is sent.
+import error
+import server/http
 import server/saved_state { Tx }
 import server/store
 import ./archive { Archive }
@@ -27,6 +29,14 @@ pub type State {
 pub State is store.Tables
 
 pub const database = saved_state.Database<State>.new()
+
+// All that a reader's reply may be made from.
+pub fn read_archive<R: Copy + Owned>(
+  request: http.Request,
+  reply: fn(Archive) -> R fails error.Error,
+) -> R {
+  database.read(request, state => reply(state.archive))
+}
 
 pub fn State.language(self) -> Language {
   Language(@grammar_rules.all().to_map(), @spoken_names.all().to_map())

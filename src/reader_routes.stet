@@ -1,0 +1,82 @@
+// The routes by which anyone reads editions.
+import error
+import json { Json }
+import server/http { Anyone, Request, Response }
+import server/saved_state
+import server/verbs { Verbs }
+import ./edition { BrokenExample, SoundAlike, SpokenPage }
+import ./edition_routes { ListedEdition }
+import ./grammar { Alternatives }
+import ./manual { Heading, Slug }
+import ./review_routes { Cursor }
+import ./speech { SpokenNames }
+import ./state { read_archive }
+
+pub fn add_routes(edit router: http.Router<Text>) {
+  // They're given only the archive, so no reply can depend on the draft.
+  claim never uses saved_state.Store except [read_archive]
+
+  router.read("GET /editions", list_editions)
+  router.read("GET /editions/:number", show_edition)
+  router.read("GET /editions/:number/pages/:slug", show_page)
+  router.read("GET /editions/:number/pages/:slug/spoken", speak_page)
+  router.read("GET /editions/:number/no-longer-parse", list_broken)
+}
+
+data EditionList is Json { editions: List<ListedEdition>, next: Text? }
+
+fn list_editions(_: Anyone, request: Request, cursor: Cursor) -> EditionList {
+  read_archive(request, archive => {
+    page = archive.editions.all().reversed().page(cursor.from, 100, (number, edition) => {
+      ListedEdition { number, revision: edition.revision, released_at: edition.released_at }
+    })
+
+    EditionList { editions: page.items, next: page.next }
+  })
+}
+
+data ShownEdition is Json {
+  number: Int,
+  released_at: Moment,
+  grammar: Map<Text, Alternatives>,
+  spoken_names: SpokenNames,
+  pages: List<Heading>,
+  sound_alikes: List<SoundAlike>,
+}
+
+fn show_edition(_: Anyone, request: Request, number: Int) -> ShownEdition {
+  read_archive(request, archive => {
+    edition = error.found(archive.editions.get(number))
+    front = archive.front_matter.get(number) else panic("an edition has front matter")
+    ShownEdition {
+      number,
+      released_at: edition.released_at,
+      grammar: grammar.shown(front.rules),
+      spoken_names: front.names,
+      pages: front.contents,
+      sound_alikes: front.sound_alikes,
+    }
+  })
+}
+
+fn show_page(_: Anyone, request: Request, number: Int, slug: Slug) -> SpokenPage {
+  published_page(request, number, slug)
+}
+
+fn speak_page(_: Anyone, request: Request, number: Int, slug: Slug) -> Response {
+  http.text(200, published_page(request, number, slug).script())
+}
+
+fn published_page(request: Request, number: Int, slug: Slug) -> SpokenPage {
+  error.found(read_archive(request, archive => archive.pages.get((number, slug))))
+}
+
+data BrokenList is Json { examples: List<BrokenExample>, next: Text? }
+
+fn list_broken(_: Anyone, request: Request, number: Int, cursor: Cursor) -> BrokenList {
+  read_archive(request, archive => {
+    if not archive.editions.has(number) { fail error.not_found() }
+    page = archive.broken.all().under(number).page(cursor.from, 100, (_, broken) => broken)
+    BrokenList { examples: page.items, next: page.next }
+  })
+}
