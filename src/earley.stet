@@ -236,7 +236,8 @@ fn Item.advanced(self, way: Way, end: Int) -> Item {
   Item { slot: @slot + 1, origin: @origin, end: proof_only(end), first: way }
 }
 
-fn Chart.complete(edit self, edit column: Column, parent: Int, rule: Int, child: Int) {
+// A very ambiguous example spends most of its time here.
+inline fn Chart.complete(edit self, edit column: Column, parent: Int, rule: Int, child: Int) {
   proved require @is_sound(column)
   proved require 0 <= parent < @items.size and column.first_item <= child < @items.size
   proved require @input.fits(@items[parent], rule, @items[child])

@@ -15,7 +15,7 @@ fn is_number(text: Str) -> Bool {
 }
 
 fn is_invisible(text: Str) -> Bool {
-  not text.is_empty() and text.char_list().all(unicode.is_default_ignorable)
+  not text.is_ascii() and text.char_list().all(unicode.is_default_ignorable)
 }
 
 // An empty name makes its symbol silent. No other can, so naming `-` "-" is refused.
@@ -110,6 +110,7 @@ fn spoken_words(text: Str) -> Text {
 
 // Invisible characters and styles of letter can't be heard, so they mustn't hide a clash.
 fn plain_letters(text: Str) -> Text {
+  if text.is_ascii() { return text }
   var visible = ""
   for c in text.chars {
     if not unicode.is_default_ignorable(c) { visible.push_char(c) }
