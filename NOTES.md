@@ -14,6 +14,8 @@ SPEC.md is silent on these. Each has the answer that the service gives today.
   has become ambiguous still parses, so it isn't listed.
 - **Who is a contributor?** Anyone may sign up, but only those whom a maintainer appoints may see or
   edit the draft. Editions are public.
+- **May readers know how many edits an edition took?** Yes. The list of editions has each one's
+  revision, which counts the changes to the draft until then, even those that were undone.
 
 ## Rules that must always hold
 1. Every example published as valid has exactly one parse under that edition's grammar, and every
@@ -25,6 +27,7 @@ SPEC.md is silent on these. Each has the answer that the service gives today.
 5. Only contributors edit the draft. Only maintainers record exceptions and release editions.
 6. Every published example has a spoken version, and no symbol is left out of it unless a
    contributor made that symbol silent.
+7. Only contributors see the draft. No edit changes what anyone else is sent, until a release.
 
 ## Other rules
 - An example that's ambiguous holds a release, however it's marked.
@@ -38,6 +41,8 @@ SPEC.md is silent on these. Each has the answer that the service gives today.
 - An exception carries over to later editions, even if its maintainer leaves. It stops covering a
   clash once another example joins it, or an example's code, structure or spoken form changes.
 - An edition shows each allowed clash with its maintainer's reason, but not their name.
+- An invisible letter or mark inside a visible token isn't spoken. A spoken name that's made only of
+  those is refused. If one is already stored, it makes its symbol silent.
 - Pages are in the order of their slugs. Prose is read as written, and isn't checked.
 - If two contributors save the same rule, name or page, the later one replaces the earlier.
 - Saving something unchanged doesn't make a new revision, and a revision is released at most once.

@@ -47,8 +47,8 @@ is a row of these, with spaces between. An empty one matches where there's nothi
 Whitespace only separates tokens, and the longest run of signs that the grammar has is one token.
 
 A token is spoken by its spoken name. One that has none is spoken piece by piece, so `maxSize2` is
-"max size 2", and each sign in it needs a name, including `_` and `"`. An empty name makes a symbol
-silent.
+"max size 2", and each sign in it needs a name, including `_` and `"`. So does a token that's all
+invisible characters. An empty name makes a symbol silent.
 
 ## Routes
 Bodies are JSON. A list with a `next` goes on at `?from=NEXT`. A role includes those before it.
@@ -82,23 +82,44 @@ Maintainers:
   can demote a maintainer.
 
 ## What's proved, and what's only tested
-Proved, for every draft:
-- In a release, the parser finds one parse for each valid example and none for each invalid one.
-  Each example has the spoken form that the draft's names give it, with no sign reported unnamed.
-- If two of a release's examples have one spoken form and different structures, then one exception
-  has them both, with those very structures and that spoken form.
-- A release has the draft's own grammar, spoken names and pages, and those are what's stored.
-- Of the older examples that it's given, a release lists each that the parser finds no parse for,
-  and none that it finds a parse for.
-- No route changes an edition once it's released.
+The numbers are those of the rules in NOTES.md. The proofs are about calls that return, and take the
+store's word for what it saves.
 
-Checked at every change to the data: the role of whoever edits the draft, records an exception or
-releases, that a new edition is of the draft's current revision, and the draft's size.
+Proved, for every grammar and draft:
+- (1) In a release, each valid example's tokens have exactly one parse under its grammar, and each
+  invalid one's have none. src/parses.stet defines a parse without the parser. Splitting code into
+  tokens is only tested.
+- (2) If two of a release's examples have one spoken form and different structures, then one
+  exception has them both, with those very structures and that spoken form. Two structures are equal
+  just when their trees are, unless SHA-256 has a collision.
+- (3) A release has the draft's own grammar, spoken names and pages, and publishing stores those. No
+  route changes an edition once it's released.
+- (4) Publishing remembers each valid example as that edition has it, and no other. No route forgets
+  one. Of the older examples that it's given, a release lists each that has no parse, and any other
+  only as `too_complex`. Publishing stores that list.
+- (6) Each token of a released example is spoken by its name, or else it's visible and each sign in
+  it is spoken by its name. That's to say that the name's words are somewhere in the spoken form.
+  Their order, the letters and digits, and making words of a name are only tested.
+- A draft isn't held if its rules are all defined, the parser finds its examples as marked, speech
+  reports nothing unnamed, and each clash has an exception. That an example is only called
+  `ambiguous` or `too_complex`, or a symbol unnamed, with good cause is only tested.
+
+Checked by the compiler: (7) the routes that show editions can read only the archive of editions.
+
+Checked at run time:
+- (3, 5) At every change to the data: the role of whoever edits the draft, records an exception or
+  releases, that a new edition is of the draft's current revision, and the draft's size.
+- (2) That nothing in a tree has a character that its fingerprint uses as a separator.
 
 Only tested:
-- That the parser's count of parses is right. It's compared with a plain, separate count on 2,000
-  random grammars, for every input of up to five tokens, and each reading is checked to be a parse.
-- Splitting code into tokens, speaking it, and telling structures apart, which is by SHA-256.
-- That a good draft is released, gathering the draft and the older examples from the store, and what
-  reports and other replies say.
+- That an `ambiguous` example has two different parses, and that a small one is never
+  `too_complex`. The parser is compared with a plain, separate count on 2,000 small grammars, for
+  every input of up to five tokens, and on 1,000 larger ones, for code that's drawn from them.
+- That the route which releases passes on the stored draft and all the older examples, and that
+  each edit makes a new revision. Runs of edits, releases and power cuts are compared with a model.
+- (6) That generated programs are spoken word for word, and that each Unicode character is heard or
+  needs a name.
+- (7) That every route refuses the roles that it isn't for, and that nothing an outsider is sent
+  changes with any kind of edit to the draft.
+- What reports and other replies say, including an edition's contents and its allowed clashes.
 - Releases that race with edits or each other, or meet a crash or a bad disk, and the largest draft.
