@@ -26,7 +26,6 @@ pub fn find(samples: [Sample]) -> List<Clash> {
   groups = samples.group_by(sample => sample.spoken)
   var found = List<Clash>()
   for spoken, alike in groups {
-    invariant every clash in found { is_clash_of(samples, clash) }
     invariant every key, group in groups {
       _rest.has(key) or is_uniform(group) or found.has(Clash { spoken: key, samples: group })
     }

@@ -183,7 +183,6 @@ fn Parser.predict(self, edit chart: Chart, column: Column, rule: Int, next: Term
 
   origin = column.position
   for at, slot in @layout.rules[rule].starts {
-    invariant chart.is_sound(column) and grows(old chart.items, chart.items)
     invariant every done in @layout.rules[rule].starts[..at] {
       chart.input.reaches(chart.items, done, origin, origin)
     }
@@ -225,7 +224,6 @@ fn Chart.finish(edit self, edit column: Column, id: Int, rule: Int) {
   parents = @waiting.get((origin, rule)) else panic("a rule is only tried for an item")
   spec waiting = parents
   for at, parent in copy parents {
-    invariant @is_sound(column) and grows(old @items, @items)
     invariant every done in waiting[..at] { @input.have_met(@items, done, id) }
 
     @complete(edit column, parent, rule, id)

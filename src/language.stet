@@ -132,6 +132,5 @@ pub proof fn structure_tells_trees_apart(language: Language, a: Reading, b: Read
 
   claim if language.is_same_tree(a, b) { is_same }
 
-  prove language.is_same_tree(a, b) == (language.shape_of(a) == language.shape_of(b))
   shape.fingerprint_loses_nothing(language.shape_of(a), language.shape_of(b))
 }

@@ -30,6 +30,8 @@ pub fn Layout.new(rules: Grammar) -> Layout {
   layout.prefixes = proof_only([[], [:rule(start_rule)]])
   for name, rule in rules {
     invariant identical(layout.source, rules) and layout.invents_nothing()
+
+    // No alternative of a rule that's done is missing.
     invariant every done, each in rules {
       _rest.has(done) or every alternative in each.alternatives {
         layout.has_alternative(done, alternative.symbols)
@@ -37,7 +39,6 @@ pub fn Layout.new(rules: Grammar) -> Layout {
     }
 
     for at, alternative in rule.alternatives {
-      invariant identical(layout.source, rules) and layout.invents_nothing()
       invariant every i in 0..at { layout.has_alternative(name, rule.alternatives[i].symbols) }
 
       layout.add_alternative(name, alternative.symbols)

@@ -1,5 +1,5 @@
 // What a parse is, in terms of the grammar alone. The parser's claims are stated in these terms.
-import ./grammar { Grammar, Symbol, Terminal, is_alternative, start_rule }
+import ./grammar { Grammar, Symbol, is_alternative, start_rule }
 import ./tokens { Token }
 
 // A parse tree, written out from left to right. It's flat, since a tree can be very deep.
@@ -56,36 +56,7 @@ pub spec fn matches(
   }
 }
 
-pub proof fn add_token(
-  rules: Grammar,
-  tokens: [Token],
-  symbols: [Symbol],
-  from: Int,
-  to: Int,
-  reading: [Part],
-  terminal: Terminal,
-) {
-  require matches(rules, tokens, symbols, from, to, reading)
-  require to < tokens.size and tokens[to].terminal == some(terminal)
-  claim matches(
-    rules,
-    tokens,
-    symbols + [:terminal(terminal)],
-    from,
-    to + 1,
-    reading + [:token(tokens[to])],
-  )
-
-  unfold matches(
-    rules,
-    tokens,
-    symbols + [:terminal(terminal)],
-    from,
-    to + 1,
-    reading + [:token(tokens[to])],
-  )
-}
-
+// A match of some symbols, and then of a rule's alternative, is a match of them and the rule.
 pub proof fn add_rule(
   rules: Grammar,
   tokens: [Token],
@@ -104,8 +75,4 @@ pub proof fn add_rule(
 
   spec whole = reading + [:begin(name)] + inner + [:end(name)]
   claim matches(rules, tokens, symbols + [:rule(name)], from, to, whole)
-
-  prove whole[..reading.size] == reading and whole[reading.size] == :begin(name)
-  prove whole[reading.size + 1..whole.size - 1] == inner
-  unfold matches(rules, tokens, symbols + [:rule(name)], from, to, whole)
 }

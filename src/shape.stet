@@ -29,9 +29,7 @@ fn outline(shape: [Node]) -> Text {
   claim result == lines_of(shape)
 
   var lines = ""
-  for at, node in shape {
-    invariant lines == lines_of(shape[..at])
-
+  for node in shape {
     match node {
       :begin(rule) => lines.add("({rule}\n")
       :token(kind, spoken) => lines.add("{kind} {spoken}\n")
@@ -66,33 +64,14 @@ spec fn word_of(kind: Kind) -> [u8] {
   }
 }
 
+// The first lines are equal, so the first nodes are, and the same goes for the rest.
 proof fn outline_loses_nothing(a: [Node], b: [Node]) {
   decreases a.size
   claim if lines_of(a) == lines_of(b) { a == b }
 
-  if not a.is_empty() {
-    prove lines_of(a) == line_of(a[0]) + ['\n'] + lines_of(a[1..])
-  }
-
-  if not b.is_empty() {
-    prove lines_of(b) == line_of(b[0]) + ['\n'] + lines_of(b[1..])
-  }
-
   if a.is_empty() or b.is_empty() or lines_of(a) != lines_of(b) { return }
   cut_alike('\n', line_of(a[0]), lines_of(a[1..]), line_of(b[0]), lines_of(b[1..]))
-  line_loses_nothing(a[0], b[0])
   outline_loses_nothing(a[1..], b[1..])
-}
-
-proof fn line_loses_nothing(a: Node, b: Node) {
-  require line_of(a) == line_of(b)
-  claim a == b
-
-  prove line_of(a)[0] == line_of(b)[0]
-
-  if a is :token(kind_a, spoken_a) and b is :token(kind_b, spoken_b) {
-    cut_alike(' ', word_of(kind_a), spoken_a, word_of(kind_b), spoken_b)
-  }
 }
 
 // A text can be cut at its first separator in only one way.
@@ -100,8 +79,4 @@ proof fn cut_alike(separator: u8, a: [u8], after_a: [u8], b: [u8], after_b: [u8]
   require not a.has(separator), not b.has(separator)
   require a + [separator] + after_a == b + [separator] + after_b
   claim a == b and after_a == after_b
-
-  prove (a + [separator] + after_a)[a.size] == separator
-  prove (b + [separator] + after_b)[b.size] == separator
-  prove a.size == b.size
 }

@@ -56,7 +56,6 @@ pub fn Speech.say_token(edit self, names: SpokenNames, token: Str) {
   if is_invisible(token) { return @say_unnamed(token) }
   parts = pieces(token)
   for at, piece in parts {
-    invariant (old @spoken).is_prefix_of(@spoken)
     invariant if @unnamed.is_empty() {
       (old @unnamed).is_empty()
         and every done in parts[..at] { is_word(done) or has_name(@spoken, names, done) }

@@ -87,7 +87,6 @@ proof fn finds_parses(chart: Chart, column: Column) {
     }
   }
 
-  prove input.is_closed(chart.items) and input.layout.is_in_place(start_slot)
   prove every reading: Reading {
     if parses.is_parse(input.layout.source, input.tokens, reading) {
       has_item(chart.items, accept_slot, 0, input.tokens.size)
@@ -120,7 +119,6 @@ proof fn finds_match(
       child_slot = input.layout.end_of(rule, cut.alternative)
       finds_match(input, items, slot - 1, origin, cut.middle, cut.before)
       parent = find_item(items, slot - 1, origin, cut.middle)
-      prove input.has_predicted(items, rule, items[parent].end)
       finds_match(input, items, child_slot, cut.middle, end, cut.inner)
       prove input.have_met(items, parent, find_item(items, child_slot, cut.middle, end))
     }

@@ -42,19 +42,16 @@ proof fn has_one_match(input: Input, items: [Item], id: Int, reading: [Part]) {
   prove input.is_justified(items, id)
   take_apart(input, slot, origin, end, reading)
   if item.first is :scanned(previous, _) {
-    prove input.layout.is_in_place(slot - 1)
     has_one_match(input, items, previous, reading[..reading.size - 1])
   }
 
   if item.first is :completed(previous, rule, child) {
-    prove input.layout.is_in_place(slot - 1)
     prove every cut: Cut {
       if input.is_cut(slot, origin, end, reading, rule, cut) { reading == input.reading(items, id) }
     } by {
       child_slot = input.layout.end_of(rule, cut.alternative)
       finds_match(input, items, slot - 1, origin, cut.middle, cut.before)
       parent = find_item(items, slot - 1, origin, cut.middle)
-      prove input.has_predicted(items, rule, items[parent].end)
       finds_match(input, items, child_slot, cut.middle, end, cut.inner)
       matched = find_item(items, child_slot, cut.middle, end)
       prove input.have_met(items, parent, matched)

@@ -127,28 +127,12 @@ proof fn reading_matches(input: Input, items: [Item], id: Int) {
 
   item = items[id]
   (rules, prefixes) = (input.layout.source, input.layout.prefixes)
-  prove input.is_justified(items, id)
-  if item.first is :scanned(previous, position) {
-    reading_matches(input, items, previous)
-    prove input.layout.is_in_place(items[previous].slot)
-    if input.next(position) is some(terminal) {
-      parses.add_token(
-        rules,
-        input.tokens,
-        prefixes[item.slot - 1],
-        item.origin,
-        position,
-        input.reading(items, previous),
-        terminal,
-      )
-    }
-  }
+  if item.first is :scanned(previous, _) { reading_matches(input, items, previous) }
 
   if item.first is :completed(previous, rule, child) {
     reading_matches(input, items, previous)
     reading_matches(input, items, child)
     prove input.layout.is_in_place(items[previous].slot)
-    prove input.layout.is_in_place(items[child].slot)
     parses.add_rule(
       rules,
       input.tokens,
