@@ -292,6 +292,24 @@ test "a clash holds a release until it has an exception, and readers are told of
   })
 }
 
+test "withdrawing a clash's exception holds the release, even if the clash was once larger"
+    with scenarios {
+  with_server(() => {
+    mia = appointed("mia", :maintainer)
+    draft_a_clash(mia)
+    clash = first_clash(mia)
+    if each(true, false) { expect excuse(mia, clash) == 204 }
+
+    expect put_page(mia, "third", [valid("(a - b) - c")]) == 200
+    expect excuse(mia, first_clash(mia)) == 204
+    expect mia.delete("/draft/pages/third").status() == 204
+    expect first_clash(mia) == clash and is_releasable(mia)
+
+    expect mia.delete("/draft/exceptions/{clash}").status() == 204
+    expect release_now(mia).text_at("error") == "held"
+  })
+}
+
 fn draft_sums(by: TestClient) {
   expect put_rule(by, "program", ["program '-' NAME", "NAME"]) == 200
   expect name_symbol(by, "-", "minus") == 200
