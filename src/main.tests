@@ -7,6 +7,7 @@ import server/scenarios { Reply, TestClient, anonymous, as_user, day, wait }
 import server/two_worlds
 import ./edition { BrokenExample, OlderExample }
 import ./manual { Block, Page, Prose }
+import ./report { Report, ShownClash }
 import ./samples { invalid, valid }
 
 fn with_server(scenario: fn()) {
@@ -307,6 +308,72 @@ test "withdrawing a clash's exception holds the release, even if the clash was o
 
     expect mia.delete("/draft/exceptions/{clash}").status() == 204
     expect release_now(mia).text_at("error") == "held"
+  })
+}
+
+// With silent brackets, a letter sounds the same inside any number of them.
+type Letter = x | y
+type Depth = Int where 0 <= it <= 3
+type Ground = harmless | intended
+type Decision = toggle_example(Depth) | allow(Ground) | withdraw
+type Decisions = List<(Letter, Decision)> where 12 <= it.size <= 24
+
+// What a maintainer last allowed for a letter, unless they've withdrawn it since.
+data Allowed { depths: Set<Int>, ground: Ground }
+
+type PlainClash { depths: Set<Int> = Set.of([0, 1, 2]), allowed: Allowed? = none }
+
+fn PlainClash.reason(self) -> Text? {
+  allowed = try @allowed
+  if allowed.depths.has_all(@depths) { allowed.ground.name } else { none }
+}
+
+fn PlainClash.put_examples(self, by: TestClient, letter: Letter) {
+  blocks = @depths.map(depth => valid("{"(".repeat(depth)}{letter}{")".repeat(depth)}"))
+  expect put_page(by, letter.name, blocks) == 200
+}
+
+fn shown_clash(by: TestClient, letter: Letter) -> ShownClash? {
+  shown = json.decode<Report>(by.get("/draft/report").body)
+  shown.clashes.first_where(clash => clash.spoken == letter.name)
+}
+
+test "a clash is allowed just as a maintainer last decided" (decisions: Decisions) with scenarios {
+  set_time_limit(5m)
+  with_server(() => {
+    olga = owner()
+    draft_a_clash(olga)
+    var models = Letter.all.map(_ => PlainClash {})
+    for letter in Letter.all { models[Int(letter)].put_examples(olga, letter) }
+    for (letter, decision) in decisions {
+      edit model = models[Int(letter)]
+      match decision {
+        :toggle_example(depth) => {
+          if not model.depths.swap_remove(depth) { model.depths.add(depth) }
+          model.put_examples(olga, letter)
+        }
+        :allow(ground) => {
+          clash = shown_clash(olga, letter) else continue
+          sent = json.object().put("reason", ground.name).finish()
+          expect olga.put("/draft/exceptions/{clash.id}", sent).status() == 204
+          model.allowed = Allowed { depths: model.depths, ground }
+        }
+        :withdraw => {
+          clash = shown_clash(olga, letter) else continue
+          status = olga.delete("/draft/exceptions/{clash.id}").status()
+          expect status == if model.reason() is none { 404 } else { 204 }
+          if status == 204 { model.allowed = none }
+        }
+      }
+
+      for each in Letter.all {
+        expected = models[Int(each)]
+        match shown_clash(olga, each) {
+          some(clash) => expect clash.exception == expected.reason()
+          none => expect expected.depths.size < 2
+        }
+      }
+    }
   })
 }
 
