@@ -40,6 +40,9 @@ SPEC.md is silent on these. Each has the answer that the service gives today.
   explaining examples after about 1 MB, but still lists them all.
 - An exception carries over to later editions, even if its maintainer leaves. It stops covering a
   clash once another example joins it, or an example's code, structure or spoken form changes.
+  It still covers a clash that has only lost examples.
+- A new exception replaces any other for the same spoken form, and withdrawing one leaves that
+  spoken form with none.
 - An edition shows each allowed clash with its maintainer's reason, but not their name.
 - An invisible letter or mark inside a visible token isn't spoken. A spoken name that's made only of
   those is refused. If one is already stored, it makes its symbol silent.

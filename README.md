@@ -75,7 +75,7 @@ Contributors:
 
 Maintainers:
 - `PUT /draft/exceptions/ID` takes a `reason`, and allows the clash that has that id in the report.
-  `DELETE` withdraws it.
+  `DELETE` withdraws it, by its id in the report or in the list of exceptions.
 - `POST /editions` takes the `revision` that was reviewed. It's refused with 409 and `held`,
   `draft_changed` or `already_released`.
 - `PUT /members/NAME/role` takes a `role` of `reader`, `contributor` or `maintainer`. Only the owner
@@ -117,6 +117,7 @@ Only tested:
   every input of up to five tokens, and on 1,000 larger ones, for code that's drawn from them.
 - That the route which releases passes on the stored draft and all the older examples, and that
   each edit makes a new revision. Runs of edits, releases and power cuts are compared with a model.
+- (2) That a clash is allowed just as a maintainer last decided, and with their reason.
 - (6) That generated programs are spoken word for word, and that each Unicode character is heard or
   needs a name.
 - (7) That every route refuses the roles that it isn't for, and that nothing an outsider is sent

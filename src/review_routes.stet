@@ -3,13 +3,13 @@ import error
 import json { Json }
 import server/http { Request, Response }
 import server/verbs { Verbs }
-import ./clashes { Exception, Reason }
+import ./clashes { Clash, Exception, Reason }
 import ./explanation { Explanation }
 import ./language { Code }
 import ./report { Report }
 import ./review { Review }
 import ./roles { Contributor, Maintainer }
-import ./state { database }
+import ./state { State, database }
 
 // For a route that parses examples, with room for the largest draft.
 pub const parsing = http.Options { cpu: 60s, time_limit: 120s, memory: 1 << 30 }
@@ -19,10 +19,10 @@ pub fn add_routes(edit router: http.Router<Text>) {
     group.read("POST /draft/try", try_example)
     group.read("GET /draft/report", show_report)
     group.write("PUT /draft/exceptions/:id", record_exception)
+    group.write("DELETE /draft/exceptions/:id", withdraw_exception)
   })
 
   router.read("GET /draft/exceptions", list_exceptions)
-  router.write("DELETE /draft/exceptions/:id", withdraw_exception)
 }
 
 data Trial is Json { code: Code }
@@ -35,15 +35,16 @@ fn show_report(_: Contributor, request: Request) -> Report {
   database.read(request, state => Report(Review(state.draft())))
 }
 
+fn reported_clash(state: State, id: Str) -> Clash {
+  error.found(Review(state.draft()).clashes().first_where(each => each.id() == id))
+}
+
 data SentException is Json { reason: Reason }
 
 // The draft may change between the read and the write. That's safe, since an exception holds the
 // examples that it's for, and covers no others.
 fn record_exception(by: Maintainer, request: Request, id: Str, sent: SentException) -> Response {
-  clash = database.read(request, state => {
-    error.found(Review(state.draft()).clashes().first_where(each => each.id() == id))
-  })
-
+  clash = database.read(request, state => reported_clash(state, id))
   database.write(request, by, (state, tx) => {
     exception = Exception {
       clash,
@@ -52,15 +53,19 @@ fn record_exception(by: Maintainer, request: Request, id: Str, sent: SentExcepti
       recorded_at: tx.now,
     }
 
-    state.exceptions.put(id, exception)
+    state.record_exception(exception)
     http.empty(204)
   })
 }
 
+// `id` is from the list of exceptions or from the report. Those differ once a clash loses an
+// example.
 fn withdraw_exception(by: Maintainer, request: Request, id: Str) -> Response {
+  clash =
+    database.read(request, state => state.exceptions.get(id)?.clash else reported_clash(state, id))
   database.write(request, by, (state, _) => {
-    if not state.exceptions.has(id) { fail error.not_found() }
-    state.exceptions.remove(id)
+    if not state.allows(clash) { fail error.not_found() }
+    state.withdraw_exceptions(clash.spoken)
     http.empty(204)
   })
 }

@@ -1,11 +1,12 @@
 // The stored data, and the rules that it follows. Rows are kept in memory, and each change is
 // synced to a log on disk before its response is sent.
 import error
+import sha256
 import server/http
 import server/saved_state { Tx }
 import server/store
 import ./archive { Archive }
-import ./clashes { Exception }
+import ./clashes { Clash, Exception }
 import ./draft { Draft }
 import ./grammar { Rule }
 import ./language { Language }
@@ -18,7 +19,9 @@ pub type State {
   pub grammar_rules: store.Table<Text, Rule> = store.Table(),
   pub spoken_names: store.Table<Text, SpokenName> = store.Table(),  // by symbol
   pub pages: store.Table<Text, Page> = store.Table(),               // by slug
-  pub exceptions: store.Table<Text, Exception> = store.Table(),     // by their clash's id
+  // by their clash's id
+  pub readonly exceptions: store.Table<Text, Exception, store.InMemory, ExceptionIndexes> =
+    store.Table(),
   pub archive: Archive = Archive(),
 
   // Totals over the pages, which bound the work of checking the draft.
@@ -27,6 +30,15 @@ pub type State {
 }
 
 pub State is store.Tables
+
+// A spoken form can be too long for a key, so this has its hash.
+pub data ExceptionIndexes { spoken: store.Index<[u8; 32]> }
+
+pub ExceptionIndexes is store.Indexes<Text, Exception> {
+  fn add_keys(edit self, _id: Text, exception: Exception) {
+    @spoken.add(sha256.sha256(exception.clash.spoken))
+  }
+}
 
 pub const database = saved_state.Database<State>.new()
 
@@ -62,6 +74,25 @@ pub fn State.draft(self) -> Draft {
     pages: @pages.all().to_map(),
     exceptions: @exceptions.all().values(),
   }
+}
+
+// It replaces any other for its spoken form, which could go on covering some of the same examples.
+pub fn State.record_exception(edit self, take exception: Exception) {
+  @withdraw_exceptions(exception.clash.spoken)
+  @exceptions.put(exception.clash.id(), exception)
+}
+
+pub fn State.withdraw_exceptions(edit self, spoken: Str) {
+  for id in @exception_ids(spoken) { @exceptions.remove(id) }
+}
+
+pub fn State.allows(self, clash: Clash) -> Bool {
+  @exception_ids(clash.spoken).any(id => @exceptions.get(id) is some(found) and found.covers(clash))
+}
+
+// Data that an older server saved may have several.
+fn State.exception_ids(self, spoken: Str) -> List<Text> {
+  @exceptions.all_with_key(it => it.spoken, sha256.sha256(spoken)).keys()
 }
 
 fn State.has_draft_of(self, before: State) -> Bool {

@@ -76,6 +76,15 @@ test "only maintainers record exceptions, and at most 5,000" {
   expect not is_allowed(:maintainer, state => add_exceptions(edit state, 5_001))
 }
 
+test "several exceptions for one spoken form, as in older data, are withdrawn together" {
+  var state = State {}
+  add_exceptions(edit state, 3)
+  state.withdraw_exceptions("b")
+  expect state.exceptions.size() == 3
+  state.withdraw_exceptions("a")
+  expect state.exceptions.size() == 0
+}
+
 fn publish(edit state: State, revision: Int) {
   reviewed = Draft { ..draft_of(["program = NAME"], [], []), revision }
   prepared = release.prepare(Review(reviewed), []) else panic("held")
