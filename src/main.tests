@@ -311,6 +311,18 @@ test "withdrawing a clash's exception holds the release, even if the clash was o
   })
 }
 
+test "recording an exception again doesn't let one draft be released twice" with scenarios {
+  with_server(() => {
+    mia = appointed("mia", :maintainer)
+    draft_a_clash(mia)
+    expect excuse(mia, first_clash(mia)) == 204 and release_now(mia).status() == 201
+
+    wait(1m)
+    expect excuse(mia, first_clash(mia)) == 204
+    expect release_now(mia).text_at("error") == "already_released"
+  })
+}
+
 // With silent brackets, a letter sounds the same inside any number of them.
 type Letter = x | y
 type Depth = Int where 0 <= it <= 3
