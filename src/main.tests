@@ -323,6 +323,29 @@ test "recording an exception again doesn't let one draft be released twice" with
   })
 }
 
+test "no kind of save makes a new revision when it's repeated, by anyone" with scenarios {
+  with_server(() => {
+    mia = appointed("mia", :maintainer)
+    draft_a_clash(mia)
+    saves: List<(Text, Text)> = [
+      ("/draft/rules/spare", any_name),
+      ("/draft/names", `{"symbol":"+","spoken":"plus"}`),
+      ("/draft/pages/spare", `{"title":"Spare","blocks":[]}`),
+      ("/draft/exceptions/{first_clash(mia)}", `{"reason":"It's harmless."}`),
+      ("/draft/exceptions/{first_clash(mia)}", `{"reason":"It's intended."}`),
+    ]
+
+    for (path, body) in saves {
+      next = revision_now(mia) + 1
+      for saver in [mia, mia, owner()] {
+        wait(1m)
+        expect saver.put(path, body).status() < 300
+        expect revision_now(mia) == next
+      }
+    }
+  })
+}
+
 // With silent brackets, a letter sounds the same inside any number of them.
 type Letter = x | y
 type Depth = Int where 0 <= it <= 3
