@@ -78,8 +78,13 @@ pub fn State.draft(self) -> Draft {
 
 // It replaces any other for its spoken form, which could go on covering some of the same examples.
 pub fn State.record_exception(edit self, take exception: Exception) {
+  id = exception.clash.id()
+  is_repeat = @exception_ids(exception.clash.spoken) == [id]
+    and @exceptions.get(id)?.reason == exception.reason
+  if is_repeat { return }
+
   @withdraw_exceptions(exception.clash.spoken)
-  @exceptions.put(exception.clash.id(), exception)
+  @exceptions.put(id, exception)
 }
 
 pub fn State.withdraw_exceptions(edit self, spoken: Str) {
