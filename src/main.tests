@@ -60,6 +60,13 @@ test "only the owner can demote a maintainer" with scenarios {
   })
 }
 
+test "the owner can't appoint another owner" with scenarios {
+  with_server(() => {
+    _ = sign_up("ann")
+    expect appoint(owner(), "ann", :owner) == 403
+  })
+}
+
 test "a rule is saved if its name and its notation are right" with scenarios {
   with_server(() => {
     ann = appointed("ann", :contributor)
