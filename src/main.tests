@@ -67,6 +67,15 @@ test "the owner can't appoint another owner" with scenarios {
   })
 }
 
+test "whatever role anyone tries to grant, the owner can take it away" with scenarios {
+  with_server(() => {
+    (olga, mia, ann) = (owner(), appointed("mia", :maintainer), sign_up("ann"))
+    _ = appoint(each(olga, mia, ann), "ann", each(Role.all))
+    expect appoint(olga, "ann", :reader) == 204
+    expect ann.get("/draft").status() == 403
+  })
+}
+
 test "a rule is saved if its name and its notation are right" with scenarios {
   with_server(() => {
     ann = appointed("ann", :contributor)
