@@ -45,6 +45,8 @@ data Appointment is Json { role: Role }
 
 // The library lets a maintainer appoint only people of a lower role, and up to their own.
 fn set_role(caller: Maintainer, request: Request, name: Str, sent: Appointment) -> Response {
+  if sent.role is :owner { fail error.forbidden() }  // Nobody could demote them.
+
   database.write(request, caller, (_, tx) => {
     member = error.found(tx.members.by_name(name))
     members.set_role(edit tx, member.id, sent.role.rank, members.as_staff(caller), database)

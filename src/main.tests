@@ -726,7 +726,8 @@ fn set_up_customer(name: Str) -> Customer {
   contributor = appointed("{name}-contributor", :contributor)
   reader = sign_up("{name}-reader")
   expect appoint(maintainer, "{name}-reader", :reader) == 204
-  _ = appointed("{name}-owner", :owner)
+  // The access test notes that this role was never granted, which is as it should be.
+  expect appoint(owner(), "{name}-reader", :owner) == 403
   expect name_symbol(contributor, "x", "ex") == 200
   expect contributor.delete("/draft/names?symbol=x").status() == 204
   expect put_rule(contributor, "spare", ["NAME"]) == 200
