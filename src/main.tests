@@ -726,6 +726,7 @@ fn set_up_customer(name: Str) -> Customer {
   contributor = appointed("{name}-contributor", :contributor)
   reader = sign_up("{name}-reader")
   expect appoint(maintainer, "{name}-reader", :reader) == 204
+
   // The access test notes that this role was never granted, which is as it should be.
   expect appoint(owner(), "{name}-reader", :owner) == 403
   expect name_symbol(contributor, "x", "ex") == 200

@@ -27,6 +27,13 @@ test "a sign with no spoken name holds a release, even in an invalid example" {
 
 test "an invisible name holds a release" { expect not is_releasable(sums, valid("a + \u{3164}")) }
 
+// This is how some systems write ≠.
+test "a sign that's struck through isn't released as the plain sign" {
+  names: [(Str, Str)] = [("=", "equals"), (`"`, "quote")]
+  draft = draft_of(["program = STRING"], names, [valid("\"a =\u{338} b\"")])
+  expect not Review(draft).is_releasable()
+}
+
 test "a rule that's used and never defined holds a release" {
   expect not is_releasable(["program = NAME | nmber"], invalid("1"))
   expect not Review(draft_of([], [], [])).is_releasable()
