@@ -46,6 +46,14 @@ expect say(["\"=\u{fe0f}\""]) == say([`"="`])
 expect NewName.of(each("", "open-paren 2", "a\u{fe0f}")) is not none
 expect NewName.of(each("\u{3164}", "\u{fe0f}", "\u{3164} - \u{115f}")) is none
 
+// Whether a voice has something to say for each word. This shares no code with speech.
+fn is_audible(spoken: Str) -> Bool {
+  spoken.words().all(word => {
+    first = word.char_list()[0]
+    unicode.is_letter(first) or unicode.is_digit(first)
+  })
+}
+
 test "every character is heard, or else needs a name that a contributor can give it" {
   set_time_limit(120s)
   for number in 0..=0x10ffff {
@@ -55,9 +63,53 @@ test "every character is heard, or else needs a name that a contributor can give
     speech.say_token(Map(), "{c}")
     if speech.unnamed.is_empty() {
       expect not speech.spoken.is_empty() and NewName.of("{c}") is not none
+      expect is_audible(speech.spoken)
     } else {
       expect speech.unnamed == ["{c}"] and Nameable.of("{c}") is not none
       expect NewName.of("{c}") is none
     }
   }
+}
+
+table Glyph        | text: Str {
+  small            | "j"
+  capital          | "J"
+  digit            | "4"
+  sign             | "="
+  silent           | "_"
+  space            | " "
+  accent           | "\u{30c}"
+  keycap           | "\u{20e3}"
+  invisible_mark   | "\u{fe0f}"
+  invisible_letter | "\u{3164}"
+  mark_as_letter   | "\u{fe70}"
+}
+
+type Glyphs = List<Glyph> where it.size <= 8
+
+fn written(glyphs: Glyphs) -> Text { glyphs.map(glyph => glyph.text).join("") }
+
+test "wherever a mark falls, it's heard or needs a name that it can be given" (glyphs: Glyphs) {
+  token = "\"{written(glyphs)}\""
+  var names = copy sample_names, speech = Speech()
+  for symbol in say([token]).unnamed {
+    expect Nameable.of(symbol) is not none
+    names[symbol] = "mark"
+  }
+
+  speech.say_token(names, token)
+  expect speech.unnamed.is_empty() and is_audible(speech.spoken)
+}
+
+test "a stored name adds only what can be heard, and a new one adds something" (glyphs: Glyphs) {
+  name = SpokenName.of(written(glyphs)) else return
+  var speech = Speech()
+  speech.say_token(Map.of_pairs([("+", name)]), "+")
+  expect is_audible(speech.spoken)
+  if NewName.of(name) is not none { expect speech.spoken.is_empty() == name.is_empty() }
+}
+
+test "a mark on a letter needs no name" {
+  word = each("हिन्दी", "น้ำ", "مُحَمَّد", "ｶﾞ", "e\u{323}\u{302}")
+  expect say([word]).unnamed.is_empty() and NewName.of(word) is not none
 }
