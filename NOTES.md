@@ -45,7 +45,8 @@ SPEC.md is silent on these. Each has the answer that the service gives today.
   spoken form with none.
 - An edition shows each allowed clash with its maintainer's reason, but not their name.
 - An invisible letter or mark inside a visible token isn't spoken. A spoken name that's made only of
-  those is refused. If one is already stored, it makes its symbol silent.
+  those, or has a mark that's on no letter, is refused. If one is already stored, it's spoken without
+  them, which may make its symbol silent.
 - Pages are in the order of their slugs. Prose is read as written, and isn't checked.
 - If two contributors save the same rule, name or page, the later one replaces the earlier.
 - Saving something unchanged doesn't make a new revision, and a revision is released at most once.

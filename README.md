@@ -48,7 +48,7 @@ Whitespace only separates tokens, and the longest run of signs that the grammar 
 
 A token is spoken by its spoken name. One that has none is spoken piece by piece, so `maxSize2` is
 "max size 2", and each sign in it needs a name, including `_` and `"`. So does a token that's all
-invisible characters. An empty name makes a symbol silent.
+invisible characters, and a combining mark that's on no letter. An empty name makes a symbol silent.
 
 ## Routes
 Bodies are JSON. A list with a `next` goes on at `?from=NEXT`. A role includes those before it.

@@ -4,10 +4,15 @@ import unicode
 import ./characters
 import ./grammar
 
-// A keyword, a run of signs, a number, the quote around a string, or an invisible token.
+// A keyword, a run of signs, a number, the quote around a string, an invisible token, or a word
+// with a stray mark.
 pub type Nameable = Text
   where it.size <= grammar.max_literal_size
-      and (characters.is_word_or_signs(it) or is_number(it) or it == `"` or is_invisible(it)),
+      and (characters.is_word_or_signs(it)
+        or is_number(it)
+        or it == `"`
+        or is_invisible(it)
+        or (is_word(it) and has_stray_mark(it))),
     "must be one word, number or run of signs, of up to 40 bytes"
 
 fn is_number(text: Str) -> Bool {
@@ -17,6 +22,19 @@ fn is_number(text: Str) -> Bool {
 fn is_invisible(text: Str) -> Bool {
   not text.is_ascii() and text.char_list().all(unicode.is_default_ignorable)
 }
+
+// A mark that's on no letter can't be heard, though it may change a sign, as from = to ≠.
+fn has_stray_mark(text: Str) -> Bool {
+  if text.is_ascii() { return false }
+  plain = plain_letters(text)
+  pieces(plain).any(piece => starts_with_mark(piece))
+}
+
+fn starts_with_mark(piece: Str) -> Bool {
+  piece.decode_char(0) is some((first, _)) and is_mark(first)
+}
+
+fn is_mark(c: Char) -> Bool { unicode.category(c).label.starts_with("M") }
 
 // An empty name makes its symbol silent. No other can, so naming `-` "-" is refused.
 pub type SpokenName = Text
@@ -29,18 +47,18 @@ fn is_words(text: Str) -> Bool {
     and chars.all(c => characters.is_letter_or_digit(c) or c is ' ' | '-')
 }
 
-// Some letters are invisible, and aren't spoken. A stored name may still be made of those.
+// Invisible letters and stray marks aren't spoken. A stored name may still be made of those.
 pub type NewName = SpokenName
   where it.is_empty() or can_be_heard(it), "must be empty, or have a word that can be heard"
 
 fn can_be_heard(text: Str) -> Bool {
-  plain_letters(text).char_list().any(characters.is_letter_or_digit)
+  not spoken_words(text).is_empty() and not has_stray_mark(text)
 }
 
 pub type SpokenNames = Map<Text, SpokenName>
 
-// `unnamed` has the signs and invisible tokens that have no spoken name. They stand for themselves
-// in `spoken`.
+// `unnamed` has the signs, invisible tokens and words with a stray mark that have no spoken name.
+// They stand for themselves in `spoken`.
 pub type Speech { pub readonly spoken: Text = "", pub readonly unnamed: List<Text> = [] }
 
 pub fn Speech.new() -> Speech { Speech {} }
@@ -63,7 +81,7 @@ pub fn Speech.say_token(edit self, names: SpokenNames, token: Str) {
 
     if names.get(piece) is some(name) {
       @say_words(name)
-    } else if is_word(piece) {
+    } else if is_word(piece) and not has_stray_mark(piece) {
       @say_words(piece)
     } else {
       @say_unnamed(piece)
@@ -101,7 +119,7 @@ fn spoken_words(text: Str) -> Text {
   var spoken = ""
   plain = plain_letters(text)
   for piece in pieces(plain) {
-    if is_word(piece) { append(edit spoken, unicode.lower(piece)) }
+    if is_word(piece) and not starts_with_mark(piece) { append(edit spoken, unicode.lower(piece)) }
   }
 
   spoken
@@ -127,13 +145,13 @@ fn append(edit spoken: Text, words: Str) {
 
 fn is_word(piece: Str) -> Bool { piece.char_list().all(characters.is_letter_or_digit) }
 
-// Splits `text` into words and single signs, and drops its whitespace.
+// Splits `text` into words, single signs and single stray marks, and drops its whitespace.
 fn pieces(text: Str) -> List<Str> {
   claim every c in text.chars {
     if needs_name(c) { result.has("{c}") and not is_word("{c}") }
   }
 
-  var found = List<Str>(), start = 0, at = 0, previous = Char(' ')
+  var found = List<Str>(), start = 0, at = 0, previous = Char(' '), is_stray = false
   for c in text.chars {
     invariant 0 <= start <= at <= text.size and _rest == text[at..]
     invariant if needs_name(previous) { text[start..at] == "{previous}" }
@@ -143,9 +161,10 @@ fn pieces(text: Str) -> List<Str> {
       }
     }
 
-    if not is_same_word(previous, c) {
+    if is_stray or not is_same_word(previous, c) {
       if not previous.is_space() { found.push(text[start..at]) }
       start = at
+      is_stray = is_mark(c)
     }
 
     previous = c

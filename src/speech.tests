@@ -109,6 +109,8 @@ test "a stored name adds only what can be heard, and a new one adds something" (
   if NewName.of(name) is not none { expect speech.spoken.is_empty() == name.is_empty() }
 }
 
+expect say(["\"a=\u{338}b\""]).unnamed == ["\u{338}"]
+
 test "a mark on a letter needs no name" {
   word = each("हिन्दी", "น้ำ", "مُحَمَّد", "ｶﾞ", "e\u{323}\u{302}")
   expect say([word]).unnamed.is_empty() and NewName.of(word) is not none
