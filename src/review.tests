@@ -68,6 +68,10 @@ expect do_clash(valid("2"), valid("two"))
 expect do_clash(valid("f(a_b, c)"), valid("f(a, b_c)"))
 expect do_clash(valid("(a)"), invalid("(a"))
 
+test "a capital with an accent doesn't hide a clash" {
+  expect do_clash(valid("(J\u{30c})"), valid("ǰ"))
+}
+
 expect not do_clash(valid("a + b"), valid("a + b"))
 expect not do_clash(valid("a + b"), valid("a+b"))
 expect not do_clash(valid("Total + maxSize"), valid("total + max_size"))
