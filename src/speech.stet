@@ -119,11 +119,14 @@ fn spoken_words(text: Str) -> Text {
   var spoken = ""
   plain = plain_letters(text)
   for piece in pieces(plain) {
-    if is_word(piece) and not starts_with_mark(piece) { append(edit spoken, unicode.lower(piece)) }
+    if is_word(piece) and not starts_with_mark(piece) { append(edit spoken, lower_case(piece)) }
   }
 
   spoken
 }
+
+// Some accents join a small letter and not its capital, so they're joined again afterward.
+fn lower_case(word: Str) -> Text { unicode.nfc(unicode.lower(word)) }
 
 // Invisible characters and styles of letter can't be heard, so they mustn't hide a clash.
 fn plain_letters(text: Str) -> Text {

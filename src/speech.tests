@@ -115,3 +115,8 @@ test "a mark on a letter needs no name" {
   word = each("हिन्दी", "น้ำ", "مُحَمَّد", "ｶﾞ", "e\u{323}\u{302}")
   expect say([word]).unnamed.is_empty() and NewName.of(word) is not none
 }
+
+test "a spoken form has only one encoding" (glyphs: Glyphs) {
+  speech = say([written(glyphs)])
+  if speech.unnamed.is_empty() { expect speech.spoken == unicode.nfkc(speech.spoken) }
+}
