@@ -120,3 +120,7 @@ test "a spoken form has only one encoding" (glyphs: Glyphs) {
   speech = say([written(glyphs)])
   if speech.unnamed.is_empty() { expect speech.spoken == unicode.nfkc(speech.spoken) }
 }
+
+test "a name of 13 ligatures, which is 40 words when it's spoken, is refused" {
+  expect NewName.of("\u{fdfa}".repeat(13)) is none
+}
