@@ -124,3 +124,16 @@ test "a spoken form has only one encoding" (glyphs: Glyphs) {
 test "a name of 13 ligatures, which is 40 words when it's spoken, is refused" {
   expect NewName.of("\u{fdfa}".repeat(13)) is none
 }
+
+test "no character makes a name that's over 80 bytes when it's spoken" {
+  set_time_limit(120s)
+  for number in 0..=0x10ffff {
+    c = Char.of(u32(number)) else continue
+    name: SpokenName = NewName.of("{c}".repeat(40 / c.utf8_size())) else continue
+    var speech = Speech()
+    speech.say_token(Map.of_pairs([("+", name)]), "+")
+    expect speech.spoken.size <= 80
+  }
+}
+
+expect NewName.of("a1".repeat(20)) is not none  // No ASCII name is longer to speak.
