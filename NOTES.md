@@ -47,6 +47,7 @@ SPEC.md is silent on these. Each has the answer that the service gives today.
 - An invisible letter or mark inside a visible token isn't spoken. A spoken name that's made only of
   those, or has a mark that's on no letter, is refused. If one is already stored, it's spoken without
   them, which may make its symbol silent.
+- A spoken name is refused if it's over 80 bytes once its ligatures are spelled out.
 - Pages are in the order of their slugs. Prose is read as written, and isn't checked.
 - If two contributors save the same rule, name or page, the later one replaces the earlier.
 - Saving something unchanged doesn't make a new revision, and a revision is released at most once.

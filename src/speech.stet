@@ -48,12 +48,10 @@ fn is_words(text: Str) -> Bool {
 }
 
 // Invisible letters and stray marks aren't spoken. A stored name may still be made of those.
+// A ligature can stand for several words, and an edition's size depends on what's spoken.
 pub type NewName = SpokenName
-  where it.is_empty() or can_be_heard(it), "must be empty, or have a word that can be heard"
-
-fn can_be_heard(text: Str) -> Bool {
-  not spoken_words(text).is_empty() and not has_stray_mark(text)
-}
+  where it.is_empty() or (1 <= spoken_words(it).size <= 80 and not has_stray_mark(it)),
+    "must be empty, or words that can be heard, of up to 80 bytes when they're spelled out"
 
 pub type SpokenNames = Map<Text, SpokenName>
 

@@ -75,7 +75,7 @@ fn main() {
   token = api.post_json<Joined>("/login", json.encode(login)).token
   api.auth = web.bearer_from_secret(copy token, url)
 
-  longest_name = "plus ".repeat(7) + "again"
+  longest_name = "a1".repeat(20)  // This is spoken as 40 words.
   put(api, "/draft/names", json.object().put("symbol", "+").put("spoken", longest_name).finish())
   fill_pages(api)
 
@@ -96,7 +96,7 @@ fn main() {
   // Both editions are really on the disk.
   _ = exec.stop(server, :kill, 0s)
   server = start()
-  last_example = "Valid example: v 4999{" {longest_name}".repeat(95)}. End of example.\n"
+  last_example = "Valid example: v 4999{" a 1".repeat(20 * 95)}. End of example.\n"
   if not api.get("/editions/1/pages/p499/spoken").text().ends_with(last_example) {
     panic("a page is lost")
   }
