@@ -3,6 +3,7 @@
 import exec
 import json { Json }
 import settings
+import tasks
 import unix
 import web
 
@@ -55,6 +56,19 @@ fn fill_pages(api: web.Client) {
   }
 }
 
+// The limits are 500 rules of 4,000 bytes, and short alternatives cost the most for each byte.
+fn fill_grammar(api: web.Client) {
+  letters: List<Text> = "abcdefghijklmnopqrstuvwxyz".char_list().map(c => "{c}")
+  names = letters + letters.flat_map(a => letters.map(b => a + b)).first_items(473)
+  pairs: List<Text> = names.first_items(35).flat_map(a => letters.map(b => "{a} {b}"))
+  rule = json.object().put("alternatives", names + pairs).finish()
+  for name in names { put(api, "/draft/rules/{name}", rule) }
+}
+
+fn read_at_once(api: web.Client, path: Url) {
+  _ = tasks.map_index(24, _ => api.get(path).text().size)
+}
+
 fn release(api: web.Client) -> Int {
   api.post_json<Released>("/editions", json.encode(api.get_json<Revision>("/draft"))).number
 }
@@ -102,6 +116,10 @@ fn main() {
   }
 
   if count_broken(api, 2) != 5_000 { panic("an older example is lost") }
+
+  fill_grammar(api)
+  if release(api) != 3 { panic("the third edition has the wrong number") }
+  read_at_once(web.Client { site: web.site(url), timeout: 120s }, "/editions/3")
 
   // On Windows, :term is a kill.
   stopped = exec.stop(server, :term, 10s)
