@@ -119,7 +119,13 @@ fn main() {
 
   fill_grammar(api)
   if release(api) != 3 { panic("the third edition has the wrong number") }
-  read_at_once(web.Client { site: web.site(url), timeout: 120s }, "/editions/3")
+
+  // A crowd can read each part of those editions.
+  anyone = web.Client { site: web.site(url), timeout: 120s }
+  read_at_once(anyone, "/editions/3")
+  read_at_once(anyone, "/editions/2/no-longer-parse")
+  read_at_once(anyone, "/editions/1/pages/p0")
+  read_at_once(anyone, "/editions/1/pages/p0/spoken")
 
   // On Windows, :term is a kill.
   stopped = exec.stop(server, :term, 10s)
