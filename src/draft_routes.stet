@@ -3,7 +3,7 @@ import error
 import json { Json }
 import server/http { Request, Response }
 import server/verbs { Verbs }
-import ./grammar { Alternatives, Rule, RuleName }
+import ./grammar { Alternatives, Rule, RuleName, ShownGrammar }
 import ./manual { Blocks, Heading, Page, Slug, Title }
 import ./roles { Contributor }
 import ./speech { Nameable, NewName, SpokenNames }
@@ -24,7 +24,7 @@ pub fn add_routes(edit router: http.Router<Text>) {
 
 data ShownDraft is Json {
   revision: Int,
-  grammar: Map<Text, Alternatives>,
+  grammar: ShownGrammar,
   spoken_names: SpokenNames,
   pages: List<Heading>,
 }

@@ -1,4 +1,5 @@
 // A context-free grammar, in the notation that contributors write: `sum '+' product`.
+import json { RawJson }
 import ./characters
 
 pub type Grammar = Map<Text, Rule>
@@ -107,7 +108,9 @@ pub fn symbols_in(rules: Grammar) -> List<Symbol> {
   rules.values().flat_map(rule => rule.alternatives.flat_map(alternative => alternative.symbols))
 }
 
-// The grammar as clients are sent it.
-pub fn shown(rules: Grammar) -> Map<Text, Alternatives> {
-  Map.of_pairs(rules.map((name, rule) => (name, rule.alternatives)))
+// Each rule's alternatives, as clients are sent them. A copy would take 20 times the memory.
+pub type ShownGrammar = Map<Text, RawJson>
+
+pub fn shown(rules: Grammar) -> ShownGrammar {
+  Map.of_pairs(rules.map((name, rule) => (name, json.encode_raw(rule.alternatives))))
 }

@@ -6,7 +6,7 @@ import server/saved_state
 import server/verbs { Verbs }
 import ./edition { BrokenExample, SoundAlike, SpokenPage }
 import ./edition_routes { ListedEdition }
-import ./grammar { Alternatives }
+import ./grammar { ShownGrammar }
 import ./manual { Heading, Slug }
 import ./review_routes { Cursor }
 import ./speech { SpokenNames }
@@ -17,10 +17,12 @@ pub fn add_routes(edit router: http.Router<Text>) {
   claim never uses saved_state.Store except [read_archive]
 
   router.read("GET /editions", list_editions)
-  router.read("GET /editions/:number", show_edition)
   router.read("GET /editions/:number/pages/:slug", show_page)
   router.read("GET /editions/:number/pages/:slug/spoken", speak_page)
   router.read("GET /editions/:number/no-longer-parse", list_broken)
+
+  // A slow machine may need over the usual 250 ms for the largest grammar.
+  router.with(http.Options { cpu: 2s }, group => group.read("GET /editions/:number", show_edition))
 }
 
 data EditionList is Json { editions: List<ListedEdition>, next: Text? }
@@ -38,7 +40,7 @@ fn list_editions(_: Anyone, request: Request, cursor: Cursor) -> EditionList {
 data ShownEdition is Json {
   number: Int,
   released_at: Moment,
-  grammar: Map<Text, Alternatives>,
+  grammar: ShownGrammar,
   spoken_names: SpokenNames,
   pages: List<Heading>,
   sound_alikes: List<SoundAlike>,
@@ -47,15 +49,16 @@ data ShownEdition is Json {
 fn show_edition(_: Anyone, request: Request, number: Int) -> ShownEdition {
   read_archive(request, archive => {
     edition = error.found(archive.editions.get(number))
-    front = archive.front_matter.get(number) else panic("an edition has front matter")
-    ShownEdition {
+    shown = archive.front_matter.read(number, front => ShownEdition {
       number,
       released_at: edition.released_at,
       grammar: grammar.shown(front.rules),
       spoken_names: front.names,
       pages: front.contents,
       sound_alikes: front.sound_alikes,
-    }
+    })
+
+    shown else panic("an edition has front matter")
   })
 }
 
