@@ -11,7 +11,7 @@ pub type Code = Text where it.size <= 2_000
 pub type Language { tokenizer: Tokenizer, parser: Parser, names: SpokenNames }
 
 pub fn Language.new(rules: Grammar, names: SpokenNames) -> Language {
-  claim identical(result.rules(), rules)
+  claim result.is_made_of(rules, names)
 
   Language { tokenizer: Tokenizer(rules), parser: Parser(rules), names }
 }
@@ -27,6 +27,13 @@ pub fn Language.parse(self, code: Code) -> Outcome {
 }
 
 pub spec fn Language.rules(self) -> Grammar { @parser.layout.source }
+
+// It splits and parses by these rules, and speaks by these names.
+pub spec fn Language.is_made_of(self, rules: Grammar, names: SpokenNames) -> Bool {
+  identical(@rules(), rules)
+    and identical(@tokenizer, Tokenizer(rules))
+    and identical(@names, names)
+}
 
 // These two are facts about the grammar, whatever the parser says.
 pub spec fn Language.has_one_parse(self, code: Code) -> Bool {

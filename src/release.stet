@@ -36,9 +36,9 @@ pub fn prepare(review: Review, older: [OlderExample]) -> Release? {
   }
 
   // Under the edition's own grammar, a valid example has exactly one parse and an invalid one has
-  // none. Each has all of its spoken form.
+  // none. Each has all of its spoken form, by the edition's own names.
   claim if result is some(release) {
-    identical(review.draft.language().rules(), release.front.rules)
+    review.draft.language().is_made_of(release.front.rules, release.front.names)
   }
 
   claim if result is some(release) {

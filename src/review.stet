@@ -36,7 +36,7 @@ pub type Review {
   claim every code, _ in @checks {
     any example in @draft.examples() { example.code == code }
   }
-  claim identical(@draft.language().rules(), @draft.rules)
+  claim @draft.language().is_made_of(@draft.rules, @draft.names)
 
 // What a Check has to say, in terms of the language alone.
 pub spec fn is_check_of(language: Language, code: Code, check: Check) -> Bool {
