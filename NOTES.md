@@ -3,13 +3,21 @@
 ## Open questions
 SPEC.md is silent on these. Each has the answer that the service gives today.
 
+- **How far back do older examples go?** To the first edition, with no limit, so a long history can
+  stop a release. One got 503 with ten full manuals of examples that were all `too_complex`, and 413
+  with 60,000 that no longer parsed. The alternative is to look back only so many editions.
+- **Is an older example listed if the parser gives up on it?** Yes, as `too_complex`, though it may
+  still parse. The alternatives are to leave it out, or to hold the release.
+- **Can an owner be removed?** Only by deleting their own account. A new `OWNER_NAME` has the same
+  rank, so it can't demote an owner whose password was stolen. The alternative is that it replaces them.
 - **Can an invalid example clash with a valid one?** It has no structure, but a listener who hears
   the same words called right and wrong is misled. So that holds a release. Two invalid examples
   never clash.
 - **Is the spelling of a name part of a structure?** Only as far as it can be heard. `Total + 1` and
   `total + 1` have one structure. `f(a_b, c)` and `f(a, b_c)` have two.
 - **Are homophones "spoken identically"?** No. Spoken forms are compared as written words, so `4`,
-  `four` and `for` differ until a contributor gives them one spoken name.
+  `four` and `for` differ until a contributor gives them one spoken name. So do `HTTPServer` and
+  `httpServer`, and `STRASSE` and `straße`.
 - **Which are the "older examples"?** Those that any earlier edition published as valid. One that
   has become ambiguous still parses, so it isn't listed.
 - **Who is a contributor?** Anyone may sign up, but only those whom a maintainer appoints may see or
@@ -34,7 +42,7 @@ SPEC.md is silent on these. Each has the answer that the service gives today.
 - The parser may take a number of steps that grows with the example's size. Past that, the verdict
   is `too_complex`, which holds a release. It takes a long, very ambiguous example, or a
   right-recursive list of many hundreds of items, which can be written left-recursively instead.
-- An older example that's `too_complex` doesn't hold a release. It's listed with that verdict.
+  A very deep grammar can do it too: with 200 levels of precedence, a sum of 20 names is too much.
 - An older example is listed once, as it last appeared, for as long as editions can't parse it.
 - An ambiguous example is shown with two of its readings, though it may have more. A report stops
   explaining examples after about 1 MB, but still lists them all.

@@ -79,7 +79,7 @@ Maintainers:
 - `POST /editions` takes the `revision` that was reviewed. It's refused with 409 and `held`,
   `draft_changed` or `already_released`.
 - `PUT /members/NAME/role` takes a `role` of `reader`, `contributor` or `maintainer`. Only the owner
-  can demote a maintainer.
+  can demote a maintainer, and nobody can appoint an owner.
 
 ## What's proved, and what's only tested
 The numbers are those of the rules in NOTES.md. The proofs are about calls that return, and take the
@@ -97,9 +97,9 @@ Proved, for every grammar and draft:
 - (4) Publishing remembers each valid example as that edition has it, and no other. No route forgets
   one. Of the older examples that it's given, a release lists each that has no parse, and any other
   only as `too_complex`. Publishing stores that list.
-- (6) Each token of a released example is spoken by its name, or else it's visible and each sign in
-  it is spoken by its name. That's to say that the name's words are somewhere in the spoken form.
-  Their order, the letters and digits, and making words of a name are only tested.
+- (6) Each token of a released example is spoken by the edition's name for it, or else it's visible
+  and each sign in it is. That's to say that the name's words are somewhere in the spoken form. Their
+  order, the letters, digits and combining marks, and making words of a name are only tested.
 - A draft isn't held if its rules are all defined, the parser finds its examples as marked, speech
   reports nothing unnamed, and each clash has an exception. That an example is only called
   `ambiguous` or `too_complex`, or a symbol unnamed, with good cause is only tested.
@@ -113,8 +113,9 @@ Checked at run time:
 
 Only tested:
 - That an `ambiguous` example has two different parses, and that a small one is never
-  `too_complex`. The parser is compared with a plain, separate count on 2,000 small grammars, for
-  every input of up to five tokens, and on 1,000 larger ones, for code that's drawn from them.
+  `too_complex` under a small grammar. The parser is compared with a plain, separate count on 2,000
+  grammars of three rules, for every input of up to five tokens, and on 1,000 of six rules, for code
+  that's drawn from them.
 - That the route which releases passes on the stored draft and all the older examples, and that
   each edit makes a new revision. Runs of edits, releases and power cuts are compared with a model.
 - (2) That a clash is allowed just as a maintainer last decided, and with their reason.
