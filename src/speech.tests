@@ -31,6 +31,11 @@ expect SpokenName.of(each("(", "a, b", "-", " ")) is none
 test "no sign is dropped unless it was made silent" (token: Text) {
   var speech = Speech()
   speech.say_token(Map(), token)
+  if not token.is_empty() and token.char_list().all(unicode.is_default_ignorable) {
+    expect speech.unnamed == [token] and speech.spoken == token  // It's named as a whole.
+    return
+  }
+
   for c in token.chars {
     if c.is_space() or characters.is_letter_or_digit(c) { continue }
     expect speech.unnamed.has("{c}") and speech.spoken.contains("{c}")
@@ -39,6 +44,8 @@ test "no sign is dropped unless it was made silent" (token: Text) {
   words: List<Str> = unicode.words(speech.spoken)
   expect speech.spoken == words.join(" ")
 }
+
+expect say(["\u{200d}\u{202e}"]).unnamed == ["\u{200d}\u{202e}"]
 
 // U+3164 is a letter, so it's a whole NAME, and it once went unspoken.
 expect say(["a", "\u{3164}", "\u{fe0f}"]).unnamed == ["\u{3164}", "\u{fe0f}"]
