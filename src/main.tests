@@ -641,6 +641,29 @@ test "when two maintainers release at once, there's one edition" with scenarios 
   })
 }
 
+test "when two maintainers allow a clash as it grows, one exception is left" with scenarios {
+  with_server(() => {
+    (mia, max) = (appointed("mia", :maintainer), appointed("max", :maintainer))
+    draft_a_clash(mia)
+    third: List<Block> = [valid("(a - b) - c")]
+    expect put_page(mia, "third", third) == 200
+    larger = first_clash(mia)
+    expect put_page(mia, "third", []) == 200
+    smaller = first_clash(mia)
+    expect excuse(mia, smaller) == 204
+
+    statuses = simulate(only: [], () => tasks.map_index(3, i => match i {
+      0 => excuse(mia, smaller)
+      1 => put_page(mia, "third", third)
+      else => excuse(max, larger)
+    }))
+
+    listed = mia.get("/draft/exceptions")
+    expect statuses[1] == 200 and listed.int_at("exceptions.size") == 1
+    expect is_releasable(mia) == (listed.text_at("exceptions.0.id") == larger)
+  })
+}
+
 test "an edit that races with a release is never published unchecked" with scenarios {
   with_server(() => {
     (mia, ann) = (appointed("mia", :maintainer), appointed("ann", :contributor))
