@@ -309,6 +309,86 @@ test "a clash holds a release until it has an exception, and readers are told of
   })
 }
 
+fn draft_calls(by: TestClient) {
+  expect put_rule(by, "program", ["'call' names", "'say' STRING"]) == 200
+  expect put_rule(by, "names", ["NAME", "names NAME"]) == 200
+  expect name_symbol(by, `"`, "quote") == 200
+}
+
+fn try_aloud(by: TestClient, code: Str) -> Text {
+  by.post("/draft/try", json.object().put("code", code).finish()).text_at("spoken")
+}
+
+test "a word that follows capitals is spoken apart, unless it has just an s" with scenarios {
+  with_server(() => {
+    olga = owner()
+    draft_calls(olga)
+    cases: [(Str, Str)] = [
+      ("call parseXMLFile", "call parse xml file"),
+      ("call HTTPServer", "call http server"),
+      ("call getAValue", "call get a value"),
+      ("call XMLToJSON2", "call xml to json 2"),
+      ("call XMLAssert", "call xml assert"),
+      ("call HTTP", "call http"),
+      ("call listURLs", "call list urls"),
+      ("call IDsByName", "call ids by name"),
+      ("call XMLIsValid", "call xmlis valid"),
+      ("call IPv6", "call i pv 6"),
+      (`say "XMLFile"`, "say quote xml file quote"),
+      ("call XML\u{c9}cole", "call xml école"),
+      ("call XMLE\u{301}cole", "call xml école"),
+    ]
+
+    for (code, spoken) in cases { expect try_aloud(olga, code) == spoken }
+
+    expect name_symbol(olga, `"`, "DQuote") == 200
+    expect try_aloud(olga, `say "a"`) == "say d quote a d quote"
+  })
+}
+
+test "a run of capitals is spoken by its name, unless the whole token has one" with scenarios {
+  with_server(() => {
+    olga = owner()
+    draft_calls(olga)
+    expect name_symbol(olga, "XML", "markup") == 200
+    expect try_aloud(olga, "call parseXMLFile") == "call parse markup file"
+    expect name_symbol(olga, "parseXMLFile", "load") == 200
+    expect try_aloud(olga, "call parseXMLFile") == "call load"
+  })
+}
+
+test "a name with a run of capitals clashes with its words" with scenarios {
+  with_server(() => {
+    olga = owner()
+    draft_calls(olga)
+    examples = [valid("call parseXMLFile"), valid("call parse xml file")]
+    expect put_page(olga, "calls", examples) == 200
+
+    [clash] = json.decode<Report>(olga.get("/draft/report").body).clashes else panic("not one")
+    expect clash.spoken == "call parse xml file"
+    expect clash.examples.map(each => each.code) == ["call parseXMLFile", "call parse xml file"]
+    held = release_now(olga)
+    expect held.status() == 409 and held.text_at("error") == "held"
+
+    expect excuse(olga, clash.id) == 204 and release_now(olga).status() == 201
+  })
+}
+
+test "names that differ only in their capitals have one structure" with scenarios {
+  with_server(() => {
+    olga = owner()
+    draft_calls(olga)
+    expect put_page(olga, "calls", [valid("call HTTPServer"), valid("call httpServer")]) == 200
+    expect olga.get("/draft/report").int_at("clashes.size") == 0
+    expect release_now(olga).status() == 201
+
+    page = anonymous().get("/editions/1/pages/calls")
+    for i in 0..2 {
+      expect page.text_at("blocks.{i}.spoken") == "call http server"
+    }
+  })
+}
+
 test "withdrawing a clash's exception holds the release, even if the clash was once larger"
     with scenarios {
   with_server(() => {
