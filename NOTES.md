@@ -16,8 +16,7 @@ SPEC.md is silent on these. Each has the answer that the service gives today.
 - **Is the spelling of a name part of a structure?** Only as far as it can be heard. `Total + 1` and
   `total + 1` have one structure. `f(a_b, c)` and `f(a, b_c)` have two.
 - **Are homophones "spoken identically"?** No. Spoken forms are compared as written words, so `4`,
-  `four` and `for` differ until a contributor gives them one spoken name. So do `HTTPServer` and
-  `httpServer`, and `STRASSE` and `straße`.
+  `four` and `for` differ until a contributor gives them one spoken name. So do `STRASSE` and `straße`.
 - **Which are the "older examples"?** Those that any earlier edition published as valid. One that
   has become ambiguous still parses, so it isn't listed.
 - **Who is a contributor?** Anyone may sign up, but only those whom a maintainer appoints may see or
@@ -55,6 +54,10 @@ SPEC.md is silent on these. Each has the answer that the service gives today.
 - An invisible letter or mark inside a visible token isn't spoken. A spoken name that's made only of
   those, or has a mark that's on no letter, is refused. If one is already stored, it's spoken without
   them, which may make its symbol silent.
+- A spoken name for several pieces, such as one for `maxSize` or `XMLFile`, applies only where they're
+  a whole token. It isn't used in `parseXMLFile`, or inside a string.
+- An `s` with an accent isn't a plural's `s`. A small letter whose accent can't be joined to it, as in
+  `q̌Size`, doesn't end a word before a capital.
 - A spoken name is refused if it's over 80 bytes once its ligatures are spelled out.
 - Pages are in the order of their slugs. Prose is read as written, and isn't checked.
 - If two contributors save the same rule, name or page, the later one replaces the earlier.

@@ -50,6 +50,13 @@ A token is spoken by its spoken name. One that has none is spoken piece by piece
 "max size 2", and each sign in it needs a name, including `_` and `"`. So does a token that's all
 invisible characters, and a combining mark that's on no letter. An empty name makes a symbol silent.
 
+A capital that comes straight after a capital, and straight before a small letter, begins a new
+piece, unless the small letters after it are just one `s`. So `parseXMLFile` is "parse xml file", and
+`listURLs` is "list urls". That holds in any alphabet, in names, keywords and strings, and in the
+words of a spoken name. A piece is spoken by its own spoken name, if it has one. Spelling can't
+always show where a word ends: `XMLIsValid` is "xmlis valid" and `IPv6` is "i pv 6", until a
+contributor names them.
+
 ## Routes
 Bodies are JSON. A list with a `next` goes on at `?from=NEXT`. A role includes those before it.
 

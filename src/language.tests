@@ -29,7 +29,7 @@ const some_names: [(Str, Str)] = [
 // How each is heard under those names, as a token and inside a string.
 table Sample   | code: Str   | alone: Str       | quoted: Str {
   word         | "total"     | "total"          | "total"
-  styled       | "ＧＲÖßE"   | "größ e"         | "größ e"
+  styled       | "ＧＲÖßE"   | "gr öß e"        | "gr öß e"
   camel        | "maxSize42" | "max size 42"    | "max size 42"
   snake        | "fn_4_x"    | "function for x" | "function for x"
   other_script | "数値٣"     | "数値 ٣"         | "数値 ٣"

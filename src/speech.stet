@@ -153,6 +153,7 @@ fn pieces(text: Str) -> List<Str> {
   }
 
   var found = List<Str>(), start = 0, at = 0, previous = Char(' '), is_stray = false
+  capitals = word_capitals(text)
   for c in text.chars {
     invariant 0 <= start <= at <= text.size and _rest == text[at..]
     invariant if needs_name(previous) { text[start..at] == "{previous}" }
@@ -162,7 +163,7 @@ fn pieces(text: Str) -> List<Str> {
       }
     }
 
-    if is_stray or not is_same_word(previous, c) {
+    if is_stray or not is_same_word(previous, c) or capitals.has(at) {
       if not previous.is_space() { found.push(text[start..at]) }
       start = at
       is_stray = is_mark(c)
@@ -182,4 +183,66 @@ fn is_same_word(previous: Char, next: Char) -> Bool {
     and characters.is_letter_or_digit(next)
     and unicode.is_digit(previous) == unicode.is_digit(next)
     and not (unicode.is_lower(previous) and unicode.is_upper(next))
+}
+
+// The offsets of the capitals that begin a word. `text` is split as it's written, to find its
+// pieces' names, so this has to see through styles, accents and invisible letters.
+fn word_capitals(text: Str) -> Set<Int> {
+  letters = letters_in(text)
+  var offsets = Set<Int>()
+  for i in 1..letters.size {
+    (previous, letter) = (letters[i - 1], letters[i])
+    if not letter.is_capital() or letter.at == previous.at { continue }  // A ligature stays whole.
+
+    begins_word = if previous.is_capital() {
+      goes_on_as_word(letters[i + 1..])
+    } else {
+      unicode.is_upper(letter.plain) and ends_small(text[previous.at..letter.at])
+    }
+
+    if begins_word { offsets.add(letter.at) }
+  }
+
+  offsets
+}
+
+// `XMLFile` is two words, but a lone `s` is a plural, so `URLs` is one.
+fn goes_on_as_word(after_capital: [Letter]) -> Bool {
+  first = after_capital.first() else return false
+  if first.plain != 's' or first.has_mark { return unicode.is_lower(first.plain) }
+  after_capital.get(1) is some(second) and unicode.is_lower(second.plain)
+}
+
+fn ends_small(text: Str) -> Bool {
+  plain_letters(text).char_list().last() is some(last) and unicode.is_lower(last)
+}
+
+// A letter as it's heard. `at` is the offset of the character that it's from.
+data Letter { at: Int, plain: Char, has_mark: Bool = false }
+
+// Some Greek capitals are in title case.
+fn Letter.is_capital(self) -> Bool {
+  unicode.is_upper(@plain) or unicode.category(@plain).label == "Lt"
+}
+
+// A sign is a blank here, even if it looks like a letter, as ™ does.
+fn letters_in(text: Str) -> List<Letter> {
+  var letters = List<Letter>()
+  for (at, c) in unicode.char_indices(text) {
+    if c.utf8_size() == 1 {  // ASCII is already plain.
+      letters.push(Letter { at, plain: c })
+      continue
+    }
+
+    heard: Text = if characters.is_letter_or_digit(c) { plain_letters("{c}") } else { " " }
+    for plain in heard.chars {
+      if not is_mark(plain) {
+        letters.push(Letter { at, plain })
+      } else if not letters.is_empty() {
+        letters[letters.size - 1].has_mark = true
+      }
+    }
+  }
+
+  letters
 }

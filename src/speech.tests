@@ -145,6 +145,18 @@ test "no character makes a name that's over 80 bytes when it's spoken" {
 
 expect NewName.of("a1".repeat(20)) is not none  // No ASCII name is longer to speak.
 
+expect say([each("XMLᾍδης", "XML{unicode.nfd("ᾍδης")}")]).spoken == "xml ᾅδης"
+expect say(["XǄa"]).spoken == "xd ža" and say(["URLﬆ"]).spoken == "ur lst"
+expect say([`"™File ABⓐ"`]).spoken == "quote ™ file ab ⓐ quote"
+expect say([each("XML\u{3164}File", "XMLF\u{fe0f}ile")]).spoken == "xml file"
+expect say(["XMLQ\u{30c}q\u{30c}"]).spoken == "xml q\u{30c}q\u{30c}"
+
+test "a name for several words applies only to a whole token" {
+  (token, sound) = each(("maxSize", "max size"), ("XMLFile", "xml file"))
+  names: SpokenNames = Map.of_pairs([(token, "it")])
+  expect aloud(names, token) == "it" and aloud(names, "{token}2") == "{sound} 2"
+}
+
 // A plain model of where words begin, from README.md. It shares no code with speech.
 type Kind = capital | small | digit | caseless
 
