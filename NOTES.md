@@ -35,6 +35,7 @@ SPEC.md is silent on these. Each has the answer that the service gives today.
 6. Every published example has a spoken version, and no symbol is left out of it unless a
    contributor made that symbol silent.
 7. Only contributors see the draft. No edit changes what anyone else is sent, until a release.
+8. Splitting a word never drops, adds or reorders a letter.
 
 ## Other rules
 - An example that's ambiguous holds a release, however it's marked.

@@ -107,6 +107,8 @@ Proved, for every grammar and draft:
 - (6) Each token of a released example is spoken by the edition's name for it, or else it's visible
   and each sign in it is. That's to say that the name's words are somewhere in the spoken form. Their
   order, the letters, digits and combining marks, and making words of a name are only tested.
+- (8) The pieces of a text that has no whitespace, put together in order, are that text. Where it's
+  cut, and that each piece's letters are then spoken, are only tested.
 - A draft isn't held if its rules are all defined, the parser finds its examples as marked, speech
   reports nothing unnamed, and each clash has an exception. That an example is only called
   `ambiguous` or `too_complex`, or a symbol unnamed, with good cause is only tested.
@@ -128,6 +130,8 @@ Only tested:
 - (2) That a clash is allowed just as a maintainer last decided, and with their reason.
 - (6) That generated programs are spoken word for word, and that each Unicode character is heard or
   needs a name.
+- (2, 8) Where words begin, and that each is spoken by its name. Speech is compared with a plain model
+  on every row of four letters from 13 kinds, and on longer ones that are drawn.
 - (7) That every route refuses the roles that it isn't for, and that nothing an outsider is sent
   changes with any kind of edit to the draft.
 - What reports and other replies say, including an edition's contents and its allowed clashes.

@@ -152,6 +152,9 @@ fn pieces(text: Str) -> List<Str> {
     if needs_name(c) { result.has("{c}") and not is_word("{c}") }
   }
 
+  // No character of a word is dropped, added or moved.
+  claim if has_no_space(text) { result.flat_map(piece => piece.bytes) == text.bytes }
+
   var found = List<Str>(), start = 0, at = 0, previous = Char(' '), is_stray = false
   capitals = word_capitals(text)
   for c in text.chars {
@@ -161,6 +164,12 @@ fn pieces(text: Str) -> List<Str> {
       if needs_name(each) {
         each == previous or found.has("{each}") or any later in _rest.chars { later == each }
       }
+    }
+
+    invariant if has_no_space(text) {
+      found.flat_map(piece => piece.bytes) == text.bytes[..start]
+        and (at == 0 or not previous.is_space())
+        and has_no_space(_rest)
     }
 
     if is_stray or not is_same_word(previous, c) or capitals.has(at) {
@@ -175,6 +184,10 @@ fn pieces(text: Str) -> List<Str> {
 
   if not previous.is_space() { found.push(text[start..]) }
   found
+}
+
+spec fn has_no_space(text: Str) -> Bool {
+  every c in text.chars { not c.is_space() }
 }
 
 // A screen reader says `maxSize2` as three words.
