@@ -14,8 +14,17 @@ fn with_server(scenario: fn()) {
   scenarios.run(main, settings: ["OWNER_NAME=olga", "OWNER_PASSWORD=olga password"], scenario)
 }
 
-fn owner() -> TestClient {
-  as_user("olga").with_login(anonymous().post("/login", "name=olga&password=olga+password", :form))
+fn log_in_as(name: Str) -> TestClient {
+  as_user(name)
+    .with_login(anonymous().post("/login", "name={name}&password={name}+password", :form))
+}
+
+fn owner() -> TestClient { log_in_as("olga") }
+
+// Starts the server again, with this OWNER_NAME.
+fn new_owner(name: Str) -> TestClient {
+  scenarios.start(["OWNER_NAME={name}", "OWNER_PASSWORD={name} password"])
+  log_in_as(name)
 }
 
 fn sign_up(name: Str) -> TestClient {
@@ -574,6 +583,29 @@ test "an example that two editions published is listed once, as it last appeared
       expect no_longer_parse(number).json_at("examples")
         == `[{"example":{"code":"a - b","spoken":"a less b","edition":2,"page":"moved"},"verdict":"no_parse"}]`
     }
+  })
+}
+
+// The build of commit 9ae140f saved this, once olga had done draft_calls and released one example.
+// It spoke `parseXMLFile` another way, so no later build can make this data again.
+const old_data = embed "old_data/"
+
+test "what an older server released keeps the spoken forms that it had" with scenarios {
+  files: List<(Text, List<u8>)> = old_data.map(((name, bytes)) => ("data/{name}", bytes))
+  scenarios.run(main, files: files.map(((path, bytes)) => (path[..], bytes[..])), () => {
+    nina = new_owner("nina")  // A real password hash doesn't match in a scene.
+    first = anonymous().get("/editions/1/pages/calls")
+    expect first.text_at("blocks.0.spoken") == "call parse xmlfile"
+    expect try_aloud(nina, "call parseXMLFile") == "call parse xml file"
+
+    expect put_rule(nina, "program", ["'run' names", "'say' STRING"]) == 200
+    expect put_page(nina, "calls", [valid("run parseXMLFile")]) == 200
+    expect release_now(nina).int_at("number") == 2
+    expect anonymous().get("/editions/2/pages/calls").text_at("blocks.0.spoken")
+      == "run parse xml file"
+    expect no_longer_parse(2).json_at("examples")
+      == `[{"example":{"code":"call parseXMLFile","spoken":"call parse xmlfile","edition":1,"page":"calls"},"verdict":"no_parse"}]`
+    expect anonymous().get("/editions/1/pages/calls").body == first.body
   })
 }
 

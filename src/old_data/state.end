@@ -1,0 +1,2 @@
+
+3479893338 6932 12 2 5195

@@ -1,0 +1,1 @@
+J°€ÕÐdr¢	X·H‹±T7æC›½Ž:ì“œ*‘ì¶;<
