@@ -35,6 +35,16 @@ send POST /editions '{"revision":4}'
 curl -s $site/editions/1/pages/subtraction/spoken
 ```
 
+Two things for the operator to know:
+- **Older examples go back to the first edition.** A release whose list of them is too large to
+  save, or too slow to check, is refused and publishes nothing, though the report says that it's
+  releasable. An edition and its list may take 256 MiB to save, and past that the release gets 413.
+  Checking them may take 120 seconds, and past that it gets 503. It's also limited to 1 GiB of memory,
+  and on a busy server to 60 seconds of CPU time. About 60,000 examples that no longer parse and have
+  very long spoken forms are too large, and ten full manuals of `too_complex` ones can be too slow.
+- **A new `OWNER_NAME` doesn't remove an owner.** If an owner's password is stolen, they delete their
+  account with `DELETE /me`, and the operator starts the server with a new name.
+
 ## Grammar and speech
 A rule is a list of alternatives, and every example is parsed as the rule `program`. An alternative
 is a row of these, with spaces between. An empty one matches where there's nothing.

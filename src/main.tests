@@ -85,6 +85,27 @@ test "whatever role anyone tries to grant, the owner can take it away" with scen
   })
 }
 
+test "a stolen owner's password works until they leave, whoever else is made owner" with scenarios {
+  with_server(() => {
+    (olga, thief) = (owner(), owner())
+    expect appoint(new_owner("nina"), "olga", :reader) == 403
+    expect thief.get("/draft").status() == 200
+
+    expect olga.call("DELETE", "/me", `{"password":"olga password"}`).status() == 204
+    expect thief.get("/draft").status() == 401
+  })
+}
+
+test "the only owner can leave, and a new name makes another" with scenarios {
+  with_server(() => {
+    _ = appointed("mia", :maintainer)
+    expect owner().delete("/me").status() == 204
+    scenarios.start([])
+    expect anonymous().post("/login", "name=olga&password=olga+password", :form).status() == 401
+    expect appoint(new_owner("nina"), "mia", :reader) == 204
+  })
+}
+
 test "a rule is saved if its name and its notation are right" with scenarios {
   with_server(() => {
     ann = appointed("ann", :contributor)
