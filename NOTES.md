@@ -1,7 +1,9 @@
 # Notes
 
 ## Open questions
-None.
+- Should a restored example also be compared with the last edition that could parse it? It's compared
+  with the last that published it, as the ticket says. So if edition 2 regroups it and takes it off
+  its page, and edition 3 breaks it, edition 4 can bring back edition 1's groups with no warning.
 
 ## Rules that must always hold
 1. Every example published as valid has exactly one parse under that edition's grammar, and every
@@ -13,13 +15,25 @@ None.
 5. Only contributors edit the draft. Only maintainers record exceptions and release editions.
 6. Every published example has a spoken version, and no symbol is left out of it unless a
    contributor made that symbol silent.
-7. Only contributors see the draft. No edit changes what anyone else is sent, until a release.
+7. Only contributors see the draft and its changes. No edit changes what anyone else is sent, until a
+   release.
 8. Splitting a word never drops, adds or reorders a letter.
+9. No edition retokenizes or regroups an older example, unless it lists that example and carries a
+   maintainer's warning. No other edition carries one.
+10. An edition's list of changes is just what the draft's list showed before that release, and neither
+    it nor the warning ever changes.
 
 ## Other rules
 - The older examples are those that any earlier edition published as valid, back to the first, with
-  no limit. One that has become ambiguous still parses, so it isn't listed.
+  no limit. One that has become ambiguous still parses, so it isn't in the no-longer-parse list.
 - An older example that the parser gives up on is listed as `too_complex`, though it may still parse.
+  Its groups aren't known, so it needs no warning until it has one parse again.
+- A group is spoken token by token, by today's rules for splitting words. It may have a sign that the
+  example's own edition only named as part of a longer one. Then it's spoken as that edition would
+  split it, and a sign that still has no name stands for itself. A group of silent tokens is "".
+- A warning is read as written. One that's `null` counts as none.
+- The draft's changes are worked out afresh for each reply, and `next` goes on after the last entry
+  that was sent, even if the draft has changed since.
 - An owner is removed only by deleting their own account. One owner can't demote another.
 - An invalid example that's spoken like a valid one is a clash. Two invalid examples never clash.
 - The spelling of a name is part of a structure only as far as it can be heard. `Total + 1` and
@@ -36,8 +50,8 @@ None.
   is `too_complex`, which holds a release. It takes a long, very ambiguous example, or a
   right-recursive list of many hundreds of items, which can be written left-recursively instead.
   A very deep grammar can do it too: with 200 levels of precedence, a sum of 20 names is too much.
-- An older example is listed once, as it last appeared and was spoken, for as long as editions can't
-  parse it.
+- An older example is in the no-longer-parse list once, as it last appeared and was spoken, for as long
+  as editions can't parse it. Only the edition that changes it has it among its changes.
 - An ambiguous example is shown with two of its readings, though it may have more. A report stops
   explaining examples after about 1 MB, but still lists them all.
 - An exception carries over to later editions, even if its maintainer leaves. It stops covering a
