@@ -49,8 +49,15 @@ pub spec fn Language.has_no_parse(self, code: Code) -> Bool {
 pub fn Language.speak(self, code: Code) -> Speech {
   claim if result.unnamed.is_empty() { @has_symbols(result.spoken, code) }
 
+  @speak_tokens(@tokens(code))
+}
+
+pub fn Language.speak_tokens(self, all: [Token]) -> Speech {
+  claim if result.unnamed.is_empty() {
+    every token in all { speech.has_symbols(result.spoken, @names, token.text) }
+  }
+
   var heard = Speech()
-  all = @tokens(code)
   for at, token in all {
     invariant if heard.unnamed.is_empty() {
       every done in all[..at] { speech.has_symbols(heard.spoken, @names, done.text) }

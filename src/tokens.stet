@@ -52,3 +52,14 @@ fn Tokenizer.first_token(self, code: Str, first: Char, first_size: Int) -> Token
 
   Token { text: code[..first_size], terminal: none }
 }
+
+// The offset in `code` just after `leading`, which are its first tokens.
+pub fn end_of(code: Str, leading: [Token]) -> Int {
+  var at = 0
+  for token in leading {
+    space = code[at..].find_bytes(token.text) else panic("a token is from its code")
+    at += space + token.text.size
+  }
+
+  at
+}

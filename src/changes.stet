@@ -1,0 +1,27 @@
+// What a grammar does to an older example, as it's told to contributors and readers.
+import json { Json }
+import ./edition { OlderExample }
+
+// A list of changes is in this order. The first two leave an example valid with another meaning,
+// which a reader couldn't find out by trying it.
+pub table Kind | needs_warning: Bool {
+  retokenized  | true
+  regrouped    | true
+  ambiguous    | false
+  no_parse     | false
+  too_complex  | false
+  restored     | false
+}
+
+// Only a regrouped example has `was`, the shortest group that's gone, or `now`, the shortest that's
+// new.
+pub data Change is Json { change: Kind, example: OlderExample, was: Text? = none, now: Text? = none }
+
+// A list of changes is sorted by this, and no two of its changes share one.
+pub type Position = (Int, Int, Text, Text)
+
+pub fn Change.position(self) -> Position {
+  (Int(@change), -@example.edition, @example.page, @example.code)
+}
+
+pub fn needs_warning(changes: [Change]) -> Bool { changes.any(each => each.change.needs_warning) }
