@@ -1,6 +1,10 @@
+import random
 import ./draft { Draft }
+import ./drawn { one_of }
 import ./language { Code }
+import ./model
 import ./samples { draft_of }
+import ./tokens { Tokenizer }
 
 // The first edition published these examples, and the others published none.
 fn history_of(editions: [Draft], codes: [Code]) -> History {
@@ -96,4 +100,122 @@ test "a sign that was later split is spoken by the names that it had" {
 
   cut = draft_of(["program = NAME '<' rest | NAME", "rest = '=' program"], [], [])
   expect only_change("a <= b <= c", [whole, split[0], cut])?.now == "= c"
+}
+
+// What follows is a plain model of the ticket's table, which uses neither the parser nor Meaning.
+
+// `kinds` says which words are keywords, and `groups` has each group's start and end.
+data PlainParse { count: Int, words: List<Text>, kinds: List<Text>, groups: List<(Int, Int)> }
+
+fn plain_parse(draft: Draft, code: Str) -> PlainParse {
+  split = Tokenizer(draft.rules).split(code)
+  input = split.map(token => token.terminal)
+  count = model.count_parses(draft.rules, input)
+  runs = if count == 1 { model.matched_runs(draft.rules, input) } else { [] }
+  PlainParse {
+    count,
+    words: split.map(token => token.text),
+    kinds: input.map(terminal => if terminal == some(:name) { "name" } else { "other" }),
+    groups: runs.filter(((from, to)) => to > from + 1),
+  }
+}
+
+fn PlainParse.say_first_missing(self, other: PlainParse, own: Draft) -> Text? {
+  for size in 0..=@words.size {
+    for from in 0..=@words.size - size {
+      if @groups.has((from, from + size)) and not other.groups.has((from, from + size)) {
+        words: List<Text> = @words[from..from + size].map(word => own.names.get(word) else word)
+        return words.join(" ")
+      }
+    }
+  }
+
+  none
+}
+
+fn plain_change(editions: [Draft], draft: Draft, example: OlderExample) -> Change? {
+  own = editions[example.edition - 1]
+  latest = plain_parse(editions[editions.size - 1], example.code)
+  next = plain_parse(draft, example.code)
+  if next.count == 1 {
+    base = if latest.count == 1 { copy latest } else { plain_parse(own, example.code) }
+    if base.words != next.words or base.kinds != next.kinds {
+      return Change { change: :retokenized, example }
+    }
+
+    (was, now) = (base.say_first_missing(next, own), next.say_first_missing(base, own))
+    if was is not none or now is not none {
+      return Change { change: :regrouped, example, was, now }
+    }
+  }
+
+  if next.count == latest.count { return none }
+  Change { change: [Kind.no_parse, Kind.restored, Kind.ambiguous][next.count], example }
+}
+
+fn any_draft(edit rng: random.Rng) -> Draft {
+  lines: List<Text> = [
+    "program = " + one_of(edit rng, [
+      "program '+' term | term",
+      "term '+' program | term",
+      "program tail gap | term",
+      "program '+' program | term",
+      "term '+' term '+' term | term '+' term | term",
+      "term",
+    ]),
+    "term = " + one_of(edit rng, [
+      "term '*' atom | atom",
+      "atom '*' term | atom",
+      "gap term '*' atom | term '**' atom | atom",
+    ]),
+    "atom = " + one_of(edit rng, ["NAME", "NAME | '*' atom", "NAME | '*' atom | 'b'"]),
+    "tail = '+' term",
+    "gap =",
+  ]
+
+  names: [(Str, Str)] = [
+    ("+", one_of(edit rng, ["plus", "add"])),
+    ("*", one_of(edit rng, ["times", "star"])),
+    ("**", "power"),
+  ]
+
+  draft_of(lines.map(line => line[..]), names, [])
+}
+
+fn any_code(edit rng: random.Rng) -> Code {
+  var code = "a"
+  for _ in 0..rng.below(4) {
+    code.add(one_of(edit rng, ["+a", "+b", "+c", "*a", "*c", "**a"]))
+  }
+
+  code
+}
+
+test "the changes agree with a plain model on 1,000 histories" {
+  set_time_limit(120s)
+  var rng = random.new(1), seen = Kind.all.map(_ => 0)
+  for _ in 0..1_000 {
+    editions = List.filled_by(1 + rng.below(3), _ => any_draft(edit rng))
+    var history = history_of(editions, [])
+    for _ in 0..10 {
+      (code, edition) = (any_code(edit rng), 1 + rng.below(editions.size))
+      is_new = not history.examples.any(example => example.code == code)
+      if is_new and plain_parse(editions[edition - 1], code).count == 1 {
+        page = one_of(edit rng, ["a", "b"])
+        history.examples.push(OlderExample { code, spoken: "", edition, page })
+      }
+    }
+
+    draft = any_draft(edit rng)
+    var expected = history.examples.filter_map(example => plain_change(editions, draft, example))
+    expected.sort_by(each => each.example.code[..])
+    expected.sort_by(each => each.example.page[..])
+    expected.sort_by(each => -each.example.edition)
+    expect compare(draft.language(), history)
+      == Kind.all.flat_map(kind => expected.filter(each => each.change == kind))
+    for each in expected { seen[Int(each.change)] += 1 }
+  }
+
+  // Each was really tried.
+  expect Kind.all.all(kind => kind is :too_complex or seen[Int(kind)] > 30)
 }

@@ -3,9 +3,14 @@ import ./grammar { Grammar, Symbol, Terminal }
 
 type Counts = Map<(Text, Int, Int), Int>  // by rule, start and end
 
-// Returns 0, 1, or 2 for any larger number of parse trees. After round n, the counts are those of
-// the trees that are at most n deep, so they've all been counted once a round changes nothing.
+// Returns 0, 1, or 2 for any larger number of parse trees.
 pub fn count_parses(rules: Grammar, input: [Terminal?]) -> Int {
+  count_all(rules, input).get(("program", 0, input.size)) else 0
+}
+
+// After round n, the counts are those of the trees that are at most n deep, so they've all been
+// counted once a round changes nothing.
+fn count_all(rules: Grammar, input: [Terminal?]) -> Counts {
   var counts = Counts()
   loop {
     var deeper = Counts()
@@ -19,7 +24,7 @@ pub fn count_parses(rules: Grammar, input: [Terminal?]) -> Int {
       }
     }
 
-    if deeper == counts { return counts.get(("program", 0, input.size)) else 0 }
+    if deeper == counts { return counts }
     counts = deeper
   }
 }
@@ -43,4 +48,24 @@ fn count_matches(counts: Counts, symbols: [Symbol], input: [Terminal?], from: In
   }
 
   total
+}
+
+// The start and end of each run of tokens that a rule matches in the input's only parse.
+pub fn matched_runs(rules: Grammar, input: [Terminal?]) -> List<(Int, Int)> {
+  counts = count_all(rules, input)
+  var runs = List<(Int, Int)>()
+  var pending: List<(List<Symbol>, Int, Int)> = [([:rule("program")], 0, input.size)]
+  while pending.pop() is some((symbols, from, to)) {
+    if symbols.is_empty() or count_matches(counts, symbols, input, from, to) == 0 { continue }
+    for middle in from..=to {
+      if count_matches(counts, symbols[..1], input, from, middle) == 0 { continue }
+      if count_matches(counts, symbols[1..], input, middle, to) == 0 { continue }
+      pending.push((symbols[1..], middle, to))
+      :rule(name) = symbols[0] else continue
+      runs.push((from, middle))
+      for each in rules[name].alternatives { pending.push((each.symbols, from, middle)) }
+    }
+  }
+
+  runs
 }
