@@ -1,6 +1,7 @@
 // The released editions, numbered from 1. Only this module can edit them.
 import server/saved_state { Tx }
 import server/store
+import ./comparison { History }
 import ./edition { BrokenExample, Edition, FrontMatter, OlderExample, SpokenExample, SpokenPage }
 import ./release { Release }
 
@@ -36,6 +37,10 @@ pub fn Archive.older_examples(self) -> List<OlderExample> {
   }
 
   @once_valid.all().values().sorted_by(example => (-example.edition, example.page[..]))
+}
+
+pub fn Archive.history(self) -> History {
+  History { examples: @older_examples(), editions: copy @front_matter }
 }
 
 // Returns the new edition's number.

@@ -15,7 +15,12 @@ pub table Kind | needs_warning: Bool {
 
 // Only a regrouped example has `was`, the shortest group that's gone, or `now`, the shortest that's
 // new.
-pub data Change is Json { change: Kind, example: OlderExample, was: Text? = none, now: Text? = none }
+pub data Change is Json {
+  change: Kind,
+  example: OlderExample,
+  was: Text? = none,
+  now: Text? = none,
+}
 
 // A list of changes is sorted by this, and no two of its changes share one.
 pub type Position = (Int, Int, Text, Text)
@@ -25,3 +30,25 @@ pub fn Change.position(self) -> Position {
 }
 
 pub fn needs_warning(changes: [Change]) -> Bool { changes.any(each => each.change.needs_warning) }
+
+pub data Counts is Json {
+  retokenized: Int,
+  regrouped: Int,
+  ambiguous: Int,
+  no_parse: Int,
+  too_complex: Int,
+  restored: Int,
+}
+
+pub fn Counts.new(changes: [Change]) -> Counts {
+  Counts {
+    retokenized: count_of(changes, :retokenized),
+    regrouped: count_of(changes, :regrouped),
+    ambiguous: count_of(changes, :ambiguous),
+    no_parse: count_of(changes, :no_parse),
+    too_complex: count_of(changes, :too_complex),
+    restored: count_of(changes, :restored),
+  }
+}
+
+fn count_of(changes: [Change], kind: Kind) -> Int { changes.count(each => each.change == kind) }

@@ -5,6 +5,7 @@ import server/access_test { Customer }
 import server/request_search
 import server/scenarios { Reply, TestClient, anonymous, as_user, day, wait }
 import server/two_worlds
+import ./changes { Change }
 import ./edition { BrokenExample, OlderExample }
 import ./manual { Block, Page, Prose }
 import ./report { Report, ShownClash }
@@ -642,6 +643,179 @@ test "a long list of older examples comes in parts" with scenarios {
     first = no_longer_parse(2)
     rest = anonymous().get("/editions/2/no-longer-parse?from={first.text_at("next")}")
     expect first.int_at("examples.size") == 100 and rest.int_at("examples.size") == 50
+  })
+}
+
+fn draft_printing(by: TestClient) {
+  expect put_rule(by, "program", ["'print' sum"]) == 200
+  expect put_rule(by, "sum", ["sum '+' product", "product"]) == 200
+  expect put_rule(by, "product", ["product '*' atom", "atom"]) == 200
+  expect put_rule(by, "atom", ["NAME", "NUMBER"]) == 200
+  expect name_symbol(by, "+", "plus") == 200 and name_symbol(by, "*", "times") == 200
+  codes: [Str] = ["print a + b * c", "print a + b + c", "print nothing", "print 4"]
+  expect put_page(by, "sums", codes.map(code => valid(code))) == 200
+}
+
+// Returns the maintainer who released it as edition 1.
+fn release_printing() -> TestClient {
+  mia = appointed("mia", :maintainer)
+  draft_printing(mia)
+  expect release_now(mia).int_at("number") == 1
+  mia
+}
+
+fn swap_precedence(by: TestClient) {
+  expect put_rule(by, "sum", ["sum '*' product", "product"]) == 200
+  expect put_rule(by, "product", ["product '+' atom", "atom"]) == 200
+}
+
+const swapped = `[{"change":"regrouped","example":{"code":"print a + b * c","spoken":"print a plus b times c","edition":1,"page":"sums"},"was":"b times c","now":"a plus b"}]`
+
+const no_counts =
+  `{"retokenized":0,"regrouped":0,"ambiguous":0,"no_parse":0,"too_complex":0,"restored":0}`
+
+fn changes_in(reply: Reply) -> List<Change> { json.decode<List<Change>>(reply.json_at("changes")) }
+
+fn outline_of(reply: Reply) -> List<Text> {
+  changes_in(reply).map(each => "{each.change}: {each.example.code}")
+}
+
+fn expect_no_changes(by: TestClient) {
+  listed = by.get("/draft/changes")
+  expect listed.int_at("revision") == revision_now(by)
+  expect listed.json_at("needs_warning") == "false" and listed.json_at("counts") == no_counts
+  expect listed.json_at("changes") == "[]" and not listed.contains(`"next"`)
+}
+
+test "a draft has no changes before the first edition, or just after it" with scenarios {
+  with_server(() => {
+    (mia, ann) = (appointed("mia", :maintainer), appointed("ann", :contributor))
+    draft_printing(ann)
+    expect_no_changes(ann)
+    expect release_now(mia).status() == 201
+    expect_no_changes(ann)
+    expect sign_up("bo").get("/draft/changes").status() == 403
+    expect anonymous().get("/draft/changes").status() == 401
+  })
+}
+
+test "swapping precedence regroups an example" with scenarios {
+  with_server(() => {
+    mia = release_printing()
+    swap_precedence(mia)
+    listed = mia.get("/draft/changes")
+    expect is_releasable(mia) and listed.json_at("needs_warning") == "true"
+    expect listed.json_at("changes") == swapped
+  })
+}
+
+test "renaming and wrapping rules, or renaming a sign, changes nothing" with scenarios {
+  with_server(() => {
+    mia = release_printing()
+    expect mia.delete("/draft/rules/atom").status() == 204
+    expect put_rule(mia, "item", ["NAME", "NUMBER"]) == 200
+    expect put_rule(mia, "power", ["item"]) == 200
+    expect put_rule(mia, "product", ["product '*' power", "power"]) == 200
+    expect name_symbol(mia, "+", "add") == 200
+    expect_no_changes(mia)
+  })
+}
+
+test "a held draft has its changes, in the order of their kinds" with scenarios {
+  with_server(() => {
+    mia = release_printing()
+    expect put_rule(mia, "sum", ["sum '+' sum", "product"]) == 200
+    expect put_rule(mia, "atom", ["NAME", "'nothing'"]) == 200
+    held = mia.get("/draft/changes")
+    expect outline_of(held)
+      == ["retokenized: print nothing", "ambiguous: print a + b + c", "no_parse: print 4"]
+    expect held.json_at("counts")
+      == `{"retokenized":1,"regrouped":0,"ambiguous":1,"no_parse":1,"too_complex":0,"restored":0}`
+    expect release_now(mia).text_at("error") == "held"
+
+    expect put_page(mia, "sums", [valid("print a")]) == 200
+    expect changes_in(mia.get("/draft/changes")) == changes_in(held)
+  })
+}
+
+test "an example that parses again is compared with the edition that published it" with scenarios {
+  with_server(() => {
+    mia = release_printing()
+    expect put_rule(mia, "sum", ["product"]) == 200
+    expect put_page(mia, "sums", [valid("print 4")]) == 200
+    expect outline_of(mia.get("/draft/changes"))
+      == ["no_parse: print a + b * c", "no_parse: print a + b + c"]
+    expect release_now(mia).status() == 201
+
+    expect put_rule(mia, "sum", ["product '+' sum", "product"]) == 200
+    expect name_symbol(mia, "+", "add") == 200
+    listed = mia.get("/draft/changes")
+    expect outline_of(listed) == ["regrouped: print a + b + c", "restored: print a + b * c"]
+    expect listed.text_at("changes.0.was") == "a plus b"
+    expect listed.text_at("changes.0.now") == "b plus c"
+    expect listed.json_at("needs_warning") == "true"
+    expect listed.json_at("counts")
+      == `{"retokenized":0,"regrouped":1,"ambiguous":0,"no_parse":0,"too_complex":0,"restored":1}`
+  })
+}
+
+test "an example that only gains a group has no old one" with scenarios {
+  with_server(() => {
+    mia = release_printing()
+    expect put_rule(mia, "sum", ["sum tail", "product"]) == 200
+    expect put_rule(mia, "tail", ["'+' product"]) == 200
+    listed = mia.get("/draft/changes")
+    expect outline_of(listed) == ["regrouped: print a + b * c", "regrouped: print a + b + c"]
+    expect listed.text_at("changes.0.now") == "plus b times c"
+    expect listed.text_at("changes.1.now") == "plus b" and not listed.contains(`"was"`)
+  })
+}
+
+// The page `numbers` has `print 101` and on, which edition 2 publishes and the draft can't parse.
+fn drop_numbers(by: TestClient, count: Int) {
+  expect put_page(by, "numbers", List.filled_by(count, i => valid("print {101 + i}"))) == 200
+  expect release_now(by).int_at("number") == 2
+  expect by.delete("/draft/pages/numbers").status() == 204
+  kept = [valid("print a + b * c"), valid("print a + b + c"), valid("print nothing")]
+  expect put_page(by, "sums", kept) == 200 and put_rule(by, "atom", ["NAME"]) == 200
+}
+
+fn expect_numbers_in_two_parts(client: TestClient, path: Str) {
+  first = client.get(path)
+  rest = client.get("{path}?from={first.text_at("next")}")
+  expect outline_of(first) == List.filled_by(100, i => "no_parse: print {101 + i}")
+  expect outline_of(rest)
+    == List.filled_by(50, i => "no_parse: print {201 + i}") + ["no_parse: print 4"]
+  expect first.int_at("counts.no_parse") == 151 and rest.int_at("counts.no_parse") == 151
+  expect not rest.contains(`"next"`)
+  for made_up in ["", "-1", "100"] {
+    expect client.get("{path}?from={made_up}").body == first.body
+  }
+}
+
+test "a long list of changes comes in parts" with scenarios {
+  with_server(() => {
+    mia = release_printing()
+    drop_numbers(mia, 150)
+    expect_numbers_in_two_parts(mia, "/draft/changes")
+  })
+}
+
+test "the draft's changes go on from the same place after an edit, however long the code"
+    with scenarios {
+  with_server(() => {
+    mia = appointed("mia", :maintainer)
+    expect put_rule(mia, "program", ["NAME", "NUMBER STRING"]) == 200
+    expect name_symbol(mia, `"`, "") == 200 and name_symbol(mia, "\u{0}", "") == 200
+    longest = `1"` + "\u{0}".repeat(1_997) + `"`
+    expect put_page(mia, "a", List.filled_by(99, i => valid("a{i}"))) == 200
+    expect put_page(mia, "b".repeat(80), [valid(longest), valid(`2""`)]) == 200
+    expect release_now(mia).status() == 201
+
+    expect put_rule(mia, "program", ["NUMBER"]) == 200
+    next = mia.get("/draft/changes").text_at("next")
+    expect put_rule(mia, "program", ["NAME"]) == 200
+    expect outline_of(mia.get("/draft/changes?from={next}")) == [`no_parse: 2""`]
   })
 }
 

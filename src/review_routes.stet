@@ -2,8 +2,11 @@
 import error
 import json { Json }
 import server/http { Request, Response }
+import server/store
 import server/verbs { Verbs }
+import ./changes { Change, Counts, Position }
 import ./clashes { Clash, Exception, Reason }
+import ./comparison
 import ./explanation { Explanation }
 import ./language { Code }
 import ./report { Report }
@@ -18,6 +21,7 @@ pub fn add_routes(edit router: http.Router<Text>) {
   router.with(parsing, group => {
     group.read("POST /draft/try", try_example)
     group.read("GET /draft/report", show_report)
+    group.read("GET /draft/changes", list_changes)
     group.write("PUT /draft/exceptions/:id", record_exception)
     group.write("DELETE /draft/exceptions/:id", withdraw_exception)
   })
@@ -33,6 +37,33 @@ fn try_example(_: Contributor, request: Request, trial: Trial) -> Explanation {
 
 fn show_report(_: Contributor, request: Request) -> Report {
   database.read(request, state => Report(Review(state.draft())))
+}
+
+data DraftChanges is Json {
+  revision: Int,
+  needs_warning: Bool,
+  counts: Counts,
+  changes: List<Change>,
+  next: Text?,
+}
+
+// A table gives the list a cursor like any other's, which keeps its place if the draft is edited.
+fn list_changes(_: Contributor, request: Request, cursor: Cursor) -> DraftChanges {
+  database.read(request, state => {
+    found = comparison.compare(state.language(), state.archive.history())
+    var indexes = store.Table<Position, Int>()
+
+    // allow(lost-edit): The table is only for this reply.
+    for index, change in found { indexes.insert(change.position(), index) }
+    page = indexes.all().page(cursor.from, 100, (_, index) => found[index])
+    DraftChanges {
+      revision: state.revision,
+      needs_warning: changes.needs_warning(found),
+      counts: Counts(found),
+      changes: page.items,
+      next: page.next,
+    }
+  })
 }
 
 fn reported_clash(state: State, id: Str) -> Clash {
