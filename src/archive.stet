@@ -1,6 +1,8 @@
 // The released editions, numbered from 1. Only this module can edit them.
 import server/saved_state { Tx }
 import server/store
+import ./changes { Change, Counts, Summary, needs_warning }
+import ./clashes { Reason }
 import ./comparison { History }
 import ./edition { BrokenExample, Edition, FrontMatter, OlderExample, SpokenExample, SpokenPage }
 import ./release { Release }
@@ -11,6 +13,10 @@ pub type Archive {
   pub readonly pages: store.Table<(Int, Text), SpokenPage> = store.Table(),  // by edition and slug
   // by edition, in order
   pub readonly broken: store.Table<(Int, Int), BrokenExample> = store.Table(),
+  // by edition, in order
+  pub readonly changes: store.Table<(Int, Int), Change> = store.Table(),
+  // An edition from before changes were listed has none.
+  pub readonly summaries: store.Table<Int, Summary> = store.Table(),
 
   // Every example that was ever published as valid, by its code.
   once_valid: store.Table<Text, OlderExample> = store.Table(),
@@ -44,7 +50,9 @@ pub fn Archive.history(self) -> History {
 }
 
 // Returns the new edition's number.
-pub fn Archive.publish(edit self, release: Release, tx: Tx) -> Int {
+pub fn Archive.publish(edit self, release: Release, warning: Reason?, tx: Tx) -> Int {
+  proved require (warning is not none) == needs_warning(release.changes)
+
   claim @front_matter.row(result) is some(front) and identical(front, release.front)
   claim every slug, page in release.pages { @pages.row((result, slug)) == page }
   claim every index, broken in release.broken { @broken.row((result, index)) == broken }
@@ -77,6 +85,8 @@ pub fn Archive.publish(edit self, release: Release, tx: Tx) -> Int {
 
   @front_matter.insert(number, release.front)
   for index, broken in release.broken { @broken.insert((number, index), broken) }
+  for index, change in release.changes { @changes.insert((number, index), change) }
+  @summaries.insert(number, Summary { counts: Counts(release.changes), warning })
   for slug, page in release.pages {
     invariant every code: Text {
       if any done, each in release.pages { not _rest.has(done) and each.has_valid(code) } {
@@ -124,12 +134,14 @@ fn Archive.remember(edit self, page: SpokenPage, number: Int, slug: Str) {
 // Whether every edition in `before` is still here, with nothing changed, removed or added to it.
 pub fn Archive.keeps_editions_of(self, before: Archive) -> Bool {
   // A new table won't compile until it's listed here.
-  Archive { editions, front_matter, pages, broken, once_valid: _ } = self
+  Archive { editions, front_matter, pages, broken, changes, summaries, once_valid: _ } = self
   released = before.editions
   editions.all_changes(before.editions, (number, _, _) => not released.has(number))
     and front_matter.all_changes(before.front_matter, (number, _, _) => not released.has(number))
     and pages.all_changes(before.pages, ((number, _), _, _) => not released.has(number))
     and broken.all_changes(before.broken, ((number, _), _, _) => not released.has(number))
+    and changes.all_changes(before.changes, ((number, _), _, _) => not released.has(number))
+    and summaries.all_changes(before.summaries, (number, _, _) => not released.has(number))
 }
 
 // Whether each older example in `before` is still here, and any that's new or changed is from a new

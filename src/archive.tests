@@ -3,9 +3,11 @@ import ./review { Review }
 import ./samples { draft_of, valid }
 
 fn publish_one(edit archive: Archive) {
-  prepared =
-    release.prepare(Review(draft_of(["program = NAME"], [], [valid("a")])), []) else panic("held")
-  _ = archive.publish(prepared, saved_state.fake_tx("mia", Moment.epoch()))
+  prepared = release.prepare(
+    Review(draft_of(["program = NAME"], [], [valid("a")])),
+    archive.history(),
+  ) else panic("held")
+  _ = archive.publish(prepared, none, saved_state.fake_tx("mia", Moment.epoch()))
 }
 
 fn keeps_first_edition(make_edit: fn(edit Archive)) -> Bool {
@@ -28,6 +30,17 @@ test "an edition can be followed by another, and can't be changed" {
       example: archive.older_examples()[0],
       verdict: :no_parse,
     })
+  })
+}
+
+test "an edition's changes and warning can't be added to or changed" {
+  expect not keeps_first_edition(archive => archive.summaries.remove(1))
+  expect not keeps_first_edition(archive => {
+    archive.summaries.put(1, Summary { counts: Counts([]), warning: "Take care." })
+  })
+
+  expect not keeps_first_edition(archive => {
+    archive.changes.put((1, 0), Change { change: :restored, example: archive.older_examples()[0] })
   })
 }
 

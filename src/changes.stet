@@ -1,5 +1,6 @@
 // What a grammar does to an older example, as it's told to contributors and readers.
 import json { Json }
+import ./clashes { Reason }
 import ./edition { OlderExample }
 
 // A list of changes is in this order. The first two leave an example valid with another meaning,
@@ -52,3 +53,6 @@ pub fn Counts.new(changes: [Change]) -> Counts {
 }
 
 fn count_of(changes: [Change], kind: Kind) -> Int { changes.count(each => each.change == kind) }
+
+// What an edition says of its whole list. Its Edition row has the maintainer who gave the warning.
+pub data Summary { counts: Counts, warning: Reason? }

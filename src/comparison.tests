@@ -3,25 +3,14 @@ import ./draft { Draft }
 import ./drawn { one_of }
 import ./language { Code }
 import ./model
-import ./samples { draft_of }
+import ./samples { draft_of, history_of }
 import ./tokens { Tokenizer }
 
-// The first edition published these examples, and the others published none.
-fn history_of(editions: [Draft], codes: [Code]) -> History {
-  var history = History {}
-  for index, draft in editions {
-    front = FrontMatter { rules: draft.rules, names: draft.names, contents: [], sound_alikes: [] }
-    history.editions.insert(index + 1, front)
-  }
-
-  history.examples = codes.map(code => OlderExample { code, spoken: "", edition: 1, page: "intro" })
-  history
-}
-
-// `drafts` are the editions, and then the draft.
+// `drafts` are the editions, and then the draft. Only the first published the example.
 fn only_change(code: Code, drafts: [Draft]) -> Change? {
   last = drafts.size - 1
-  found = compare(drafts[last].language(), history_of(drafts[..last], [code]))
+  example = OlderExample { code, spoken: "", edition: 1, page: "intro" }
+  found = compare(drafts[last].language(), history_of(drafts[..last], [example]))
   expect found.size <= 1
   found.first()
 }

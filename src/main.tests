@@ -680,6 +680,19 @@ fn outline_of(reply: Reply) -> List<Text> {
   changes_in(reply).map(each => "{each.change}: {each.example.code}")
 }
 
+fn warn_of_revision(by: TestClient, revision: Int, warning: Str) -> Reply {
+  by.post("/editions", json.object().put("revision", revision).put("warning", warning).finish())
+}
+
+fn warn_now(by: TestClient, warning: Str) -> Reply {
+  warn_of_revision(by, revision_now(by), warning)
+}
+
+fn conflict_in(reply: Reply) -> Text {
+  expect reply.status() == 409
+  reply.text_at("error")
+}
+
 fn expect_no_changes(by: TestClient) {
   listed = by.get("/draft/changes")
   expect listed.int_at("revision") == revision_now(by)
@@ -699,13 +712,45 @@ test "a draft has no changes before the first edition, or just after it" with sc
   })
 }
 
-test "swapping precedence regroups an example" with scenarios {
+fn expect_swap_is_warned_of(by: TestClient) {
+  swap_precedence(by)
+  listed = by.get("/draft/changes")
+  expect is_releasable(by) and listed.json_at("needs_warning") == "true"
+  expect listed.json_at("changes") == swapped
+
+  (warning, first_revision) =
+    ("Plus now binds tighter.", anonymous().get("/editions").int_at("editions.0.revision"))
+  expect conflict_in(release_now(by)) == "warning_needed"
+  expect warn_now(by, " ").status() == 400
+  expect conflict_in(warn_of_revision(by, first_revision, warning)) == "draft_changed"
+  released = warn_now(by, warning)
+  expect released.status() == 201 and released.int_at("number") == 2
+  expect no_longer_parse(2).json_at("examples") == "[]"
+  expect_no_changes(by)
+}
+
+test "swapping precedence regroups an example, and takes a warning" with scenarios {
   with_server(() => {
     mia = release_printing()
+    expect_swap_is_warned_of(mia)
+  })
+}
+
+test "a warning has a reason's limits, and the older refusals come before it" with scenarios {
+  with_server(() => {
+    mia = release_printing()
+    expect conflict_in(warn_now(mia, "Take care.")) == "already_released"
+    expect put_rule(mia, "atom", ["NAME"]) == 200
+    expect conflict_in(warn_now(mia, "Take care.")) == "held"
+
+    draft_printing(mia)
     swap_precedence(mia)
-    listed = mia.get("/draft/changes")
-    expect is_releasable(mia) and listed.json_at("needs_warning") == "true"
-    expect listed.json_at("changes") == swapped
+    expect warn_now(appointed("ann", :contributor), "Take care.").status() == 403
+    expect warn_now(mia, "").status() == 400 and warn_now(mia, "a".repeat(2_001)).status() == 400
+    with_null = `{"warning":null,"revision":` + "{revision_now(mia)}" + "}"
+    expect conflict_in(mia.post("/editions", with_null)) == "warning_needed"
+    expect warn_now(mia, "a".repeat(2_000)).int_at("number") == 2
+    expect conflict_in(release_now(mia)) == "already_released"
   })
 }
 
@@ -718,6 +763,8 @@ test "renaming and wrapping rules, or renaming a sign, changes nothing" with sce
     expect put_rule(mia, "product", ["product '*' power", "power"]) == 200
     expect name_symbol(mia, "+", "add") == 200
     expect_no_changes(mia)
+    expect conflict_in(warn_now(mia, "Take care.")) == "warning_not_needed"
+    expect release_now(mia).int_at("number") == 2
   })
 }
 
@@ -731,10 +778,20 @@ test "a held draft has its changes, in the order of their kinds" with scenarios 
       == ["retokenized: print nothing", "ambiguous: print a + b + c", "no_parse: print 4"]
     expect held.json_at("counts")
       == `{"retokenized":1,"regrouped":0,"ambiguous":1,"no_parse":1,"too_complex":0,"restored":0}`
-    expect release_now(mia).text_at("error") == "held"
+    expect conflict_in(release_now(mia)) == "held"
 
     expect put_page(mia, "sums", [valid("print a")]) == 200
     expect changes_in(mia.get("/draft/changes")) == changes_in(held)
+    expect conflict_in(release_now(mia)) == "warning_needed"
+    expect warn_now(mia, "Nothing is now a keyword.").status() == 201
+
+    retitled = json.encode(Page { title: "Printing", blocks: [valid("print a")] })
+    expect mia.put("/draft/pages/sums", retitled).status() == 200
+    expect release_now(mia).status() == 201
+    for number in [2, 3] {
+      expect no_longer_parse(number).int_at("examples.size") == 1
+      expect no_longer_parse(number).text_at("examples.0.example.code") == "print 4"
+    }
   })
 }
 
@@ -1067,6 +1124,10 @@ fn set_up_customer(name: Str) -> Customer {
   expect put_page(contributor, name, [valid(name)]) == 200
   expect excuse(maintainer, first_clash(maintainer)) == 204
   expect release_now(maintainer).status() == 201
+  expect put_rule(contributor, "term", ["NAME", "'(' program ')'", "'{name}'"]) == 200
+  expect warn_now(maintainer, "There's a new keyword.").status() == 201
+  expect put_rule(contributor, "term", ["NAME", "'(' program ')'"]) == 200
+  expect warn_now(maintainer, "It's a name again.").status() == 201
   Customer {
     people: [maintainer, contributor, reader],
     refused: [

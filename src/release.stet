@@ -1,4 +1,6 @@
 // Turns a draft that passed its review into an edition.
+import ./changes { Change }
+import ./comparison { History }
 import ./draft { Draft }
 import ./edition {
   BrokenExample, FrontMatter, OlderExample, SoundAlike, SpokenBlock, SpokenExample, SpokenPage,
@@ -14,10 +16,11 @@ pub type Release {
   pub readonly front: FrontMatter,
   pub readonly pages: Map<Text, SpokenPage>,  // by slug
   pub readonly broken: List<BrokenExample>,
+  pub readonly changes: List<Change>,
 }
 
 // Returns none if the release is held.
-pub fn prepare(review: Review, older: [OlderExample]) -> Release? {
+pub fn prepare(review: Review, history: History) -> Release? {
   // No release is held without cause.
   claim if is_ready(review.draft) { result is not none }
 
@@ -62,7 +65,9 @@ pub fn prepare(review: Review, older: [OlderExample]) -> Release? {
     }
   }
 
-  claim if result is some(release) { lists_broken(review.draft.language(), older, release.broken) }
+  claim if result is some(release) {
+    lists_broken(review.draft.language(), history.examples, release.broken)
+  }
 
   if not review.is_releasable() { return none }
 
@@ -75,11 +80,13 @@ pub fn prepare(review: Review, older: [OlderExample]) -> Release? {
     sound_alikes: sound_alikes(review),
   }
 
+  language = draft.language()
   Release {
     revision: draft.revision,
     front,
     pages,
-    broken: broken_examples(draft.language(), older),
+    broken: broken_examples(language, history.examples),
+    changes: comparison.compare(language, history),
   }
 }
 

@@ -1,9 +1,9 @@
 import ./language { Code }
 import ./manual { Prose }
-import ./samples { draft_of, invalid, valid }
+import ./samples { draft_of, history_of, invalid, valid }
 
 fn release_of(blocks: [Block]) -> Release? {
-  prepare(Review(draft_of(["program = NAME '+' NAME"], [("+", "plus")], blocks)), [])
+  prepare(Review(draft_of(["program = NAME '+' NAME"], [("+", "plus")], blocks)), History {})
 }
 
 expect release_of([valid("a +")]) is none
@@ -28,7 +28,8 @@ test "an older example is listed unless it's known to parse" {
   codes: List<Code> = ["a", "a - b", "a + b + c", "a+".repeat(400) + "a"]
   older = codes.map(code => OlderExample { code, spoken: "", edition: 1, page: "intro" })
   draft = draft_of(["program = program '+' program | NAME"], [], [])
-  expect prepare(Review(draft), older)?.broken == [
+  history = history_of([draft], older)
+  expect prepare(Review(draft), history)?.broken == [
     BrokenExample { example: older[1], verdict: :no_parse },
     BrokenExample { example: older[3], verdict: :too_complex },
   ]

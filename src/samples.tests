@@ -1,5 +1,7 @@
 // Helpers that several modules' tests share.
+import ./comparison { History }
 import ./draft { Draft }
+import ./edition { FrontMatter, OlderExample }
 import ./grammar { Alternative, Grammar, Rule }
 import ./manual { Block, Example, Page }
 import ./speech { SpokenNames }
@@ -30,4 +32,14 @@ pub fn draft_of(lines: [Str], spoken_names: [(Str, Str)], blocks: [Block]) -> Dr
   for (symbol, spoken) in spoken_names { names[symbol] = spoken }
   pages["intro"] = Page { title: "Introduction", blocks }
   Draft { rules: grammar_of(lines), names, pages }
+}
+
+pub fn history_of(editions: [Draft], examples: [OlderExample]) -> History {
+  var history = History { examples }
+  for index, draft in editions {
+    front = FrontMatter { rules: draft.rules, names: draft.names, contents: [], sound_alikes: [] }
+    history.editions.insert(index + 1, front)
+  }
+
+  history
 }

@@ -1,6 +1,7 @@
 // These tests break each rule in `State.rules` on purpose. The routes never do, so nothing else
 // would notice if a rule were weakened or removed.
 import ./clashes { Clash }
+import ./comparison { History }
 import ./grammar { Alternative }
 import ./manual { Block, Example }
 import ./release
@@ -87,8 +88,8 @@ test "several exceptions for one spoken form, as in older data, are withdrawn to
 
 fn publish(edit state: State, revision: Int) {
   reviewed = Draft { ..draft_of(["program = NAME"], [], []), revision }
-  prepared = release.prepare(Review(reviewed), []) else panic("held")
-  _ = state.archive.publish(prepared, saved_state.fake_tx("ann", Moment.epoch()))
+  prepared = release.prepare(Review(reviewed), History {}) else panic("held")
+  _ = state.archive.publish(prepared, none, saved_state.fake_tx("ann", Moment.epoch()))
 }
 
 test "only maintainers release editions, and only of the draft as it stands" {
