@@ -693,6 +693,10 @@ fn conflict_in(reply: Reply) -> Text {
   reply.text_at("error")
 }
 
+fn edition_changes(number: Int) -> Reply { anonymous().get("/editions/{number}/changes") }
+
+fn spoken_changes(number: Int) -> Reply { anonymous().get("/editions/{number}/changes/spoken") }
+
 fn expect_no_changes(by: TestClient) {
   listed = by.get("/draft/changes")
   expect listed.int_at("revision") == revision_now(by)
@@ -709,6 +713,11 @@ test "a draft has no changes before the first edition, or just after it" with sc
     expect_no_changes(ann)
     expect sign_up("bo").get("/draft/changes").status() == 403
     expect anonymous().get("/draft/changes").status() == 401
+
+    expect edition_changes(1).body == `{"counts":` + no_counts + `,"changes":[]}`
+    expect spoken_changes(1).body == "Changes in edition 1\n\nNo changes.\n"
+    expect spoken_changes(1).header("content-type").starts_with("text/plain")
+    expect edition_changes(2).status() == 404 and spoken_changes(2).status() == 404
   })
 }
 
@@ -727,6 +736,26 @@ fn expect_swap_is_warned_of(by: TestClient) {
   expect released.status() == 201 and released.int_at("number") == 2
   expect no_longer_parse(2).json_at("examples") == "[]"
   expect_no_changes(by)
+
+  if each(false, true) {
+    scenarios.power_loss()
+    scenarios.start([])
+  }
+
+  expect edition_changes(2).body
+    == `{"warning":"Plus now binds tighter.","counts":`
+      + listed.json_at("counts")
+      + `,"changes":`
+      + swapped
+      + "}"
+  expect spoken_changes(2).body == """
+    Changes in edition 2
+
+    Warning: Plus now binds tighter.
+
+    Regrouped: print a plus b times c. End of example. Old group: b times c. New group: a plus b.
+
+    """
 }
 
 test "swapping precedence regroups an example, and takes a warning" with scenarios {
@@ -788,6 +817,8 @@ test "a held draft has its changes, in the order of their kinds" with scenarios 
     retitled = json.encode(Page { title: "Printing", blocks: [valid("print a")] })
     expect mia.put("/draft/pages/sums", retitled).status() == 200
     expect release_now(mia).status() == 201
+    expect changes_in(edition_changes(2)) == changes_in(held)
+    expect edition_changes(3).body == edition_changes(1).body
     for number in [2, 3] {
       expect no_longer_parse(number).int_at("examples.size") == 1
       expect no_longer_parse(number).text_at("examples.0.example.code") == "print 4"
@@ -825,6 +856,10 @@ test "an example that only gains a group has no old one" with scenarios {
     expect outline_of(listed) == ["regrouped: print a + b * c", "regrouped: print a + b + c"]
     expect listed.text_at("changes.0.now") == "plus b times c"
     expect listed.text_at("changes.1.now") == "plus b" and not listed.contains(`"was"`)
+
+    expect warn_now(mia, "Sums have tails.").status() == 201
+    expect spoken_changes(2).body
+      .ends_with("\n\nRegrouped: print a plus b plus c. End of example. New group: plus b.\n")
   })
 }
 
@@ -855,6 +890,21 @@ test "a long list of changes comes in parts" with scenarios {
     mia = release_printing()
     drop_numbers(mia, 150)
     expect_numbers_in_two_parts(mia, "/draft/changes")
+
+    expect release_now(mia).int_at("number") == 3
+    expect_numbers_in_two_parts(anonymous(), "/editions/3/changes")
+    expect spoken_changes(3).body
+      .ends_with("\n\nNo longer parses: print 200. End of example.\n\nAnd 51 more.\n")
+  })
+}
+
+test "just 100 changes have no next part, and are all read aloud" with scenarios {
+  with_server(() => {
+    mia = release_printing()
+    drop_numbers(mia, 99)
+    expect not mia.get("/draft/changes").contains(`"next"`)
+    expect release_now(mia).int_at("number") == 3 and not edition_changes(3).contains(`"next"`)
+    expect spoken_changes(3).body.ends_with("\n\nNo longer parses: print 4. End of example.\n")
   })
 }
 
@@ -1093,6 +1143,7 @@ test "a reader can't tell that the draft has changed since its edition" with sce
     expect release_revision(bo, revision).status() == 403
     expect bo.post("/draft/try", `{"code":"a - b"}`).status() == 403
     worlds.also_get(["/editions/1", "/editions/1/no-longer-parse"])
+    worlds.also_get(["/editions/1/changes", "/editions/1/changes/spoken"])
     for slug in ["plans", "sums"] {
       worlds.also_get(["/editions/1/pages/{slug}", "/editions/1/pages/{slug}/spoken"])
     }

@@ -4,6 +4,7 @@ import json { Json }
 import server/http { Anyone, Request, Response }
 import server/saved_state
 import server/verbs { Verbs }
+import ./changes { Change, Counts }
 import ./edition { BrokenExample, SoundAlike, SpokenPage }
 import ./edition_routes { ListedEdition }
 import ./grammar { ShownGrammar }
@@ -20,6 +21,8 @@ pub fn add_routes(edit router: http.Router<Text>) {
   router.read("GET /editions/:number/pages/:slug", show_page)
   router.read("GET /editions/:number/pages/:slug/spoken", speak_page)
   router.read("GET /editions/:number/no-longer-parse", list_broken)
+  router.read("GET /editions/:number/changes", list_changes)
+  router.read("GET /editions/:number/changes/spoken", speak_changes)
 
   // A slow machine may need over the usual 250 ms for the largest grammar.
   router.with(http.Options { cpu: 2s }, group => group.read("GET /editions/:number", show_edition))
@@ -82,4 +85,29 @@ fn list_broken(_: Anyone, request: Request, number: Int, cursor: Cursor) -> Brok
     page = archive.broken.all().under(number).page(cursor.from, 100, (_, broken) => broken)
     BrokenList { examples: page.items, next: page.next }
   })
+}
+
+data ChangeList is Json { warning: Text?, counts: Counts, changes: List<Change>, next: Text? }
+
+fn list_changes(_: Anyone, request: Request, number: Int, cursor: Cursor) -> ChangeList {
+  read_archive(request, archive => {
+    summary = error.found(archive.summaries.get(number))
+    page = archive.changes.all().under(number).page(cursor.from, 100, (_, change) => change)
+    ChangeList {
+      warning: summary.warning,
+      counts: summary.counts,
+      changes: page.items,
+      next: page.next,
+    }
+  })
+}
+
+fn speak_changes(_: Anyone, request: Request, number: Int) -> Response {
+  script = read_archive(request, archive => {
+    summary = error.found(archive.summaries.get(number))
+    first = archive.changes.all().under(number).limit(100).values()
+    changes.script(number, summary.warning, first, total: archive.changes.count_under(number))
+  })
+
+  http.text(200, script)
 }
