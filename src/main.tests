@@ -612,9 +612,13 @@ test "an example that two editions published is listed once, as it last appeared
 // It spoke `parseXMLFile` another way, so no later build can make this data again.
 const old_data = embed "old_data/"
 
+fn with_server_on(saved: [(Str, [u8])], scenario: fn()) {
+  files: List<(Text, List<u8>)> = saved.map(((name, bytes)) => ("data/{name}", bytes))
+  scenarios.run(main, files: files.map(((path, bytes)) => (path[..], bytes[..])), scenario)
+}
+
 test "what an older server released keeps the spoken forms that it had" with scenarios {
-  files: List<(Text, List<u8>)> = old_data.map(((name, bytes)) => ("data/{name}", bytes))
-  scenarios.run(main, files: files.map(((path, bytes)) => (path[..], bytes[..])), () => {
+  with_server_on(old_data, () => {
     nina = new_owner("nina")  // A real password hash doesn't match in a scene.
     first = anonymous().get("/editions/1/pages/calls")
     expect first.text_at("blocks.0.spoken") == "call parse xmlfile"
@@ -762,6 +766,37 @@ test "swapping precedence regroups an example, and takes a warning" with scenari
   with_server(() => {
     mia = release_printing()
     expect_swap_is_warned_of(mia)
+  })
+}
+
+// The build of commit 9d7ebb6 saved this, once olga had done draft_printing and released it. That
+// build listed no changes.
+const old_printing = embed "old_printing/"
+
+test "an edition from before changes were listed has none, and is still compared with"
+    with scenarios {
+  with_server_on(old_printing, () => {
+    nina = new_owner("nina")
+    expect edition_changes(1).status() == 404 and spoken_changes(1).status() == 404
+    expect anonymous().get("/editions/1").body
+      == `{"number":1,"released_at":"2027-01-08T13:35:46.493Z","grammar":{"atom":["NAME","NUMBER"],"product":["product '*' atom","atom"],"program":["'print' sum"],"sum":["sum '+' product","product"]},"spoken_names":{"*":"times","+":"plus"},"pages":[{"slug":"sums","title":"About sums"}],"sound_alikes":[]}`
+    expect no_longer_parse(1).body == `{"examples":[]}`
+    expect anonymous().get("/editions/1/pages/sums/spoken").body == """
+      About sums
+
+      Valid example: print a plus b times c. End of example.
+
+      Valid example: print a plus b plus c. End of example.
+
+      Valid example: print nothing. End of example.
+
+      Valid example: print 4. End of example.
+
+      """
+
+    expect_no_changes(nina)
+    expect_swap_is_warned_of(nina)
+    expect edition_changes(1).status() == 404 and spoken_changes(1).status() == 404
   })
 }
 
@@ -1040,6 +1075,81 @@ test "releases and their older examples agree with a plain model" (actions: Acti
   })
 }
 
+// What a grammar makes of `a + b + c`.
+table Style  | alternatives: [Str] {
+  leftward   | ["program '+' NAME", "NAME"]
+  rightward  | ["NAME '+' program", "NAME"]
+  keyword    | ["program '+' NAME", "NAME", "'a'"]
+  either_way | ["program '+' program", "NAME"]
+  no_sums    | ["NAME"]
+}
+
+fn Style.has_one_parse(self) -> Bool { self is not :either_way | :no_sums }
+
+// `own` is the style of the edition that last published the example.
+fn plain_outline(own: Style, latest: Style, next: Style) -> List<Text> {
+  if next == latest { return [] }
+  known = if latest.has_one_parse() { latest } else { own }
+  kind = match next {
+    :either_way => "ambiguous"
+    :no_sums => "no_parse"
+    _ if next == known => "restored"
+    _ if next is :keyword or known is :keyword => "retokenized"
+    else => "regrouped"
+  }
+
+  ["{kind}: a + b + c"]
+}
+
+data Plan { style: Style, shows_example: Bool, loses_power: Bool }
+type Plans = List<Plan> where 4 <= it.size <= 8
+
+test "each edition keeps the changes that its draft showed, and warns of a new meaning" (
+  plans: Plans,
+) with scenarios {
+  set_time_limit(5m)
+  with_server(() => {
+    olga = owner()
+    expect put_rule(olga, "program", Style.leftward.alternatives) == 200
+    expect name_symbol(olga, "+", "plus") == 200
+    expect put_page(olga, "sums", [valid("a + b + c")]) == 200 and release_now(olga).status() == 201
+
+    var own = Style.leftward, latest = Style.leftward, published = List<Text>()
+    published.push(edition_changes(1).body)
+    for index, plan in plans {
+      is_shown = plan.shows_example and plan.style.has_one_parse()
+      expect put_rule(olga, "program", plan.style.alternatives) == 200
+      expect put_page(olga, "sums", [valid(if is_shown { "a + b + c" } else { "b" })]) == 200
+      expect name_symbol(olga, "+", "plus {index}") == 200
+
+      (listed, expected) = (olga.get("/draft/changes"), plain_outline(own, latest, plan.style))
+      expect outline_of(listed) == expected
+      is_warned = expected.any(line => line.starts_with("reto") or line.starts_with("regr"))
+      if is_warned {
+        expect conflict_in(release_now(olga)) == "warning_needed"
+        expect warn_now(olga, "Warning {index}.").status() == 201
+      } else {
+        expect conflict_in(warn_now(olga, "Warning {index}.")) == "warning_not_needed"
+        expect release_now(olga).status() == 201
+      }
+
+      edition = edition_changes(index + 2)
+      for part in ["counts", "changes"] { expect edition.json_at(part) == listed.json_at(part) }
+      expect edition.contains("Warning {index}.") == is_warned and not edition.contains("olga")
+      published.push(edition.body)
+
+      latest = plan.style
+      if is_shown { own = plan.style }
+      if plan.loses_power {
+        scenarios.power_loss()
+        scenarios.start([])
+      }
+    }
+
+    for index, body in published { expect edition_changes(index + 1).body == body }
+  })
+}
+
 // With `only: []` there are no faults, and just the order of the server's tasks changes.
 test "when two maintainers release at once, there's one edition" with scenarios {
   with_server(() => {
@@ -1097,6 +1207,60 @@ test "an edit that races with a release is never published unchecked" with scena
     } else {
       expect statuses[0] == 409 and anonymous().get("/editions/1").status() == 404
     }
+  })
+}
+
+test "when two maintainers warn at once, the edition has its own maintainer's warning"
+    with scenarios {
+  with_server(() => {
+    people = [release_printing(), appointed("max", :maintainer)]
+    swap_precedence(people[0])
+    revision = revision_now(people[0])
+    statuses = simulate(
+      only: [],
+      () => tasks.map_index(2, i => warn_of_revision(people[i], revision, "Warning {i}.").status()),
+    )
+    expect statuses.sorted() == [201, 409] and edition_changes(3).status() == 404
+    expect edition_changes(2).text_at("warning") == "Warning {statuses.find(201) else never}."
+    expect edition_changes(2).json_at("changes") == swapped
+  })
+}
+
+test "a regrouping that races with a release is never published without a warning" with scenarios {
+  with_server(() => {
+    (mia, ann) = (release_printing(), appointed("ann", :contributor))
+    expect name_symbol(ann, "+", "add") == 200
+    revision = revision_now(mia)
+    statuses = simulate(only: [], () => tasks.map_index(3, i => match i {
+      0 => put_rule(ann, "sum", ["product '+' sum", "product"])
+      else => release_revision(mia, revision + i - 1).status()
+    }))
+
+    expect statuses[0] == 200 and statuses[2] == 409
+    if statuses[1] == 201 {
+      expect anonymous().get("/editions/2").json_at("grammar.sum")
+        == `["sum '+' product","product"]`
+      expect edition_changes(2).json_at("changes") == "[]"
+    } else {
+      expect statuses[1] == 409 and edition_changes(2).status() == 404
+    }
+
+    expect outline_of(mia.get("/draft/changes")) == ["regrouped: print a + b + c"]
+  })
+}
+
+test "whatever fails, an edition is saved with its changes and warning or not at all"
+    with scenarios {
+  with_server(() => {
+    mia = release_printing()
+    swap_precedence(mia)
+    (revision, retrying) = (revision_now(mia), mia.with_header("idempotency-key", "second"))
+    _ = simulate(() => warn_of_revision(retrying, revision, "Take care."))
+    expect edition_changes(2).status() == anonymous().get("/editions/2").status()
+
+    expect warn_of_revision(retrying, revision, "Take care.").int_at("number") == 2
+    expect edition_changes(2).text_at("warning") == "Take care."
+    expect edition_changes(2).json_at("changes") == swapped
   })
 }
 
@@ -1179,6 +1343,9 @@ fn set_up_customer(name: Str) -> Customer {
   expect warn_now(maintainer, "There's a new keyword.").status() == 201
   expect put_rule(contributor, "term", ["NAME", "'(' program ')'"]) == 200
   expect warn_now(maintainer, "It's a name again.").status() == 201
+
+  // This leaves one to release.
+  expect put_page(contributor, name, [valid(name), valid("b")]) == 200
   Customer {
     people: [maintainer, contributor, reader],
     refused: [

@@ -1,0 +1,1 @@
+ò i»¦'ÕD}äÝ`o‘uÿƒ|³Øb9À.Î}NåXVê´
