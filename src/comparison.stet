@@ -1,8 +1,9 @@
 // Compares the older examples under a draft's grammar and the editions'.
 import server/store
 import ./changes { Change, Kind }
+import ./draft { Draft }
 import ./earley { Outcome }
-import ./edition { FrontMatter, OlderExample }
+import ./edition { BrokenExample, FrontMatter, OlderExample }
 import ./explanation { verdict_of }
 import ./language { Language }
 import ./meaning { Group, Meaning }
@@ -21,19 +22,31 @@ pub fn History.language(self, edition: Int) -> Language {
     else panic("an older example is from an edition")
 }
 
-pub fn compare(draft: Language, history: History) -> List<Change> {
-  if history.examples.is_empty() { return [] }
+// `broken` is the no-longer-parse list. It's made here so that the draft parses each example once.
+pub data Comparison { changes: List<Change> = [], broken: List<BrokenExample> = [] }
 
-  latest = history.language(history.latest())
+pub fn compare(draft: Draft, history: History) -> Comparison {
+  claim lists_broken(draft.language(), history.examples, result.broken)
+
+  if history.examples.is_empty() { return Comparison {} }
+
+  (latest, next) = (history.language(history.latest()), draft.language())
+  has_same_grammar =
+    history.editions.read(history.latest(), front => front.rules == draft.rules) == true
   var own = LanguageCache { edition: history.latest(), language: copy latest }
-  var found = List<Change>()
+  var changes = List<Change>(), broken = List<BrokenExample>()
   for example in history.examples {
-    (before, after) = (latest.parse(example.code), draft.parse(example.code))
-    if change_of(history, edit own, example, before, after) is some(change) { found.push(change) }
+    after = next.parse(example.code)
+    verdict = verdict_of(after)
+    if verdict is :no_parse | :too_complex { broken.push(BrokenExample { example, verdict }) }
+    if has_same_grammar { continue }
+
+    before = latest.parse(example.code)
+    if change_of(history, edit own, example, before, after) is some(change) { changes.push(change) }
   }
 
-  found.sort_by(change => change.position())
-  found
+  changes.sort_by(change => change.position())
+  Comparison { changes, broken }
 }
 
 // All the editions' languages might not fit in memory. One is enough, since the older examples come
@@ -101,4 +114,32 @@ fn speak(language: Language, example: OlderExample, meaning: Meaning, group: Gro
 
   from = tokens.end_of(example.code, meaning.tokens[..group.start])
   language.speak(example.code[from..tokens.end_of(example.code, meaning.tokens[..end])]).spoken
+}
+
+// The terms that the claims above are stated in.
+
+pub spec fn lists_broken(
+  language: Language,
+  older: [OlderExample],
+  broken: [BrokenExample],
+) -> Bool {
+  has_all = every example in older {
+    if language.parse(example.code) is :no_parse(_) {
+      broken.has(BrokenExample { example, verdict: :no_parse })
+    }
+  }
+
+  misses_none = every example in older {
+    if language.has_no_parse(example.code) {
+      any listed in broken { listed.example == example }
+    }
+  }
+
+  has_all and misses_none and every listed in broken {
+    older.has(listed.example) and match language.parse(listed.example.code) {
+      :no_parse(_) => listed.verdict is :no_parse and language.has_no_parse(listed.example.code)
+      :too_complex => listed.verdict is :too_complex
+      else => false
+    }
+  }
 }

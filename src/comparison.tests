@@ -1,5 +1,4 @@
 import random
-import ./draft { Draft }
 import ./drawn { one_of }
 import ./language { Code }
 import ./model
@@ -10,7 +9,7 @@ import ./tokens { Tokenizer }
 fn only_change(code: Code, drafts: [Draft]) -> Change? {
   last = drafts.size - 1
   example = OlderExample { code, spoken: "", edition: 1, page: "intro" }
-  found = compare(drafts[last].language(), history_of(drafts[..last], [example]))
+  found = compare(drafts[last], history_of(drafts[..last], [example])).changes
   expect found.size <= 1
   found.first()
 }
@@ -200,7 +199,7 @@ test "the changes agree with a plain model on 1,000 histories" {
     expected.sort_by(each => each.example.code[..])
     expected.sort_by(each => each.example.page[..])
     expected.sort_by(each => -each.example.edition)
-    expect compare(draft.language(), history)
+    expect compare(draft, history).changes
       == Kind.all.flat_map(kind => expected.filter(each => each.change == kind))
     for each in expected { seen[Int(each.change)] += 1 }
   }

@@ -1,11 +1,8 @@
 // Turns a draft that passed its review into an edition.
 import ./changes { Change }
-import ./comparison { History }
+import ./comparison { History, lists_broken }
 import ./draft { Draft }
-import ./edition {
-  BrokenExample, FrontMatter, OlderExample, SoundAlike, SpokenBlock, SpokenExample, SpokenPage,
-}
-import ./explanation
+import ./edition { BrokenExample, FrontMatter, SoundAlike, SpokenBlock, SpokenExample, SpokenPage }
 import ./language { Language }
 import ./manual { Block, Heading, Page }
 import ./review { Review, is_ready, sample_of }
@@ -80,26 +77,14 @@ pub fn prepare(review: Review, history: History) -> Release? {
     sound_alikes: sound_alikes(review),
   }
 
-  language = draft.language()
+  compared = comparison.compare(draft, history)
   Release {
     revision: draft.revision,
     front,
     pages,
-    broken: broken_examples(language, history.examples),
-    changes: comparison.compare(language, history),
+    broken: take compared.broken,
+    changes: take compared.changes,
   }
-}
-
-fn broken_examples(language: Language, older: [OlderExample]) -> List<BrokenExample> {
-  claim lists_broken(language, older, result)
-
-  var broken = List<BrokenExample>()
-  for example in older {
-    verdict = explanation.verdict_of(language.parse(example.code))
-    if verdict is :no_parse | :too_complex { broken.push(BrokenExample { example, verdict }) }
-  }
-
-  broken
 }
 
 fn spoken_pages(review: Review) -> Map<Text, SpokenPage> {
@@ -157,28 +142,6 @@ spec fn may_coexist(draft: Draft, a: SpokenExample, b: SpokenExample) -> Bool {
   (first, second) = (sample_of(draft.language(), a.code), sample_of(draft.language(), b.code))
   a.spoken != b.spoken or first.structure == second.structure or any exception in draft.exceptions {
     exception.clash.samples.has(first) and exception.clash.samples.has(second)
-  }
-}
-
-spec fn lists_broken(language: Language, older: [OlderExample], broken: [BrokenExample]) -> Bool {
-  has_all = every example in older {
-    if language.parse(example.code) is :no_parse(_) {
-      broken.has(BrokenExample { example, verdict: :no_parse })
-    }
-  }
-
-  misses_none = every example in older {
-    if language.has_no_parse(example.code) {
-      any listed in broken { listed.example == example }
-    }
-  }
-
-  has_all and misses_none and every listed in broken {
-    older.has(listed.example) and match language.parse(listed.example.code) {
-      :no_parse(_) => listed.verdict is :no_parse and language.has_no_parse(listed.example.code)
-      :too_complex => listed.verdict is :too_complex
-      else => false
-    }
   }
 }
 

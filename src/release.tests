@@ -1,3 +1,4 @@
+import ./edition { OlderExample }
 import ./language { Code }
 import ./manual { Prose }
 import ./samples { draft_of, history_of, invalid, valid }

@@ -50,7 +50,7 @@ data DraftChanges is Json {
 // A table gives the list a cursor like any other's, which keeps its place if the draft is edited.
 fn list_changes(_: Contributor, request: Request, cursor: Cursor) -> DraftChanges {
   database.read(request, state => {
-    found = comparison.compare(state.language(), state.archive.history())
+    found = comparison.compare(state.draft(), state.archive.history()).changes
     var indexes = store.Table<Position, Int>()
 
     // allow(lost-edit): The table is only for this reply.
