@@ -1,6 +1,7 @@
 // The routes by which anyone reads editions.
 import error
 import json { Json }
+import system
 import server/http { Anyone, Request, Response }
 import server/saved_state
 import server/verbs { Verbs }
@@ -21,11 +22,13 @@ pub fn add_routes(edit router: http.Router<Text>) {
   router.read("GET /editions/:number/pages/:slug", show_page)
   router.read("GET /editions/:number/pages/:slug/spoken", speak_page)
   router.read("GET /editions/:number/no-longer-parse", list_broken)
-  router.read("GET /editions/:number/changes", list_changes)
-  router.read("GET /editions/:number/changes/spoken", speak_changes)
 
-  // A slow machine may need over the usual 250 ms for the largest grammar.
-  router.with(http.Options { cpu: 2s }, group => group.read("GET /editions/:number", show_edition))
+  // A slow machine may need over the usual 250 ms for the largest grammar, or the longest changes.
+  router.with(http.Options { cpu: 2s }, group => {
+    group.read("GET /editions/:number", show_edition)
+    group.read("GET /editions/:number/changes", list_changes)
+    group.read("GET /editions/:number/changes/spoken", speak_changes)
+  })
 }
 
 data EditionList is Json { editions: List<ListedEdition>, next: Text? }
@@ -92,7 +95,9 @@ data ChangeList is Json { warning: Text?, counts: Counts, changes: List<Change>,
 fn list_changes(_: Anyone, request: Request, number: Int, cursor: Cursor) -> ChangeList {
   read_archive(request, archive => {
     summary = error.found(archive.summaries.get(number))
-    page = archive.changes.all().under(number).page(cursor.from, 100, (_, change) => change)
+    page = archive.changes.all()
+      .under(number)
+      .page(cursor.from, 100, (_, change) => change, max_bytes: system.no_limit)
     ChangeList {
       warning: summary.warning,
       counts: summary.counts,

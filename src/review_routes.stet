@@ -1,6 +1,7 @@
 // The routes that check the draft, and record exceptions to what they find.
 import error
 import json { Json }
+import system
 import server/http { Request, Response }
 import server/store
 import server/verbs { Verbs }
@@ -55,7 +56,8 @@ fn list_changes(_: Contributor, request: Request, cursor: Cursor) -> DraftChange
 
     // allow(lost-edit): The table is only for this reply.
     for index, change in found { indexes.insert(change.position(), index) }
-    page = indexes.all().page(cursor.from, 100, (_, index) => found[index])
+    page =
+      indexes.all().page(cursor.from, 100, (_, index) => found[index], max_bytes: system.no_limit)
     DraftChanges {
       revision: state.revision,
       needs_warning: changes.needs_warning(found),

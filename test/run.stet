@@ -2,42 +2,11 @@
 // path is in PROGRAM, and its address in URL.
 import exec
 import json { Json }
-import settings
-import tasks
 import unix
 import web
+import ./support/served { owner, put, read_at_once, release, start }
 
-data Login is Json { name: Text, password: Text }
-data Joined is Json { token: Text }
-
-const owner_name = "olga"
-const owner_password = "a long password"
-
-// Starts the server, and waits until it says that it's ready.
-fn start() -> exec.Child {
-  program = settings.program("PROGRAM") else panic("PROGRAM isn't set")
-  options = exec.Start {
-    output: :pipe,
-    error: :inherit,
-    overrides: exec.any_environment(),
-    settings: [
-      exec.EnvVar { name: "OWNER_NAME", value: owner_name },
-      exec.EnvVar { name: "OWNER_PASSWORD", value: owner_password },
-    ],
-  }
-
-  :started(server) = exec.start(program, options) else panic("the server didn't start")
-  if Exec.stream(server, :output)?.next() is none { panic("the server didn't start") }
-  server
-}
-
-fn put(api: web.Client, path: Url, body: Str) {
-  _ = api.request(path, web.Request { method: "PUT", body: :bytes("application/json", body) })
-}
-
-data Revision is Json { revision: Int }
 data Report is Json { releasable: Bool }
-data Released is Json { number: Int }
 data Broken is Json { examples: List<json.RawJson>, next: Text? }
 
 // The limits are 500 pages of 64 KiB, and 5,000 examples of 500,000 bytes in all.
@@ -65,14 +34,6 @@ fn fill_grammar(api: web.Client) {
   for name in names { put(api, "/draft/rules/{name}", rule) }
 }
 
-fn read_at_once(api: web.Client, path: Url) {
-  _ = tasks.map_index(24, _ => api.get(path).text().size)
-}
-
-fn release(api: web.Client) -> Int {
-  api.post_json<Released>("/editions", json.encode(api.get_json<Revision>("/draft"))).number
-}
-
 fn count_broken(api: web.Client, edition: Int) -> Int {
   var count = 0, from = ""
   loop {
@@ -83,11 +44,8 @@ fn count_broken(api: web.Client, edition: Int) -> Int {
 }
 
 fn main() {
-  url = settings.url("URL") else panic("URL isn't set")
-  var api = web.Client { site: web.site(url), timeout: 120s }, server = start()
-  login = Login { name: owner_name, password: owner_password }
-  token = api.post_json<Joined>("/login", json.encode(login)).token
-  api.auth = web.bearer_from_secret(copy token, url)
+  var server = start()
+  api = owner()
 
   longest_name = "a1".repeat(20)  // This is spoken as 40 words.
   put(api, "/draft/names", json.object().put("symbol", "+").put("spoken", longest_name).finish())
@@ -121,11 +79,10 @@ fn main() {
   if release(api) != 3 { panic("the third edition has the wrong number") }
 
   // A crowd can read each part of those editions.
-  anyone = web.Client { site: web.site(url), timeout: 120s }
-  read_at_once(anyone, "/editions/3")
-  read_at_once(anyone, "/editions/2/no-longer-parse")
-  read_at_once(anyone, "/editions/1/pages/p0")
-  read_at_once(anyone, "/editions/1/pages/p0/spoken")
+  read_at_once("/editions/3")
+  read_at_once("/editions/2/no-longer-parse")
+  read_at_once("/editions/1/pages/p0")
+  read_at_once("/editions/1/pages/p0/spoken")
 
   // On Windows, :term is a kill.
   stopped = exec.stop(server, :term, 10s)
