@@ -56,6 +56,8 @@ pub fn Archive.publish(edit self, release: Release, warning: Reason?, tx: Tx) ->
   claim @front_matter.row(result) is some(front) and identical(front, release.front)
   claim every slug, page in release.pages { @pages.row((result, slug)) == page }
   claim every index, broken in release.broken { @broken.row((result, index)) == broken }
+  claim every index, change in release.changes { @changes.row((result, index)) == change }
+  claim @summaries.row(result) == Summary { counts: Counts(release.changes), warning }
 
   // The edition gets no other rows.
   claim every slug: Text {
@@ -65,6 +67,11 @@ pub fn Archive.publish(edit self, release: Release, warning: Reason?, tx: Tx) ->
   claim every index: Int {
     0 <= index < release.broken.size
       or @broken.row((result, index)) == (old @broken).row((result, index))
+  }
+
+  claim every index: Int {
+    0 <= index < release.changes.size
+      or @changes.row((result, index)) == (old @changes).row((result, index))
   }
 
   // Each valid example is remembered as it is in this edition, and no other is added or lost.

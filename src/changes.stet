@@ -30,7 +30,11 @@ pub fn Change.position(self) -> Position {
   (Int(@change), -@example.edition, @example.page, @example.code)
 }
 
-pub fn needs_warning(changes: [Change]) -> Bool { changes.any(each => each.change.needs_warning) }
+pub fn needs_warning(changes: [Change]) -> Bool {
+  claim result == any each in changes { each.change is :retokenized | :regrouped }
+
+  changes.any(each => each.change.needs_warning)
+}
 
 pub data Counts is Json {
   retokenized: Int,

@@ -1,6 +1,6 @@
 // Turns a draft that passed its review into an edition.
 import ./changes { Change }
-import ./comparison { History, lists_broken }
+import ./comparison { History, lists_broken, lists_changes }
 import ./draft { Draft }
 import ./edition { BrokenExample, FrontMatter, SoundAlike, SpokenBlock, SpokenExample, SpokenPage }
 import ./language { Language }
@@ -65,6 +65,8 @@ pub fn prepare(review: Review, history: History) -> Release? {
   claim if result is some(release) {
     lists_broken(review.draft.language(), history.examples, release.broken)
   }
+
+  claim if result is some(release) { lists_changes(review.draft, history, release.changes) }
 
   if not review.is_releasable() { return none }
 
