@@ -248,9 +248,7 @@ pub proof fn same_grammar_changes_nothing(draft: Draft, history: History, code: 
 
   maps_go_by_entries()
   front = history.editions.row(history.latest()) else never
-  prove front.rules.entry_list() == draft.rules.entry_list()
   prove identical(front.rules, draft.rules)
-  prove identical(history.language(history.latest()), Language(front.rules, front.names))
 }
 
 // No example that readers know gets another meaning, unless it's listed and a warning is needed.
@@ -277,7 +275,4 @@ pub proof fn no_meaning_changes_quietly(
 proof fn order_is_ignored(draft: Draft, history: History, found: [Change], sorted: [Change]) {
   require lists_changes_of(draft, history, history.examples, found), is_permutation(found, sorted)
   claim lists_changes(draft, history, sorted)
-
-  prove every change in found { sorted.has(change) }
-  prove every change in sorted { found.has(change) }
 }
