@@ -35,15 +35,22 @@ send POST /editions '{"revision":4}'
 curl -s $site/editions/1/pages/subtraction/spoken
 ```
 
-Two things for the operator to know:
-- **Older examples go back to the first edition.** A release whose list of them is too large to
-  save, or too slow to check, is refused and publishes nothing, though the report says that it's
-  releasable. An edition and its list may take 256 MiB to save, and past that the release gets 413.
-  Checking them may take 120 seconds, and past that it gets 503. It's also limited to 1 GiB of memory,
-  and on a busy server to 60 seconds of CPU time. About 60,000 examples that no longer parse and have
-  very long spoken forms are too large, and ten full manuals of `too_complex` ones can be too slow.
+Three things for the operator to know:
+- **Older examples go back to the first edition.** With 100,000 ordinary ones, the draft's changes and
+  a release each take from a few seconds to about 15, and so does each further part of the draft's
+  list. A release whose lists of them are too large to save, or too slow to check, is refused and
+  publishes nothing, though the report says that it's releasable.
+  - An edition, its changes and its no-longer-parse list may take 256 MiB to save, and past that the
+    release gets 413. An example that has just stopped parsing is in both lists, and a regrouped one
+    also has its groups. So 20,000 of those with very long spoken forms are too large.
+  - Checking may take 120 seconds, and past that a release gets 503, and the draft's changes 504. If
+    the grammar has changed, each example is parsed under the latest edition's too. So five full
+    manuals of `too_complex` or very ambiguous examples can be too slow.
+  - Checking is also limited to 1 GiB of memory, and on a busy server to 60 seconds of CPU time. Out of
+    memory, a release gets 413 or 500, and the draft's changes 507.
 - **A new `OWNER_NAME` doesn't remove an owner.** If an owner's password is stolen, they delete their
   account with `DELETE /me`, and the operator starts the server with a new name.
+- **A build from before changes were listed can't open this one's data.** Going back takes a backup.
 
 ## Grammar and speech
 A rule is a list of alternatives, and every example is parsed as the rule `program`. An alternative
@@ -67,6 +74,30 @@ words of a spoken name. A piece is spoken by its own spoken name, if it has one.
 always show where a word ends: `XMLIsValid` is "xmlis valid" and `IPv6` is "i pv 6", until a
 contributor names them.
 
+## Changes and warnings
+A new grammar can leave an example valid, and give it another meaning. If `+` and `*` swap their
+precedence, `print a + b * c` is spoken in the same words, and a reader couldn't tell. So each older
+example is compared under the draft's grammar and the latest edition's, and gets the first of these
+changes that fits. A group is a run of two or more tokens, at its place, that one rule matches. Rules'
+names and spoken names don't count.
+
+| `change` | When |
+|-|-|
+| `retokenized` | It has one parse in both, but other tokens, or a word became or stopped being a keyword. |
+| `regrouped` | It has one parse in both, with different groups. |
+| `ambiguous`, `no_parse`, `too_complex` | That's its verdict only under the draft. |
+| `restored` | It has one parse only under the draft. |
+
+If only the draft gives it one parse, the first two are tried against the edition that last published
+it as valid. A regrouped example has `was`, the shortest group that's gone, and `now`, the shortest
+that's new, if there are any. Each is the leftmost on a tie, and is spoken by the names of the example's
+own edition. A list is in that order of changes, then newest edition first, then by page and code.
+
+**A release that retokenizes or regroups an example needs a `warning`,** which tells readers what has
+changed, as in `{"revision":9,"warning":"Plus now binds tighter."}`. Any other release is refused if it
+has one, so that nobody sends it from habit. The report doesn't look at older examples, so read
+`GET /draft/changes` as well. The edition keeps that list and the warning, and neither can be edited.
+
 ## Routes
 Bodies are JSON. A list with a `next` goes on at `?from=NEXT`. A role includes those before it.
 
@@ -78,6 +109,9 @@ Anyone:
 - `GET /editions/N/pages/SLUG` is a page, with each example's spoken form.
 - `GET /editions/N/pages/SLUG/spoken` is the page as plain text to read aloud.
 - `GET /editions/N/no-longer-parse` lists the older examples that this edition can't parse.
+- `GET /editions/N/changes` has any `warning`, the `counts` of each kind, and 100 `changes` at a time.
+- `GET /editions/N/changes/spoken` is the warning and the first 100 as plain text to read aloud. Both
+  get 404 for an edition from before changes were listed.
 
 Contributors:
 - `GET /draft` has the revision, grammar, spoken names and contents.
@@ -88,13 +122,16 @@ Contributors:
   each as a tree and in words. If there's no parse, it says at which token it got stuck.
 - `GET /draft/report` lists all that holds a release: `undefined_rules`, `unnamed_symbols`, examples
   that are `not_as_marked`, and `clashes`, which are examples that sound alike.
+- `GET /draft/changes` has the `revision`, `needs_warning`, the `counts` of each kind, and 100 `changes`
+  at a time, even if the draft is held.
 - `GET /draft/exceptions` lists the exceptions.
 
 Maintainers:
 - `PUT /draft/exceptions/ID` takes a `reason`, and allows the clash that has that id in the report.
   `DELETE` withdraws it, by its id in the report or in the list of exceptions.
-- `POST /editions` takes the `revision` that was reviewed. It's refused with 409 and `held`,
-  `draft_changed` or `already_released`.
+- `POST /editions` takes the `revision` that was reviewed, and any `warning`, of up to 2,000 bytes.
+  It's refused with 409 and the first that fits of `draft_changed`, `already_released`, `held`, and
+  `warning_needed` or `warning_not_needed`.
 - `PUT /members/NAME/role` takes a `role` of `reader`, `contributor` or `maintainer`. Only the owner
   can demote a maintainer, and nobody can appoint an owner.
 
@@ -119,6 +156,11 @@ Proved, for every grammar and draft:
   order, the letters, digits and combining marks, and making words of a name are only tested.
 - (8) The pieces of a text that has no whitespace, put together in order, are that text. Where it's
   cut, and that each piece's letters are then spoken, are only tested.
+- (9) Of the older examples that it's given, a release lists each with the first change that fits, and
+  no other. So one whose tokens or groups differ from the latest edition's is listed. No route publishes
+  a list that has a retokenized or regrouped example without a warning, or any other list with one.
+  Reading the tokens and groups off a parse is only tested.
+- (10) Publishing stores the release's changes and its warning, and no route changes them afterward.
 - A draft isn't held if its rules are all defined, the parser finds its examples as marked, speech
   reports nothing unnamed, and each clash has an exception. That an example is only called
   `ambiguous` or `too_complex`, or a symbol unnamed, with good cause is only tested.
@@ -135,8 +177,9 @@ Only tested:
   `too_complex` under a small grammar. The parser is compared with a plain, separate count on 2,000
   grammars of three rules, for every input of up to five tokens, and on 1,000 of six rules, for code
   that's drawn from them.
-- That the route which releases passes on the stored draft and all the older examples, and that
-  each edit makes a new revision. Runs of edits, releases and power cuts are compared with a model.
+- That the route which releases passes on the stored draft, the editions and all the older examples,
+  and that each edit makes a new revision. Runs of edits, releases and power cuts are compared with a
+  model.
 - (2) That a clash is allowed just as a maintainer last decided, and with their reason.
 - (6) That generated programs are spoken word for word, and that each Unicode character is heard or
   needs a name.
@@ -144,5 +187,10 @@ Only tested:
   on every row of four letters from 13 kinds, and on longer ones that are drawn.
 - (7) That every route refuses the roles that it isn't for, and that nothing an outsider is sent
   changes with any kind of edit to the draft.
+- (9) A parse's groups, `was` and `now`, and the order of the changes. They're compared with a plain
+  model, which doesn't use the parser, on 1,000 drawn histories.
+- (10) That an edition's list is the one that its draft showed. One function works out both, and runs
+  of releases and power cuts compare them.
 - What reports and other replies say, including an edition's contents and its allowed clashes.
-- Releases that race with edits or each other, or meet a crash or a bad disk, and the largest draft.
+- Releases that race with edits or each other, or meet a crash or a bad disk, the largest draft, the
+  longest changes, and 100,000 older examples.
