@@ -1,9 +1,9 @@
 # Notes
 
 ## Open questions
-- Should a restored example also be compared with the last edition that could parse it? It's compared
-  with the last that published it, as the ticket says. So if edition 2 regroups it and takes it off
-  its page, and edition 3 breaks it, edition 4 can bring back edition 1's groups with no warning.
+- Should a listener be told when `?names=latest` makes two examples sound alike? Rule 2 is taken to be
+  about an edition's own spoken forms, which its release checked. So if edition 2 makes brackets silent,
+  edition 1's `a - (b - c)` and `a - b - c` are spoken alike with the option, and nothing says so.
 
 ## Rules that must always hold
 1. Every example published as valid has exactly one parse under that edition's grammar, and every
@@ -22,10 +22,19 @@
    maintainer's warning. No other edition carries one.
 10. An edition's list of changes is just what the draft's list showed before that release, and neither
     it nor the warning ever changes.
+11. With `?names=latest`, a page's title, prose, code, marks and order are still the edition's own.
+    Without it, so are its spoken forms.
+12. No reader hears a name that's only in the draft.
 
 ## Other rules
 - The older examples are those that any earlier edition published as valid, back to the first, with
   no limit. One that has become ambiguous still parses, so it isn't in the no-longer-parse list.
+- A restored example is compared with the edition that last published it as valid, since that's the
+  page a reader can look up. So if edition 2 regroups it and takes it off its page, and edition 3
+  breaks it, edition 4 can bring back edition 1's groups with no warning.
+- With `?names=latest`, a name that only an edition in between gave isn't used. Examples are spoken
+  afresh by today's rules, so even the newest edition's can differ if an older build released it.
+- An empty `names` gets 400, like any other value but `latest`.
 - An older example that the parser gives up on is listed as `too_complex`, though it may still parse.
   Its groups aren't known, so it needs no warning until it has one parse again.
 - A group is spoken token by token, by today's rules for splitting words. It may have a sign that the
