@@ -52,18 +52,20 @@ pub fn Language.speak(self, code: Code) -> Speech {
   @speak_tokens(@tokens(code))
 }
 
-pub fn Language.speak_tokens(self, all: [Token]) -> Speech {
+pub fn Language.speak_tokens(self, all: [Token]) -> Speech { speak_by(@names, all) }
+
+pub fn speak_by(names: SpokenNames, all: [Token]) -> Speech {
   claim if result.unnamed.is_empty() {
-    every token in all { speech.has_symbols(result.spoken, @names, token.text) }
+    every token in all { speech.has_symbols(result.spoken, names, token.text) }
   }
 
   var heard = Speech()
   for at, token in all {
     invariant if heard.unnamed.is_empty() {
-      every done in all[..at] { speech.has_symbols(heard.spoken, @names, done.text) }
+      every done in all[..at] { speech.has_symbols(heard.spoken, names, done.text) }
     }
 
-    heard.say_token(@names, token.text)
+    heard.say_token(names, token.text)
   }
 
   heard
