@@ -46,9 +46,11 @@ pub spec fn SpokenPage.shows(self, older: OlderExample) -> Bool {
 }
 
 // The whole page as text to read aloud. A spoken form has no punctuation, so the full stop after
-// it can't be mistaken for part of the example.
-pub fn SpokenPage.script(self) -> Text {
+// it can't be mistaken for part of the example. `names` is the edition whose names it's spoken by,
+// if the listener asked for the latest.
+pub fn SpokenPage.script(self, names: Int? = none) -> Text {
   var script = "{@title}\n"
+  if names is some(number) { script.add("\nSpoken by the names of edition {number}.\n") }
   for block in @blocks {
     match block {
       :prose(prose) => script.add("\n{prose.text}\n")

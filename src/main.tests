@@ -6,7 +6,7 @@ import server/request_search
 import server/scenarios { Reply, TestClient, anonymous, as_user, day, wait }
 import server/two_worlds
 import ./changes { Change }
-import ./edition { BrokenExample, OlderExample }
+import ./edition { BrokenExample, OlderExample, SpokenPage }
 import ./manual { Block, Page, Prose }
 import ./report { Report, ShownClash }
 import ./samples { invalid, valid }
@@ -958,6 +958,172 @@ test "the draft's changes go on from the same place after an edit, however long 
     next = mia.get("/draft/changes").text_at("next")
     expect put_rule(mia, "program", ["NAME"]) == 200
     expect outline_of(mia.get("/draft/changes?from={next}")) == [`no_parse: 2""`]
+  })
+}
+
+fn put_sums(by: TestClient, examples: [Block]) {
+  var blocks: List<Block> = [:prose(Prose { text: "Say plus for +." })]
+  blocks.extend(examples)
+  expect by.put("/draft/pages/sums", json.encode(Page { title: "Sums", blocks })).status() == 200
+}
+
+// Returns the owner, who released it as edition 1.
+fn release_sums() -> TestClient {
+  olga = owner()
+  expect put_rule(olga, "program", ["'print' sum"]) == 200
+  expect put_rule(olga, "sum", ["sum '+' atom", "sum '<=' atom", "atom"]) == 200
+  expect put_rule(olga, "atom", ["NAME", "NUMBER", "'(' sum ')'"]) == 200
+  name_all(olga, [("+", "plus"), ("<=", "at most"), ("(", "open"), (")", "close")])
+  put_sums(olga, [valid("print a + b"), valid("print (a <= 4)"), invalid("print a ++")])
+  expect release_now(olga).int_at("number") == 1
+  olga
+}
+
+fn name_all(by: TestClient, names: [(Str, Str)]) {
+  for (symbol, spoken) in names { expect name_symbol(by, symbol, spoken) == 200 }
+}
+
+fn sums_by_latest(number: Int) -> Reply {
+  anonymous().get("/editions/{number}/pages/sums?names=latest")
+}
+
+fn spoken_in(page: Reply) -> List<Text> {
+  blocks = json.decode<SpokenPage>(page.body).blocks
+  blocks.filter_map(block => if block is :example(example) { example.spoken } else { none })
+}
+
+const first_sums = `{"title":"Sums","blocks":[{"type":"prose","text":"Say plus for +."},{"type":"example","code":"print a + b","marked":"valid","spoken":"print a plus b"},{"type":"example","code":"print (a <= 4)","marked":"valid","spoken":"print open a at most 4 close"},{"type":"example","code":"print a ++","marked":"invalid","spoken":"print a plus plus"}]`
+
+test "the latest names are the newest edition's, and not the draft's" with scenarios {
+  with_server(() => {
+    olga = release_sums()
+    expect anonymous().get("/editions/1/pages/sums").body == first_sums + "}"
+    expect sums_by_latest(1).body == first_sums + `,"names":1}`
+
+    expect name_symbol(olga, "+", "add") == 200
+    for listener in [anonymous(), olga] {
+      expect listener.get("/editions/1/pages/sums?names=latest").body == first_sums + `,"names":1}`
+    }
+  })
+}
+
+test "an older page is spoken by the latest names, only for a listener who asks" with scenarios {
+  with_server(() => {
+    olga = release_sums()
+    paths = ["/editions/1/pages/sums", "/editions/1/pages/sums/spoken"]
+    released = paths.map(path => anonymous().get(path).body)
+    expect name_symbol(olga, "+", "add") == 200 and release_now(olga).int_at("number") == 2
+    expect sums_by_latest(1).int_at("names") == 2
+
+    aloud = anonymous().get("/editions/1/pages/sums/spoken?names=latest")
+    expect aloud.header("content-type").starts_with("text/plain")
+    expect aloud.body == """
+      Sums
+
+      Spoken by the names of edition 2.
+
+      Say plus for +.
+
+      Valid example: print a add b. End of example.
+
+      Valid example: print open a at most 4 close. End of example.
+
+      Invalid example: print a add add. End of example.
+
+      """
+
+    expect paths.map(path => anonymous().get(path).body) == released
+  })
+}
+
+test "every edition's page is spoken by the newest one's names, even after a restart"
+    with scenarios {
+  with_server(() => {
+    olga = release_sums()
+    expect name_symbol(olga, "+", "add") == 200 and release_now(olga).int_at("number") == 2
+    name_all(olga, [("+", "and"), ("4", "four"), (")", "")])
+    expect release_now(olga).int_at("number") == 3
+
+    if each(false, true) {
+      scenarios.power_loss()
+      scenarios.start([])
+    }
+
+    for number in 1..=3 {
+      page = sums_by_latest(number)
+      expect page.int_at("names") == 3
+      expect spoken_in(page) == ["print a and b", "print open a at most four", "print a and and"]
+    }
+  })
+}
+
+test "a symbol that's no longer named keeps its own edition's name" with scenarios {
+  with_server(() => {
+    olga = release_sums()
+    expect put_rule(olga, "sum", ["sum '+' atom", "atom"]) == 200
+    expect olga.delete("/draft/names?symbol=%3C%3D").status() == 204
+    name_all(olga, [("<", "less than"), ("=", "equals"), ("(", "bracket")])
+    put_sums(olga, [valid("print a + b")])
+    expect release_now(olga).int_at("number") == 2
+
+    expect spoken_in(sums_by_latest(1))[1] == "print bracket a at most 4 close"
+    expect no_longer_parse(2).text_at("examples.0.example.spoken") == "print open a at most 4 close"
+    expect edition_changes(2).text_at("changes.0.example.spoken") == "print open a at most 4 close"
+  })
+}
+
+test "a name that only an edition in between gave isn't heard" with scenarios {
+  with_server(() => {
+    olga = release_sums()
+    expect name_symbol(olga, "4", "four") == 200 and release_now(olga).int_at("number") == 2
+    expect olga.delete("/draft/names?symbol=4").status() == 204
+    expect release_now(olga).int_at("number") == 3
+    expect spoken_in(sums_by_latest(1))[1] == "print open a at most 4 close"
+    expect spoken_in(sums_by_latest(2))[1] == "print open a at most four close"
+  })
+}
+
+test "an older example keeps its own edition's tokens and mark" with scenarios {
+  with_server(() => {
+    olga = release_sums()
+    expect put_rule(olga, "sum", ["sum '+' atom", "sum '<=' atom", "atom", "sum '++'"]) == 200
+    name_all(olga, [("++", "increment"), ("+", "add")])
+    put_sums(olga, [valid("print a + b"), valid("print (a <= 4)"), valid("print a ++")])
+    expect release_now(olga).int_at("number") == 2
+
+    expect sums_by_latest(1).json_at("blocks.3")
+      == `{"type":"example","code":"print a ++","marked":"invalid","spoken":"print a add add"}`
+    for page in [sums_by_latest(2), anonymous().get("/editions/2/pages/sums")] {
+      expect spoken_in(page)[2] == "print a increment"
+    }
+  })
+}
+
+test "no other names can be asked for, and a missing page is still missing" with scenarios {
+  with_server(() => {
+    olga = release_sums()
+    for route in ["", "/spoken"] {
+      for listener in [anonymous(), olga] {
+        for names in ["draft", "1", "Latest", "", "latest&names=draft", "draft&names=latest"] {
+          expect listener.get("/editions/1/pages/sums{route}?names={names}").status() == 400
+        }
+      }
+
+      for missing in ["2/pages/sums", "1/pages/other", "0/pages/sums", "1/pages/Sums"] {
+        expect anonymous().get("/editions/{missing}{route}?names=latest").status() == 404
+      }
+    }
+  })
+}
+
+test "without the option, a page ignores the rest of its query" with scenarios {
+  with_server(() => {
+    _ = release_sums()
+    for path in ["/editions/1/pages/sums", "/editions/1/pages/sums/spoken"] {
+      for query in ["", "x=1&x=2", "Names=latest", "x=%zz", "x=%ff", "%ff=1", "%", "=&&"] {
+        expect anonymous().get("{path}?{query}").body == anonymous().get(path).body
+      }
+    }
   })
 }
 

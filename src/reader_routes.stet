@@ -1,15 +1,18 @@
 // The routes by which anyone reads editions.
 import error
+import format
 import json { Json }
 import system
 import server/http { Anyone, Request, Response }
 import server/saved_state
 import server/verbs { Verbs }
+import ./archive { Archive }
 import ./changes { Change, Counts }
 import ./edition { BrokenExample, SoundAlike, SpokenPage }
 import ./edition_routes { ListedEdition }
 import ./grammar { ShownGrammar }
 import ./manual { Heading, Slug }
+import ./respeaking { respeak }
 import ./review_routes { Cursor }
 import ./speech { SpokenNames }
 import ./state { read_archive }
@@ -19,13 +22,13 @@ pub fn add_routes(edit router: http.Router<Text>) {
   claim never uses saved_state.Store except [read_archive]
 
   router.read("GET /editions", list_editions)
-  router.read("GET /editions/:number/pages/:slug", show_page)
-  router.read("GET /editions/:number/pages/:slug/spoken", speak_page)
   router.read("GET /editions/:number/no-longer-parse", list_broken)
 
   // A slow machine may need over the usual 250 ms for the largest grammar, or the longest changes.
   router.with(http.Options { cpu: 2s }, group => {
     group.read("GET /editions/:number", show_edition)
+    group.read("GET /editions/:number/pages/:slug", show_page)
+    group.read("GET /editions/:number/pages/:slug/spoken", speak_page)
     group.read("GET /editions/:number/changes", list_changes)
     group.read("GET /editions/:number/changes/spoken", speak_changes)
   })
@@ -68,16 +71,33 @@ fn show_edition(_: Anyone, request: Request, number: Int) -> ShownEdition {
   })
 }
 
-fn show_page(_: Anyone, request: Request, number: Int, slug: Slug) -> SpokenPage {
-  published_page(request, number, slug)
+type WantedNames = latest
+
+// An empty `names` is refused, like any other that isn't `latest`.
+data Listening { names: WantedNames? }
+Listening is http.Query { null_is_none = false }
+
+// `names` is the edition whose names the page is spoken by, if the latest were asked for.
+data HeardPage is Json { page: format.Flat<SpokenPage>, names: Int? }
+
+fn show_page(_: Anyone, request: Request, number: Int, slug: Slug, how: Listening) -> HeardPage {
+  read_archive(request, archive => heard_page(archive, number, slug, how))
 }
 
-fn speak_page(_: Anyone, request: Request, number: Int, slug: Slug) -> Response {
-  http.text(200, published_page(request, number, slug).script())
+fn speak_page(_: Anyone, request: Request, number: Int, slug: Slug, how: Listening) -> Response {
+  heard = read_archive(request, archive => heard_page(archive, number, slug, how))
+  http.text(200, heard.page.value.script(heard.names))
 }
 
-fn published_page(request: Request, number: Int, slug: Slug) -> SpokenPage {
-  error.found(read_archive(request, archive => archive.pages.get((number, slug))))
+fn heard_page(archive: Archive, number: Int, slug: Slug, how: Listening) -> HeardPage {
+  page = error.found(archive.pages.get((number, slug)))
+  if how.names is none { return HeardPage { page: format.Flat(page), names: none } }
+
+  latest = archive.front_matter.read(archive.latest(), front => front.names)
+    else panic("an edition has front matter")
+  respoken = archive.front_matter.read(number, own => respeak(page, own, latest))
+    else panic("an edition has front matter")
+  HeardPage { page: format.Flat(respoken), names: archive.latest() }
 }
 
 data BrokenList is Json { examples: List<BrokenExample>, next: Text? }
