@@ -8,10 +8,15 @@ pub data Token { text: Text, terminal: Terminal? }
 
 pub type Tokenizer { literals: Set<Text> }
 
+// Any reader's request can make one, so this doesn't copy the grammar as `symbols_in` does.
 pub fn Tokenizer.new(rules: Grammar) -> Tokenizer {
   var literals = Set<Text>()
-  for symbol in grammar.symbols_in(rules) {
-    if symbol is :terminal(:literal(text)) { literals.add(text) }
+  for _, rule in rules {
+    for alternative in rule.alternatives {
+      for symbol in alternative.symbols {
+        if symbol is :terminal(:literal(text)) { literals.add(text) }
+      }
+    }
   }
 
   Tokenizer { literals }

@@ -4,7 +4,7 @@ import exec
 import json { Json }
 import unix
 import web
-import ./support/served { owner, put, read_at_once, release, start }
+import ./support/served { anyone, get, owner, put, read_at_once, release, start }
 
 data Report is Json { releasable: Bool }
 data Broken is Json { examples: List<json.RawJson>, next: Text? }
@@ -32,6 +32,16 @@ fn fill_grammar(api: web.Client) {
   pairs: List<Text> = names.first_items(35).flat_map(a => letters.map(b => "{a} {b}"))
   rule = json.object().put("alternatives", names + pairs).finish()
   for name in names { put(api, "/draft/rules/{name}", rule) }
+}
+
+// A page has up to 64 KiB, and here nearly all of it is signs.
+fn fill_page_with_signs(api: web.Client) {
+  blocks = List.filled_by(32, i => {
+    code = "v{100 + i}{"+".repeat(1_990)}"
+    json.object().put("type", "example").put("code", code).put("marked", "invalid").finish()
+  })
+
+  put(api, "/draft/pages/signs", `{"title":"Signs","blocks":[` + blocks.join(",") + "]}")
 }
 
 fn count_broken(api: web.Client, edition: Int) -> Int {
@@ -76,13 +86,24 @@ fn main() {
   if count_broken(api, 2) != 5_000 { panic("an older example is lost") }
 
   fill_grammar(api)
+  fill_page_with_signs(api)
   if release(api) != 3 { panic("the third edition has the wrong number") }
+
+  // The largest page of the largest grammar is spoken again, by the longest name.
+  put(api, "/draft/names", json.object().put("symbol", "+").put("spoken", "b2".repeat(20)).finish())
+  if release(api) != 4 { panic("the fourth edition has the wrong number") }
+  respoken = get(anyone(), "/editions/3/pages/signs/spoken?names=latest")
+  if not respoken.ends_with("example: v 131{" b 2".repeat(20 * 1_990)}. End of example.\n") {
+    panic("a page isn't spoken by the latest names")
+  }
 
   // A crowd can read each part of those editions.
   read_at_once("/editions/3")
   read_at_once("/editions/2/no-longer-parse")
   read_at_once("/editions/1/pages/p0")
   read_at_once("/editions/1/pages/p0/spoken")
+  read_at_once("/editions/3/pages/signs?names=latest")
+  read_at_once("/editions/3/pages/signs/spoken?names=latest")
 
   // On Windows, :term is a kill.
   stopped = exec.stop(server, :term, 10s)
