@@ -1127,6 +1127,56 @@ test "without the option, a page ignores the rest of its query" with scenarios {
   })
 }
 
+test "what an older server released is spoken by today's rules, with the option" with scenarios {
+  with_server_on(old_data, () => {
+    path = "/editions/1/pages/calls"
+    expect spoken_in(anonymous().get("{path}?names=latest")) == ["call parse xml file"]
+
+    nina = new_owner("nina")
+    expect name_symbol(nina, "XML", "markup") == 200 and release_now(nina).int_at("number") == 2
+    expect spoken_in(anonymous().get("{path}?names=latest")) == ["call parse markup file"]
+    expect spoken_in(anonymous().get(path)) == ["call parse xmlfile"]
+  })
+}
+
+// NOTES.md asks whether a listener should be told of this.
+test "the latest names can make older examples sound alike, which their own names don't"
+    with scenarios {
+  with_server(() => {
+    olga = release_sums()
+    put_sums(olga, [valid("print a + (b + c)"), valid("print a + b + c")])
+    expect release_now(olga).int_at("number") == 2
+    name_all(olga, [("(", ""), (")", "")])
+    expect conflict_in(release_now(olga)) == "held"
+    put_sums(olga, [])
+    expect release_now(olga).int_at("number") == 3
+
+    expect spoken_in(sums_by_latest(2)) == ["print a plus b plus c", "print a plus b plus c"]
+    expect spoken_in(anonymous().get("/editions/2/pages/sums"))
+      == ["print a plus open b plus c close", "print a plus b plus c"]
+  })
+}
+
+test "a listener who races with a release and an edit hears the edition that they're told of"
+    with scenarios {
+  with_server(() => {
+    olga = release_sums()
+    expect name_symbol(olga, "+", "add") == 200
+    revision = revision_now(olga)
+    replies = simulate(only: [], () => tasks.map_index(4, i => match i {
+      0 => release_revision(olga, revision)
+      1 => olga.put("/draft/names", `{"symbol":"+","spoken":"unreleased"}`)
+      else => sums_by_latest(1)
+    }))
+
+    for page in replies[2..] + [sums_by_latest(1)] {
+      number = page.int_at("names")
+      expect number == 1 or (number == 2 and replies[0].status() == 201)
+      expect spoken_in(page)[0] == ["print a plus b", "print a add b"][number - 1]
+    }
+  })
+}
+
 // In this small language an example is one word, which parses just when the grammar has it.
 type Word = red | green | blue
 type Sheet = first | second
@@ -1475,7 +1525,9 @@ test "a reader can't tell that the draft has changed since its edition" with sce
     worlds.also_get(["/editions/1", "/editions/1/no-longer-parse"])
     worlds.also_get(["/editions/1/changes", "/editions/1/changes/spoken"])
     for slug in ["plans", "sums"] {
-      worlds.also_get(["/editions/1/pages/{slug}", "/editions/1/pages/{slug}/spoken"])
+      for path in ["/editions/1/pages/{slug}", "/editions/1/pages/{slug}/spoken"] {
+        worlds.also_get([path, "{path}?names=latest"])
+      }
     }
   })
 }
