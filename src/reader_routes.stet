@@ -12,7 +12,7 @@ import ./edition { BrokenExample, SoundAlike, SpokenPage }
 import ./edition_routes { ListedEdition }
 import ./grammar { ShownGrammar }
 import ./manual { Heading, Slug }
-import ./respeaking { respeak }
+import ./respeaking { is_same_writing, is_spoken_by, respeak }
 import ./review_routes { Cursor }
 import ./speech { SpokenNames }
 import ./state { read_archive }
@@ -90,6 +90,20 @@ fn speak_page(_: Anyone, request: Request, number: Int, slug: Slug, how: Listeni
 }
 
 fn heard_page(archive: Archive, number: Int, slug: Slug, how: Listening) -> HeardPage {
+  claim fails == (archive.pages.row((number, slug)) is none)
+  claim if succeeds and how.names is none {
+    result.names is none and archive.pages.row((number, slug)) == result.page.value
+  }
+
+  claim if succeeds and how.names is not none {
+    result.names == archive.latest()
+      and archive.pages.row((number, slug)) is some(released)
+      and is_same_writing(released, result.page.value)
+      and archive.front_matter.row(number) is some(own)
+      and archive.front_matter.row(archive.latest()) is some(newest)
+      and is_spoken_by(result.page.value, own, newest.names)
+  }
+
   page = error.found(archive.pages.get((number, slug)))
   if how.names is none { return HeardPage { page: format.Flat(page), names: none } }
 
