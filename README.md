@@ -32,7 +32,11 @@ send GET /draft/report    # held: a - b - c has two readings
 send PUT /draft/rules/program "{\"alternatives\":[\"program '-' NAME\",\"NAME\"]}"
 send GET /draft/report    # releasable, at revision 4
 send POST /editions '{"revision":4}'
-curl -s $site/editions/1/pages/subtraction/spoken
+curl -s $site/editions/1/pages/subtraction/spoken    # a minus b minus c
+
+send PUT /draft/names '{"symbol":"-","spoken":"less"}'
+send POST /editions '{"revision":5}'
+curl -s "$site/editions/1/pages/subtraction/spoken?names=latest"    # a less b less c
 ```
 
 Three things for the operator to know:
@@ -74,6 +78,20 @@ words of a spoken name. A piece is spoken by its own spoken name, if it has one.
 always show where a word ends: `XMLIsValid` is "xmlis valid" and `IPv6` is "i pv 6", until a
 contributor names them.
 
+## An older page by the latest names
+A page keeps the spoken forms that it was released with. With `?names=latest`, its examples, valid and
+invalid, are spoken by the names of the newest released edition instead.
+
+- An example is still split into tokens by its own edition's grammar.
+- A symbol that the newest edition doesn't name keeps any name that the page's edition gave it. One
+  that the newest edition makes silent is silent.
+- The JSON gains `names`, which is the newest edition's number. The plain text gains a paragraph after
+  the title, such as "Spoken by the names of edition 2."
+- No release has checked these spoken forms, so two examples can sound alike that didn't before.
+
+The largest page of the largest grammar takes about a quarter of a second. The no-longer-parse list and
+the changes don't have this option.
+
 ## Changes and warnings
 A new grammar can leave an example valid, and give it another meaning. If `+` and `*` swap their
 precedence, `print a + b * c` is spoken in the same words, and a reader couldn't tell. So each older
@@ -107,7 +125,8 @@ Anyone:
 - `GET /editions` lists the editions, newest first.
 - `GET /editions/N` has the grammar, spoken names, contents, and examples allowed to sound alike.
 - `GET /editions/N/pages/SLUG` is a page, with each example's spoken form.
-- `GET /editions/N/pages/SLUG/spoken` is the page as plain text to read aloud.
+- `GET /editions/N/pages/SLUG/spoken` is the page as plain text to read aloud. Both take
+  `?names=latest`, and any other `names` gets 400.
 - `GET /editions/N/no-longer-parse` lists the older examples that this edition can't parse.
 - `GET /editions/N/changes` has any `warning`, the `counts` of each kind, and 100 `changes` at a time.
 - `GET /editions/N/changes/spoken` is the warning and the first 100 as plain text to read aloud. Both
@@ -161,11 +180,15 @@ Proved, for every grammar and draft:
   a list that has a retokenized or regrouped example without a warning, or any other list with one.
   Reading the tokens and groups off a parse is only tested.
 - (10) Publishing stores the release's changes and its warning, and no route changes them afterward.
+- (11) The page that's made for a reader has the stored page's title, prose, code, marks and order.
+  Without `names` it has its spoken forms too. With it, each example is split by its own edition's
+  grammar, and spoken with the newest edition's names, or its own edition's for a symbol that has none
+  there. Splitting, saying the tokens, reading the query and writing the reply are only tested.
 - A draft isn't held if its rules are all defined, the parser finds its examples as marked, speech
   reports nothing unnamed, and each clash has an exception. That an example is only called
   `ambiguous` or `too_complex`, or a symbol unnamed, with good cause is only tested.
 
-Checked by the compiler: (7) the routes that show editions can read only the archive of editions.
+Checked by the compiler: (7, 12) the routes that show editions can read only the archive of editions.
 
 Checked at run time:
 - (3, 5) At every change to the data: the role of whoever edits the draft, records an exception or
@@ -191,6 +214,8 @@ Only tested:
   model, which doesn't use the parser, on 1,000 drawn histories.
 - (10) That an edition's list is the one that its draft showed. One function works out both, and runs
   of releases and power cuts compare them.
+- (6, 12) What's heard by the latest names. It's compared with a plain model on drawn code and names, and
+  tried on an older build's data, and during a release and an edit.
 - What reports and other replies say, including an edition's contents and its allowed clashes.
 - Releases that race with edits or each other, or meet a crash or a bad disk, the largest draft, the
   longest changes, and 100,000 older examples.
