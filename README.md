@@ -155,38 +155,42 @@ Maintainers:
   can demote a maintainer, and nobody can appoint an owner.
 
 ## What's proved, and what's only tested
-The numbers are those of the rules in NOTES.md. The proofs are about calls that return, and take the
-store's word for what it saves.
+The numbers are those of the rules in NOTES.md. The proofs assume that the store keeps what it's given,
+and say nothing of a request that crashes or runs out of time. They also leave out the work around them,
+which is only tested: reading a request or a rule's notation, splitting code into tokens, handing the
+stored draft and older examples to a release, and writing a reply.
 
 Proved, for every grammar and draft:
-- (1) In a release, each valid example's tokens have exactly one parse under its grammar, and each
-  invalid one's have none. src/parses.stet defines a parse without the parser. Splitting code into
-  tokens is only tested.
-- (2) If two of a release's examples have one spoken form and different structures, then one
-  exception has them both, with those very structures and that spoken form. Two structures are equal
-  just when their trees are, unless SHA-256 has a collision.
+- (1) In a release, each valid example has exactly one parse under its grammar, and each invalid one
+  has none. src/parses.stet defines a parse without the parser.
+- (2) If two of a release's examples have the same spoken form and different structures, then one
+  exception covers them both, with those very structures and that spoken form. A structure is a parse
+  tree in which a name, number or string counts only as it's spoken, so `maxSize` and `MaxSize` don't
+  differ. Nor do two invalid examples, which have no tree. Trees are compared by their SHA-256.
 - (3) A release has the draft's own grammar, spoken names and pages, and publishing stores those. No
   route changes an edition once it's released.
-- (4) Publishing remembers each valid example as that edition has it, and no other. No route forgets
-  one. Of the older examples that it's given, a release lists each that has no parse, and any other
-  only as `too_complex`. Publishing stores that list.
-- (6) Each token of a released example is spoken by the edition's name for it, or else it's visible
-  and each sign in it is. That's to say that the name's words are somewhere in the spoken form. Their
-  order, the letters, digits and combining marks, and making words of a name are only tested.
-- (8) The pieces of a text that has no whitespace, put together in order, are that text. Where it's
-  cut, and that each piece's letters are then spoken, are only tested.
-- (9) Of the older examples that it's given, a release lists each with the first change that fits, and
-  no other. So one whose tokens or groups differ from the latest edition's is listed. No route publishes
-  a list that has a retokenized or regrouped example without a warning, or any other list with one.
-  Reading the tokens and groups off a parse is only tested.
+- (4) Each example that's published as valid becomes an older example. No other does, and none is ever
+  forgotten. An edition's no-longer-parse list has every older example that has no parse. Any other on
+  that list is marked `too_complex`.
+- (6) No sign is left out of a released example. The proved part is that the sign, or the token that
+  it's in, has a spoken name, whose words come at least once in the spoken form. The rest is only
+  tested: the order of the words, that a repeated sign is said each time, that a token's own name is
+  the one used, how letters, digits and accents are said, and how a name is turned into words.
+- (8) Splitting a word into pieces never drops, adds or reorders a letter. Where it's cut, and that each
+  piece is then spoken, are only tested.
+- (9) A release lists each older example with the first change that fits, and lists nothing else. So if
+  the parser finds one parse under both the latest edition and the draft, and the tokens or groups differ,
+  the example is listed. One that's ambiguous in both, or `too_complex` in both, isn't. An edition has a
+  warning just when it lists a retokenized or regrouped example. Finding a parse's tokens and groups is
+  only tested.
 - (10) Publishing stores the release's changes and its warning, and no route changes them afterward.
-- (11) The page that's made for a reader has the stored page's title, prose, code, marks and order.
-  Without `names` it has its spoken forms too. With it, each example is split by its own edition's
-  grammar, and spoken with the newest edition's names, or its own edition's for a symbol that has none
-  there. Splitting, saying the tokens, reading the query and writing the reply are only tested.
-- A draft isn't held if its rules are all defined, the parser finds its examples as marked, speech
-  reports nothing unnamed, and each clash has an exception. That an example is only called
-  `ambiguous` or `too_complex`, or a symbol unnamed, with good cause is only tested.
+- (11) A reader's page has the title, prose, code, marks and order that it was released with. Without
+  `?names=latest`, it has the released spoken forms too. With it, each example is split by its own
+  edition's grammar. It's spoken with the newest edition's names, or its own edition's for a symbol that
+  has none there. How those names are then said is only tested.
+- A draft isn't held without a reason: an undefined rule, an example whose verdict doesn't fit its mark,
+  an unnamed symbol, or a clash with no exception. That `ambiguous`, `too_complex` and "unnamed" are never
+  false alarms is only tested.
 
 Checked by the compiler: (7, 12) the routes that show editions can read only the archive of editions.
 
