@@ -41,3 +41,49 @@ Each follows from what README.md or NOTES.md says, but could hurt a user. I saw 
 7. **A regrouping can be announced with nothing to hear.** With silent brackets, regrouping `f()` is read
    as "Regrouped: f. End of example. New group: ." A warning of just a soft hyphen (U+00AD) is accepted
    for it, too. Should either need words?
+
+## 2027-01-08, at e388f58
+**One bug found.** I read the code, and tried what the review above didn't, through the built server:
+- Accounts: odd names, demoting oneself, a deleted member's name taken again, and replacing the owner.
+- 2,400 random steps of edits, exceptions, withdrawals and releases, which agreed with my own model.
+- Data from three older builds, a file that can't grow, a linked data folder, one replaced while in use,
+  two servers on one folder, and 12 restarts among four writers. Nothing that was saved was lost.
+- Naming and unnaming every Latin-1 sign, odd slugs and queries, and retries with an idempotency key.
+- 1,201 editions, the largest draft read by 24 callers at once, 2,500 clashes, and an exception for 5,000
+  examples. The slowest reply was a report on 500,000 bytes of ambiguous code, at 15 s.
+
+### Bug: someone who joins with an email address as their name can never be appointed
+**Input,** on fresh data:
+1. `POST /join` with `{"name":"ann@example.com","password":"another long pw"}`. It gets 200 and a token,
+   and she can log in.
+2. As the owner, `PUT /members/ann@example.com/role` with `{"role":"contributor"}`.
+
+**The right answer** is 204, and then 200 for her `GET /draft`. NOTES.md says that anyone may sign up, and
+that those whom a maintainer appoints may see and edit the draft. README.md has that route appoint a member
+by name, and neither rules out any name. If such a name can't be used, step 1 should have been refused.
+
+**The program** answers step 2 with 404 `not_found`, as if she had no account, and her `GET /draft` gets 403.
+It's the same with `%40` for the `@`, with her id for her name, and after a restart. Her sign-up's reply has
+`"unconfirmed":true`, but no route confirms or renames an account, so she has to join again by another name.
+`bo@home` and `ann@` fail too, while `@ann` and `ann+x` work.
+
+### For the owner to decide
+These are besides the seven above. Each follows from README.md or NOTES.md, and I saw them all. Worst first:
+
+1. **One contributor's save can undo another's, and neither is told.** Ann and Bo both fetch a page. Ann
+   saves it with a new paragraph, and Bo with a new title. Both get 200, and Ann's paragraph is gone, with
+   no history to get it from. Should a save be able to say which version it started from?
+2. **A keyword's spoken name also rewrites names and strings.** With `end` silent and `print` named "say",
+   `endIndex` is released as "index", the string `"the end"` as "quote the quote", and `"print this"` as
+   "quote say this quote". `print endIndex end` and `print index end` don't clash. Should a keyword's name
+   apply only to the keyword?
+3. **Roles that a thief granted outlast the remedy for a stolen password.** The owner's account appoints a
+   maintainer, and is then deleted and replaced as README.md says. That maintainer can still release an
+   edition, which can't be undone. Demoting them takes their name, and no route lists who has a role.
+   Should there be one?
+4. **Two competing readings can be spoken in the same words.** `program` is `stmt` or `stmt ';'`, `stmt` is
+   `NAME` or `NAME ';'`, and `;` is silent. Both readings of `a;` are "begin program begin stmt a end stmt end
+   program", and only their trees differ. Should a reading say its silent symbols?
+5. **A spoken page doesn't mention an allowed clash.** With an exception for the keyword `go` and the name
+   `Go`, both are read as "Valid example: go. End of example." The reason is only in the JSON of
+   `GET /editions/N`. Should the page's listener hear it?
