@@ -1177,6 +1177,66 @@ test "a listener who races with a release and an edit hears the edition that the
   })
 }
 
+const atoms: [Str] = ["NAME", "STRING", "'(' sum ')'"]
+
+// Returns the owner, who drafted it.
+fn draft_statements() -> TestClient {
+  olga = owner()
+  expect put_rule(olga, "program", ["'print' sum", "'print' sum 'end'"]) == 200
+  expect put_rule(olga, "sum", ["sum '+' atom", "sum '-' atom", "atom"]) == 200
+  expect put_rule(olga, "atom", atoms) == 200
+  name_all(olga, [("+", "plus"), ("-", "minus"), ("(", "open"), (")", "close")])
+  name_all(olga, [(`"`, "quote"), ("_", "under")])
+  olga
+}
+
+// Leaves only `print a` on the page `sums`, and releases that with these names.
+fn release_names(by: TestClient, names: [(Str, Str)]) {
+  expect put_page(by, "sums", [valid("print a")]) == 200
+  name_all(by, names)
+  expect release_now(by).status() == 201
+}
+
+test "a keyword's name isn't used inside a name or a string, but other names are" with scenarios {
+  with_server(() => {
+    olga = draft_statements()
+    name_all(olga, [("end", ""), ("print", "say"), ("x", "ex")])
+    for alternatives in [copy atoms, atoms + ["'_'"]] {
+      expect put_rule(olga, "atom", alternatives) == 200
+      expect try_aloud(olga, "print endIndex end") == "say end index"
+      expect try_aloud(olga, `print "print the end"`) == "say quote print the end quote"
+      expect try_aloud(olga, "print x_end") == "say ex under end"
+    }
+
+    expect try_aloud(olga, "print _") == "say under"
+  })
+}
+
+test "a later keyword's name isn't used for an older example's names" with scenarios {
+  with_server(() => {
+    olga = draft_statements()
+    expect put_page(olga, "sums", [valid("print stop + stopIndex")]) == 200
+    expect release_now(olga).int_at("number") == 1
+    expect put_rule(olga, "program", ["'print' sum", "'print' sum 'stop'"]) == 200
+    release_names(olga, [("stop", ""), ("+", "add")])
+
+    expect sums_by_latest(1).int_at("names") == 2
+    expect spoken_in(sums_by_latest(1)) == ["print stop add stop index"]
+  })
+}
+
+// The build of commit 08173ff saved this, once olga had done draft_statements and made `end`
+// silent. Edition 1 has `print endIndex` on the page `sums`, and edition 2 adds the invalid
+// `print End index` on the page `words`. Then ann@example.com joined.
+const old_keywords = embed "old_keywords/"
+
+test "a name that was released without its keyword has it only by the latest names" with scenarios {
+  with_server_on(old_keywords, () => {
+    expect spoken_in(anonymous().get("/editions/1/pages/sums")) == ["print index"]
+    expect spoken_in(sums_by_latest(1)) == ["print end index"]
+  })
+}
+
 // In this small language an example is one word, which parses just when the grammar has it.
 type Word = red | green | blue
 type Sheet = first | second

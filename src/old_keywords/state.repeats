@@ -1,0 +1,1 @@
+ýÀŽSzÙ¹$®.”<ð­o\O÷Á«r¶Ç!=…-ƒYÉ¨dK
