@@ -27,19 +27,19 @@ const some_names: [(Str, Str)] = [
 ]
 
 // How each is heard under those names, as a token and inside a string.
-table Sample   | code: Str   | alone: Str       | quoted: Str {
-  word         | "total"     | "total"          | "total"
-  styled       | "ＧＲÖßE"   | "gr öß e"        | "gr öß e"
-  camel        | "maxSize42" | "max size 42"    | "max size 42"
-  snake        | "fn_4_x"    | "function for x" | "function for x"
-  other_script | "数値٣"     | "数値 ٣"         | "数値 ٣"
-  keyword      | "fn"        | "function"       | "function"
-  number       | "007"       | "007"            | "007"
-  named_number | "4"         | "for"            | "for"
-  sign         | "<"         | "less than"      | "less than"
-  signs        | "<="        | "at most"        | "less than equals"
-  silent       | "_"         | ""               | ""
-  unnamed      | "@"         | "@"              | "@"
+table Sample   | code: Str   | alone: Str    | quoted: Str {
+  word         | "total"     | "total"       | "total"
+  styled       | "ＧＲÖßE"   | "gr öß e"     | "gr öß e"
+  camel        | "maxSize42" | "max size 42" | "max size 42"
+  snake        | "fn_4_x"    | "fn for x"    | "fn for x"
+  other_script | "数値٣"     | "数値 ٣"      | "数値 ٣"
+  keyword      | "fn"        | "function"    | "fn"
+  number       | "007"       | "007"         | "007"
+  named_number | "4"         | "for"         | "for"
+  sign         | "<"         | "less than"   | "less than"
+  signs        | "<="        | "at most"     | "less than equals"
+  silent       | "_"         | ""            | ""
+  unnamed      | "@"         | "@"           | "@"
 }
 
 type Inside = List<Sample> where it.size <= 5

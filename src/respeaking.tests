@@ -1,5 +1,5 @@
 import ./manual { Mark, Prose }
-import ./samples { draft_of }
+import ./samples { draft_of, grammar_of }
 
 fn front_of(names: [(Str, Str)]) -> FrontMatter {
   draft = draft_of(["program = 'fn' '<='"], names, [])
@@ -39,52 +39,69 @@ test "a name for signs that the page's grammar splits isn't used" {
   expect_heard("a ++", [("+", "plus")], [("++", "increment")], "a plus plus")
 }
 
-// A plain model, from the ticket's words. It uses neither the tokenizer nor speech.
+// A plain model, from the tickets' words. It uses neither the tokenizer nor speech.
 table Written | code: Str  | pieces: [Str] {
-  keyword     | "fn"       | ["fn"]
+  short_word  | "fn"       | ["fn"]
   word        | "max"      | ["max"]
   words       | "maxSize4" | ["max", "Size", "4"]
+  underscore  | "_"        | ["_"]
+  snake       | "max_fn"   | ["max", "_", "fn"]
   number      | "4"        | ["4"]
   sign        | "<"        | ["<"]
   signs       | "<="       | ["<", "="]
   string      | `"max <="` | [`"`, "max", "<", "=", `"`]
 }
 
-const symbols: [Str] = ["fn", "max", "maxSize4", "Size", "4", "<", "=", "<=", `"`]
+// The first five may be keywords.
+const symbols: [Str] = ["fn", "max", "maxSize4", "Size", "_", "4", "<", "=", "<=", `"`]
 
 type Naming = unnamed | silent | named
-type Namings = [Naming; 9]  // by symbol
 type Program = List<Written> where it.size <= 12
 
-fn names_of(namings: Namings, prefix: Str) -> SpokenNames {
+data PlainEdition { namings: [Naming; 10], keywords: [Bool; 5] }  // by symbol
+
+fn PlainEdition.has_keyword(self, word: Str) -> Bool {
+  symbols.find(word) is some(i) and @keywords.get(i) == true
+}
+
+fn PlainEdition.front(self, prefix: Str) -> FrontMatter {
   var names = SpokenNames()
-  for i, naming in namings {
+  for i, naming in @namings {
     if naming is :silent { names[symbols[i]] = "" }
     if naming is :named { names[symbols[i]] = "{prefix} {i}" }
   }
 
-  names
+  quoted: List<Text> = symbols.filter(word => @has_keyword(word)).map(word => "'{word}'")
+  rules = grammar_of(["program = '<=' {quoted.join(" ")}"])
+  FrontMatter { ..front_of([]), rules, names }
 }
 
-test "each token has the latest name, or its own, or else its pieces do" (
+fn PlainEdition.name(self, prefix: Str, symbol: Str, is_keyword_here: Bool) -> Text? {
+  if @has_keyword(symbol) and symbol != "_" and not is_keyword_here { return none }
+  @front(prefix).names.get(symbol).map(name => "{name}")
+}
+
+test "a token has the latest name or its own, or else its pieces do, but only a keyword has a keyword's" (
   program: Program,
-  own_namings: Namings,
-  latest_namings: Namings,
+  own: PlainEdition,
+  latest: PlainEdition,
 ) {
-  (own, latest) = (names_of(own_namings, "old"), names_of(latest_namings, "new"))
   var words = List<Text>()
   for token in program {
-    if (latest.get(token.code) else own.get(token.code)) is some(name) {
+    is_keyword = own.has_keyword(token.code)
+    whole = latest.name("new", token.code, is_keyword) else own.name("old", token.code, is_keyword)
+    if whole is some(name) {
       words.push(name)
       continue
     }
 
     for piece in token.pieces {
-      words.push(latest.get(piece) else own.get(piece) else piece.lower_ascii())
+      name = latest.name("new", piece, false) else own.name("old", piece, false)
+      words.push(name else piece.lower_ascii())
     }
   }
 
   code = program.map(token => token.code).join(" ")
-  expect respeak(page_of(code, :valid, ""), FrontMatter { ..front_of([]), names: own }, latest)
+  expect respeak(page_of(code, :valid, ""), own.front("old"), latest.front("new").names)
     == page_of(code, :valid, words.filter(word => not word.is_empty()).join(" "))
 }
