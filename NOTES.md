@@ -25,6 +25,7 @@
 11. With `?names=latest`, a page's title, prose, code, marks and order are still the edition's own.
     Without it, so are its spoken forms.
 12. No reader hears a name that's only in the draft.
+13. A keyword's name never changes how a name or string is spoken, apart from `_`.
 
 ## Other rules
 - The older examples are those that any earlier edition published as valid, back to the first, with
@@ -39,7 +40,8 @@
   Its groups aren't known, so it needs no warning until it has one parse again.
 - A group is spoken token by token, by today's rules for splitting words. It may have a sign that the
   example's own edition only named as part of a longer one. Then it's spoken as that edition would
-  split it, and a sign that still has no name stands for itself. A group of silent tokens is "".
+  split it, and a sign that still has no name stands for itself. A group of silent tokens is "". A word
+  that's no longer a keyword is a name there, so it doesn't get the keyword's name.
 - A warning is read as written. One that's `null` counts as none.
 - The draft's changes are worked out afresh for each reply, and `next` goes on after the last entry
   that was sent, even if the draft has changed since.

@@ -71,6 +71,10 @@ A token is spoken by its spoken name. One that has none is spoken piece by piece
 "max size 2", and each sign in it needs a name, including `_` and `"`. So does a token that's all
 invisible characters, and a combining mark that's on no letter. An empty name makes a symbol silent.
 
+A keyword's name is used only where a whole token is that keyword. So if `end` is silent, `endIndex` is
+still "end index", and `"the end"` keeps both its words. Names for other words, and for signs including
+`_`, apply inside names and strings too.
+
 A capital that comes straight after a capital, and straight before a small letter, begins a new
 piece, unless the small letters after it are just one `s`. So `parseXMLFile` is "parse xml file", and
 `listURLs` is "list urls". That holds in any alphabet, in names, keywords and strings, and in the
@@ -85,6 +89,8 @@ invalid, are spoken by the names of the newest released edition instead.
 - An example is still split into tokens by its own edition's grammar.
 - A symbol that the newest edition doesn't name keeps any name that the page's edition gave it. One
   that the newest edition makes silent is silent.
+- A name that either edition gave to one of its own keywords is used only for a token that's that
+  keyword in the page's edition. Anywhere else it's as if that name hadn't been given.
 - The JSON gains `names`, which is the newest edition's number. The plain text gains a paragraph after
   the title, such as "Spoken by the names of edition 2."
 - No release has checked these spoken forms, so two examples can sound alike that didn't before.

@@ -71,6 +71,16 @@ test "groups are spoken by the names of the example's own edition" {
   expect change?.was == "a plus" and change?.now == "plus c"
 }
 
+test "a group doesn't use a keyword's name for a word that has since become a name" {
+  with_keyword = ["program = program '+' atom | atom", "atom = NAME | 'b'"]
+  own = draft_of(with_keyword, [("+", "plus"), ("b", "bee")], [])
+  turned = draft_of(["program = atom '+' program | atom", with_keyword[1]], [], [])
+  expect only_change("a+b+c", [own, turned])?.was == "a plus bee"
+
+  later = [leftward, rightward].map(program => draft_of(["program = {program}"], [], []))
+  expect only_change("a+b+c", [own] + later)?.was == "a plus b"
+}
+
 test "a sign that was later split is spoken by the names that it had" {
   split = [
     draft_of(["program = program '<' '=' NAME | NAME"], [], []),

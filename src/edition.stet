@@ -5,6 +5,8 @@ import ./grammar { Grammar }
 import ./language { Code }
 import ./manual { Heading, Mark, Prose }
 import ./speech { SpokenNames }
+import ./tokens { Tokenizer }
+import ./voice { Voice }
 
 // `revision` is the draft's, and `released_by` is a member id.
 pub data Edition { revision: Int, released_at: Moment, released_by: Text }
@@ -16,6 +18,8 @@ pub data FrontMatter {
   contents: List<Heading>,
   sound_alikes: List<SoundAlike>,
 }
+
+pub fn FrontMatter.voice(self) -> Voice { Voice(@names, Tokenizer(@rules)) }
 
 // A clash that a maintainer allowed, which listeners should know about.
 pub data SoundAlike { spoken: Text, examples: List<Text>, reason: Text }

@@ -5,15 +5,17 @@ import ./parses { Part, Reading }
 import ./shape { Node, Shape }
 import ./speech { Speech, SpokenNames }
 import ./tokens { Token, Tokenizer }
+import ./voice { Voice }
 
 pub type Code = Text where it.size <= 2_000
 
-pub type Language { tokenizer: Tokenizer, parser: Parser, names: SpokenNames }
+pub type Language { tokenizer: Tokenizer, parser: Parser, voice: Voice }
 
 pub fn Language.new(rules: Grammar, names: SpokenNames) -> Language {
   claim result.is_made_of(rules, names)
 
-  Language { tokenizer: Tokenizer(rules), parser: Parser(rules), names }
+  tokenizer = Tokenizer(rules)
+  Language { voice: Voice(names, tokenizer), tokenizer, parser: Parser(rules) }
 }
 
 pub fn Language.tokens(self, code: Code) -> List<Token> { @tokenizer.split(code) }
@@ -32,7 +34,7 @@ pub spec fn Language.rules(self) -> Grammar { @parser.layout.source }
 pub spec fn Language.is_made_of(self, rules: Grammar, names: SpokenNames) -> Bool {
   identical(@rules(), rules)
     and identical(@tokenizer, Tokenizer(rules))
-    and identical(@names, names)
+    and identical(@voice, Voice(names, @tokenizer))
 }
 
 // These two are facts about the grammar, whatever the parser says.
@@ -52,20 +54,24 @@ pub fn Language.speak(self, code: Code) -> Speech {
   @speak_tokens(@tokens(code))
 }
 
-pub fn Language.speak_tokens(self, all: [Token]) -> Speech { speak_by(@names, all) }
+pub fn Language.speak_tokens(self, all: [Token]) -> Speech { speak_by(@voice, all) }
 
-pub fn speak_by(names: SpokenNames, all: [Token]) -> Speech {
+pub fn speak_by(voice: Voice, all: [Token]) -> Speech {
   claim if result.unnamed.is_empty() {
-    every token in all { speech.has_symbols(result.spoken, names, token.text) }
+    every token in all {
+      speech.has_symbols(result.spoken, voice.names_for(token), token.text)
+    }
   }
 
   var heard = Speech()
   for at, token in all {
     invariant if heard.unnamed.is_empty() {
-      every done in all[..at] { speech.has_symbols(heard.spoken, names, done.text) }
+      every done in all[..at] {
+        speech.has_symbols(heard.spoken, voice.names_for(done), done.text)
+      }
     }
 
-    heard.say_token(names, token.text)
+    heard.say_token(voice.names_for(token), token.text)
   }
 
   heard
@@ -74,7 +80,9 @@ pub fn speak_by(names: SpokenNames, all: [Token]) -> Speech {
 // Each symbol in the code has a name, and `spoken` has that name's words.
 pub spec fn Language.has_symbols(self, spoken: Str, code: Code) -> Bool {
   opaque
-  every token in @tokens(code) { speech.has_symbols(spoken, @names, token.text) }
+  every token in @tokens(code) {
+    speech.has_symbols(spoken, @voice.names_for(token), token.text)
+  }
 }
 
 // Says where each rule's match begins and ends, since brackets are hard to follow by ear.
@@ -83,7 +91,7 @@ pub fn Language.speak_reading(self, reading: Reading) -> Text {
   for part in reading {
     match part {
       :begin(rule) => heard.say_words("begin {rule}")
-      :token(token) => heard.say_token(@names, token.text)
+      :token(token) => heard.say_token(@voice.names_for(token), token.text)
       :end(rule) => heard.say_words("end {rule}")
     }
   }
@@ -109,7 +117,7 @@ fn Language.shape_of(self, reading: Reading) -> Shape {
 
 fn Language.speak_token(self, token: Token) -> Text {
   var heard = Speech()
-  heard.say_token(@names, token.text)
+  heard.say_token(@voice.names_for(token), token.text)
   heard.spoken
 }
 

@@ -101,13 +101,13 @@ fn heard_page(archive: Archive, number: Int, slug: Slug, how: Listening) -> Hear
       and is_same_writing(released, result.page.value)
       and archive.front_matter.row(number) is some(own)
       and archive.front_matter.row(archive.latest()) is some(newest)
-      and is_spoken_by(result.page.value, own, newest.names)
+      and is_spoken_by(result.page.value, own, newest.voice())
   }
 
   page = error.found(archive.pages.get((number, slug)))
   if how.names is none { return HeardPage { page: format.Flat(page), names: none } }
 
-  latest = archive.front_matter.read(archive.latest(), front => front.names)
+  latest = archive.front_matter.read(archive.latest(), front => front.voice())
     else panic("an edition has front matter")
   respoken = archive.front_matter.read(number, own => respeak(page, own, latest))
     else panic("an edition has front matter")

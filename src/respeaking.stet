@@ -1,32 +1,23 @@
 // Speaks a released page again, by a later edition's names.
 import ./edition { FrontMatter, SpokenBlock, SpokenExample, SpokenPage }
 import ./language { speak_by }
-import ./speech { SpokenNames }
 import ./tokens { Tokenizer }
+import ./voice { Voice }
 
 // `own` is from the page's edition. Nothing is parsed, so this needs no Language, whose parser is
 // slow to build for a large grammar.
-pub fn respeak(page: SpokenPage, own: FrontMatter, latest: SpokenNames) -> SpokenPage {
+pub fn respeak(page: SpokenPage, own: FrontMatter, latest: Voice) -> SpokenPage {
   claim is_same_writing(page, result) and is_spoken_by(result, own, latest)
 
-  (tokenizer, names) = (Tokenizer(own.rules), updated_names(own.names, latest))
-  blocks = page.blocks.map(block => respeak_block(block, tokenizer, names))
+  tokenizer = Tokenizer(own.rules)
+  voice = Voice(own.names, tokenizer).updated(latest)
+  blocks = page.blocks.map(block => respeak_block(block, tokenizer, voice))
   SpokenPage { title: page.title, blocks }
 }
 
-fn updated_names(own: SpokenNames, latest: SpokenNames) -> SpokenNames {
-  claim every symbol: Text {
-    result.get(symbol) == (latest.get(symbol) else own.get(symbol))
-  }
-
-  var names = own
-  for symbol, name in latest { names[symbol] = name }
-  names
-}
-
-fn respeak_block(block: SpokenBlock, tokenizer: Tokenizer, names: SpokenNames) -> SpokenBlock {
+fn respeak_block(block: SpokenBlock, tokenizer: Tokenizer, voice: Voice) -> SpokenBlock {
   :example(example) = block else return block
-  spoken = speak_by(names, tokenizer.split(example.code)).spoken
+  spoken = speak_by(voice, tokenizer.split(example.code)).spoken
   :example(SpokenExample { ..example, spoken })
 }
 
@@ -47,11 +38,11 @@ pub spec fn is_same_writing(page: SpokenPage, heard: SpokenPage) -> Bool {
 }
 
 // Each example is split by its own grammar, and spoken by the latest names and then its own.
-pub spec fn is_spoken_by(page: SpokenPage, own: FrontMatter, latest: SpokenNames) -> Bool {
+pub spec fn is_spoken_by(page: SpokenPage, own: FrontMatter, latest: Voice) -> Bool {
   every block in page.blocks {
     if block is :example(example) {
       split = Tokenizer(own.rules).split(example.code)
-      example.spoken == speak_by(updated_names(own.names, latest), split).spoken
+      example.spoken == speak_by(own.voice().updated(latest), split).spoken
     }
   }
 }

@@ -1,5 +1,6 @@
 import ./manual { Mark, Prose }
 import ./samples { draft_of, grammar_of }
+import ./speech { SpokenNames }
 
 fn front_of(names: [(Str, Str)]) -> FrontMatter {
   draft = draft_of(["program = 'fn' '<='"], names, [])
@@ -13,7 +14,7 @@ fn page_of(code: Str, marked: Mark, spoken: Str) -> SpokenPage {
 
 fn expect_heard(code: Str, own: [(Str, Str)], latest: [(Str, Str)], spoken: Str) {
   for marked in Mark.all {
-    expect respeak(page_of(code, marked, "as released"), front_of(own), front_of(latest).names)
+    expect respeak(page_of(code, marked, "as released"), front_of(own), front_of(latest).voice())
       == page_of(code, marked, spoken)
   }
 }
@@ -102,6 +103,6 @@ test "a token has the latest name or its own, or else its pieces do, but only a 
   }
 
   code = program.map(token => token.code).join(" ")
-  expect respeak(page_of(code, :valid, ""), own.front("old"), latest.front("new").names)
+  expect respeak(page_of(code, :valid, ""), own.front("old"), latest.front("new").voice())
     == page_of(code, :valid, words.filter(word => not word.is_empty()).join(" "))
 }

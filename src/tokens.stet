@@ -22,6 +22,14 @@ pub fn Tokenizer.new(rules: Grammar) -> Tokenizer {
   Tokenizer { literals }
 }
 
+// `_` is split off like a word, but it's spoken as a sign.
+pub fn Tokenizer.is_keyword(self, symbol: Str) -> Bool {
+  @literals.has(symbol)
+    and symbol != "_"
+    and symbol.decode_char(0) is some((first, _))
+    and characters.starts_word(first)
+}
+
 pub fn Tokenizer.split(self, code: Str) -> List<Token> {
   var tokens = List<Token>(), rest = code
   loop {

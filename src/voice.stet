@@ -1,0 +1,47 @@
+// Which spoken names apply to which tokens. A keyword's name is only for that keyword, so a silent
+// `end` isn't left out of `endIndex` or "the end".
+import ./speech { SpokenNames }
+import ./tokens { Token, Tokenizer }
+
+// `general` leaves out the names that were given to keywords.
+pub type Voice { pub readonly all: SpokenNames, pub readonly general: SpokenNames }
+
+// `tokenizer` is of the draft or edition that gave the names.
+pub fn Voice.new(names: SpokenNames, tokenizer: Tokenizer) -> Voice {
+  claim every symbol: Text { result.all.get(symbol) == names.get(symbol) }
+  claim every symbol: Text {
+    result.general.get(symbol)
+      == if tokenizer.is_keyword(symbol) { none } else { names.get(symbol) }
+  }
+
+  var general = names
+  general.retain((symbol, _) => not tokenizer.is_keyword(symbol))
+  Voice { all: names, general }
+}
+
+// Wherever `latest` has no name that applies, this voice's own is kept.
+pub fn Voice.updated(self, latest: Voice) -> Voice {
+  claim every symbol: Text {
+    result.all.get(symbol) == (latest.all.get(symbol) else @all.get(symbol))
+      and result.general.get(symbol) == (latest.general.get(symbol) else @general.get(symbol))
+  }
+
+  Voice { all: overlaid(@all, latest.all), general: overlaid(@general, latest.general) }
+}
+
+fn overlaid(own: SpokenNames, latest: SpokenNames) -> SpokenNames {
+  claim every symbol: Text {
+    result.get(symbol) == (latest.get(symbol) else own.get(symbol))
+  }
+
+  var names = own
+  for symbol, name in latest { names[symbol] = name }
+  names
+}
+
+// A keyword with no name of its own is spoken piece by piece, and its pieces aren't keywords.
+pub fn Voice.names_for(self, token: Token) -> read SpokenNames {
+  claim if token.terminal is some(:name | :string) { identical(result, @general) }
+
+  if token.terminal is some(:literal(_)) and @all.has(token.text) { @all } else { @general }
+}
