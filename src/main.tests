@@ -1139,9 +1139,7 @@ test "what an older server released is spoken by today's rules, with the option"
   })
 }
 
-// NOTES.md asks whether a listener should be told of this.
-test "the latest names can make older examples sound alike, which their own names don't"
-    with scenarios {
+test "names that would hold a release aren't used for an older edition either" with scenarios {
   with_server(() => {
     olga = release_sums()
     put_sums(olga, [valid("print a + (b + c)"), valid("print a + b + c")])
@@ -1151,9 +1149,9 @@ test "the latest names can make older examples sound alike, which their own name
     put_sums(olga, [])
     expect release_now(olga).int_at("number") == 3
 
-    expect spoken_in(sums_by_latest(2)) == ["print a plus b plus c", "print a plus b plus c"]
-    expect spoken_in(anonymous().get("/editions/2/pages/sums"))
-      == ["print a plus open b plus c close", "print a plus b plus c"]
+    for page in [sums_by_latest(2), anonymous().get("/editions/2/pages/sums")] {
+      expect spoken_in(page) == ["print a plus open b plus c close", "print a plus b plus c"]
+    }
   })
 }
 
@@ -1234,6 +1232,105 @@ test "a name that was released without its keyword has it only by the latest nam
   with_server_on(old_keywords, () => {
     expect spoken_in(anonymous().get("/editions/1/pages/sums")) == ["print index"]
     expect spoken_in(sums_by_latest(1)) == ["print end index"]
+  })
+}
+
+fn expect_by_latest(number: Int, slug: Str, names: Int, spoken: [Text]) {
+  page = anonymous().get("/editions/{number}/pages/{slug}?names=latest")
+  expect page.int_at("names") == names and spoken_in(page) == spoken
+}
+
+test "an edition keeps its spoken forms for as long as the latest names would make a clash"
+    with scenarios {
+  with_server(() => {
+    olga = draft_statements()
+    one = json.encode(Page { title: "One", blocks: [valid("print a + b")] })
+    expect olga.put("/draft/pages/one", one).status() == 200
+    expect put_page(olga, "two", [valid("print a - b")]) == 200
+    expect put_page(olga, "three", [valid("print (a)")]) == 200
+    expect release_now(olga).int_at("number") == 1
+
+    expect olga.delete("/draft/pages/two").status() == 204
+    name_all(olga, [("-", "plus"), ("(", "bracket")])
+    expect release_now(olga).int_at("number") == 2
+    if each(false, true) {
+      scenarios.power_loss()
+      scenarios.start([])
+    }
+
+    expect anonymous().get("/editions/1/pages/one?names=latest").body
+      == `{"title":"One","blocks":[{"type":"example","code":"print a + b","marked":"valid","spoken":"print a plus b"}],"names":1}`
+    expect_by_latest(1, "two", names: 1, ["print a minus b"])
+    expect_by_latest(1, "three", names: 1, ["print open a close"])
+    expect_by_latest(2, "three", names: 2, ["print bracket a close"])
+    expect anonymous().get("/editions/1/pages/one/spoken?names=latest").body == """
+      One
+
+      Spoken by the names of edition 1, because the latest names would make different examples sound alike.
+
+      Valid example: print a plus b. End of example.
+
+      """
+
+    expect name_symbol(olga, "-", "less") == 200 and release_now(olga).int_at("number") == 3
+    expect_by_latest(1, "one", names: 3, ["print a plus b"])
+    expect_by_latest(1, "two", names: 3, ["print a less b"])
+    expect_by_latest(1, "three", names: 3, ["print bracket a close"])
+  })
+}
+
+// `heard` is how both are spoken by those names, or none if they'd clash.
+fn expect_pair_heard(first: Block, second: Block, names: [(Str, Str)], heard: Text?) {
+  with_server(() => {
+    olga = draft_statements()
+    expect put_page(olga, "sums", [first, second]) == 200 and release_now(olga).status() == 201
+    release_names(olga, names)
+    match heard {
+      some(spoken) => expect_by_latest(1, "sums", names: 2, [spoken, spoken])
+      none =>
+        expect_by_latest(1, "sums", names: 1, spoken_in(anonymous().get("/editions/1/pages/sums")))
+    }
+  })
+}
+
+test "a clash by the latest names is judged as a release judges one" with scenarios {
+  silent: [(Str, Str)] = [(")", ""), ("(", "")]
+  match each(0..5) {
+    0 => expect_pair_heard(valid("print a - (b - c)"), valid("print a - b - c"), silent, none)
+    1 => expect_pair_heard(valid("print a + b"), valid("print aAddB"), [("+", "add")], none)
+    2 => expect_pair_heard(valid("print (a)"), invalid("print (a"), [(")", "")], none)
+    3 => expect_pair_heard(
+      valid("print colour"),
+      valid("print color"),
+      [("colour", "color")],
+      "print color",
+    )
+    else =>
+      expect_pair_heard(invalid("print a +"), invalid("print a -"), [("-", "plus")], "print a plus")
+  }
+}
+
+test "examples that were allowed to sound alike still may, but not like another" with scenarios {
+  with_server(() => {
+    olga = draft_statements()
+    examples = [valid("print a + b"), valid("print aPlusB"), valid("print a - b")]
+    expect put_page(olga, "sums", examples) == 200
+    expect excuse(olga, first_clash(olga)) == 204 and release_now(olga).status() == 201
+
+    release_names(olga, [("+", "add"), ("Plus", "add")])
+    expect_by_latest(1, "sums", names: 2, ["print a add b", "print a add b", "print a minus b"])
+    release_names(olga, [("-", "add")])
+    expect_by_latest(1, "sums", names: 1, ["print a plus b", "print a plus b", "print a minus b"])
+  })
+}
+
+test "even the newest edition keeps its spoken forms, if today's rules would make a clash"
+    with scenarios {
+  with_server_on(old_keywords, () => {
+    expect_by_latest(2, "sums", names: 2, ["print index"])
+    expect anonymous()
+      .get("/editions/2/pages/sums/spoken?names=latest")
+      .contains("Spoken by the names of edition 2, because the latest names would make")
   })
 }
 
