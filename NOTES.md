@@ -1,15 +1,10 @@
 # Notes
 
-## Open questions
-- Should a listener be told when `?names=latest` makes two examples sound alike? Rule 2 is taken to be
-  about an edition's own spoken forms, which its release checked. So if edition 2 makes brackets silent,
-  edition 1's `a - (b - c)` and `a - b - c` are spoken alike with the option, and nothing says so.
-
 ## Rules that must always hold
 1. Every example published as valid has exactly one parse under that edition's grammar, and every
    invalid one has none.
 2. No edition has two examples with different structures that are spoken identically, unless a
-   maintainer recorded an exception for those very examples.
+   maintainer recorded an exception for those very examples. That holds with `?names=latest` too.
 3. An edition is the draft that its maintainer reviewed, and it never changes afterward.
 4. An edition lists every older example that no longer parses, and none that's known to parse.
 5. Only contributors edit the draft. Only maintainers record exceptions and release editions.
@@ -34,7 +29,8 @@
   page a reader can look up. So if edition 2 regroups it and takes it off its page, and edition 3
   breaks it, edition 4 can bring back edition 1's groups with no warning.
 - With `?names=latest`, a name that only an edition in between gave isn't used. Examples are spoken
-  afresh by today's rules, so even the newest edition's can differ if an older build released it.
+  afresh by today's rules, so even the newest edition's can differ if an older build released it. If
+  they'd then clash, it keeps its released forms and says why, like any other edition.
 - An empty `names` gets 400, like any other value but `latest`.
 - An older example that the parser gives up on is listed as `too_complex`, though it may still parse.
   Its groups aren't known, so it needs no warning until it has one parse again.

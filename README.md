@@ -93,7 +93,10 @@ invalid, are spoken by the names of the newest released edition instead.
   keyword in the page's edition. Anywhere else it's as if that name hadn't been given.
 - The JSON gains `names`, which is the newest edition's number. The plain text gains a paragraph after
   the title, such as "Spoken by the names of edition 2."
-- No release has checked these spoken forms, so two examples can sound alike that didn't before.
+- If two of edition N's examples, on any of its pages, would clash by the latest names, then all its
+  pages keep their released spoken forms. `names` is then N, and the paragraph is "Spoken by the names of
+  edition N, because the latest names would make different examples sound alike." Two examples that
+  edition N allowed to sound alike with each other don't count, whatever their new words.
 
 The largest page of the largest grammar takes about a quarter of a second. The no-longer-parse list and
 the changes don't have this option.

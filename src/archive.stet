@@ -5,6 +5,7 @@ import ./changes { Change, Counts, Summary, needs_warning }
 import ./clashes { Reason }
 import ./comparison { History }
 import ./edition { BrokenExample, Edition, FrontMatter, OlderExample, SpokenExample, SpokenPage }
+import ./manual { Example }
 import ./release { Release }
 
 pub type Archive {
@@ -30,6 +31,13 @@ pub fn Archive.latest(self) -> Int { @editions.size() }
 
 pub fn Archive.has_released(self, revision: Int) -> Bool {
   @editions.get(@latest())?.revision == revision
+}
+
+// The examples on all of an edition's pages.
+pub fn Archive.examples_in(self, number: Int) -> List<Example> {
+  var examples = List<Example>()
+  for row in @pages.all().under(number) { examples.append(row.value().examples()) }
+  examples
 }
 
 // These come newest first, since a reader is likeliest to have met those.

@@ -3,7 +3,7 @@ import json { Json }
 import ./explanation { Verdict }
 import ./grammar { Grammar }
 import ./language { Code }
-import ./manual { Heading, Mark, Prose }
+import ./manual { Example, Heading, Mark, Prose }
 import ./speech { SpokenNames }
 import ./tokens { Tokenizer }
 import ./voice { Voice }
@@ -38,6 +38,13 @@ pub SpokenBlock is Json { tag = :member("type") }
 
 pub data SpokenPage is Json { title: Text, blocks: List<SpokenBlock> }
 
+pub fn SpokenPage.examples(self) -> List<Example> {
+  @blocks.filter_map(block => match block {
+    :prose(_) => none
+    :example(example) => Example { code: example.code, marked: example.marked }
+  })
+}
+
 pub spec fn SpokenPage.has_valid(self, code: Str) -> Bool {
   any block in @blocks {
     block is :example(example) and example.marked is :valid and example.code == code
@@ -51,10 +58,18 @@ pub spec fn SpokenPage.shows(self, older: OlderExample) -> Bool {
 
 // The whole page as text to read aloud. A spoken form has no punctuation, so the full stop after
 // it can't be mistaken for part of the example. `names` is the edition whose names it's spoken by,
-// if the listener asked for the latest.
-pub fn SpokenPage.script(self, names: Int? = none) -> Text {
+// if the listener asked for the latest, and `would_clash` says that they couldn't have those.
+pub fn SpokenPage.script(self, names: Int? = none, would_clash: Bool = false) -> Text {
   var script = "{@title}\n"
-  if names is some(number) { script.add("\nSpoken by the names of edition {number}.\n") }
+  if names is some(number) {
+    script.add("\nSpoken by the names of edition {number}")
+    if would_clash {
+      script.add(", because the latest names would make different examples sound alike")
+    }
+
+    script.add(".\n")
+  }
+
   for block in @blocks {
     match block {
       :prose(prose) => script.add("\n{prose.text}\n")

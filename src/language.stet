@@ -115,9 +115,11 @@ fn Language.shape_of(self, reading: Reading) -> Shape {
   })
 }
 
-fn Language.speak_token(self, token: Token) -> Text {
+fn Language.speak_token(self, token: Token) -> Text { speak_token(@voice, token) }
+
+pub fn speak_token(voice: Voice, token: Token) -> Text {
   var heard = Speech()
-  heard.say_token(@voice.names_for(token), token.text)
+  heard.say_token(voice.names_for(token), token.text)
   heard.spoken
 }
 

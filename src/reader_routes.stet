@@ -12,7 +12,7 @@ import ./edition { BrokenExample, SoundAlike, SpokenPage }
 import ./edition_routes { ListedEdition }
 import ./grammar { ShownGrammar }
 import ./manual { Heading, Slug }
-import ./respeaking { is_same_writing, is_spoken_by, respeak }
+import ./respeaking { Respeaker, is_same_writing }
 import ./review_routes { Cursor }
 import ./speech { SpokenNames }
 import ./state { read_archive }
@@ -78,7 +78,8 @@ data Listening { names: WantedNames? }
 Listening is http.Query { null_is_none = false }
 
 // `names` is the edition whose names the page is spoken by, if the latest were asked for.
-data HeardPage is Json { page: format.Flat<SpokenPage>, names: Int? }
+data HeardPage { page: format.Flat<SpokenPage>, names: Int?, would_clash: Bool = false }
+HeardPage is Json { skip would_clash }
 
 fn show_page(_: Anyone, request: Request, number: Int, slug: Slug, how: Listening) -> HeardPage {
   read_archive(request, archive => heard_page(archive, number, slug, how))
@@ -86,7 +87,7 @@ fn show_page(_: Anyone, request: Request, number: Int, slug: Slug, how: Listenin
 
 fn speak_page(_: Anyone, request: Request, number: Int, slug: Slug, how: Listening) -> Response {
   heard = read_archive(request, archive => heard_page(archive, number, slug, how))
-  http.text(200, heard.page.value.script(heard.names))
+  http.text(200, heard.page.value.script(heard.names, heard.would_clash))
 }
 
 fn heard_page(archive: Archive, number: Int, slug: Slug, how: Listening) -> HeardPage {
@@ -96,12 +97,17 @@ fn heard_page(archive: Archive, number: Int, slug: Slug, how: Listening) -> Hear
   }
 
   claim if succeeds and how.names is not none {
-    result.names == archive.latest()
-      and archive.pages.row((number, slug)) is some(released)
-      and is_same_writing(released, result.page.value)
+    archive.pages.row((number, slug)) is some(released)
       and archive.front_matter.row(number) is some(own)
       and archive.front_matter.row(archive.latest()) is some(newest)
-      and is_spoken_by(result.page.value, own, newest.voice())
+      and if Respeaker(own, newest.voice()).makes_clash(archive.examples_in(number)) {
+        result.names == number and result.would_clash and result.page.value == released
+      } else {
+        result.names == archive.latest()
+          and not result.would_clash
+          and is_same_writing(released, result.page.value)
+          and Respeaker(own, newest.voice()).speaks(result.page.value)
+      }
   }
 
   page = error.found(archive.pages.get((number, slug)))
@@ -109,9 +115,13 @@ fn heard_page(archive: Archive, number: Int, slug: Slug, how: Listening) -> Hear
 
   latest = archive.front_matter.read(archive.latest(), front => front.voice())
     else panic("an edition has front matter")
-  respoken = archive.front_matter.read(number, own => respeak(page, own, latest))
+  respeaker = archive.front_matter.read(number, own => Respeaker(own, latest))
     else panic("an edition has front matter")
-  HeardPage { page: format.Flat(respoken), names: archive.latest() }
+  if respeaker.makes_clash(archive.examples_in(number)) {
+    return HeardPage { page: format.Flat(page), names: number, would_clash: true }
+  }
+
+  HeardPage { page: format.Flat(respeaker.respeak(page)), names: archive.latest() }
 }
 
 data BrokenList is Json { examples: List<BrokenExample>, next: Text? }

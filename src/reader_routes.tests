@@ -62,7 +62,7 @@ fn has_new_clash(released: Draft, renamed: Review) -> Bool {
 test "a drawn edition is heard by the latest names, unless a review finds a new clash" {
   set_time_limit(120s)
   var rng = random.new(1), kept = 0, allowed = 0
-  for _ in 0..1_000 {
+  for _ in 0..2_000 {
     first = any_releasable_draft(edit rng, drawn.any_grammar(edit rng))
     names = any_names(edit rng)
     var archive = Archive()

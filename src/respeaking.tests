@@ -14,7 +14,8 @@ fn page_of(code: Str, marked: Mark, spoken: Str) -> SpokenPage {
 
 fn expect_heard(code: Str, own: [(Str, Str)], latest: [(Str, Str)], spoken: Str) {
   for marked in Mark.all {
-    expect respeak(page_of(code, marked, "as released"), front_of(own), front_of(latest).voice())
+    expect Respeaker(front_of(own), front_of(latest).voice())
+        .respeak(page_of(code, marked, "as released"))
       == page_of(code, marked, spoken)
   }
 }
@@ -103,6 +104,6 @@ test "a token has the latest name or its own, or else its pieces do, but only a 
   }
 
   code = program.map(token => token.code).join(" ")
-  expect respeak(page_of(code, :valid, ""), own.front("old"), latest.front("new").voice())
+  expect Respeaker(own.front("old"), latest.front("new").voice()).respeak(page_of(code, :valid, ""))
     == page_of(code, :valid, words.filter(word => not word.is_empty()).join(" "))
 }
