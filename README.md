@@ -98,8 +98,9 @@ invalid, are spoken by the names of the newest released edition instead.
   edition N, because the latest names would make different examples sound alike." Two examples that
   edition N allowed to sound alike with each other don't count, whatever their new words.
 
-The largest page of the largest grammar takes about a quarter of a second. The no-longer-parse list and
-the changes don't have this option.
+Each request speaks the whole edition again. For the largest, that takes from a tenth of a second with
+ordinary code, to about a second with the most awkward. The no-longer-parse list and the changes don't
+have this option.
 
 ## Changes and warnings
 A new grammar can leave an example valid, and give it another meaning. If `+` and `*` swap their

@@ -55,6 +55,13 @@ pub type NewName = SpokenName
 
 pub type SpokenNames = Map<Text, SpokenName>
 
+// Spoken names as they're said. Turning a name into words is slow, so it's done once and not at
+// each use.
+pub type Pronunciations = Map<Text, Words>
+pub type Words { text: Text }
+
+pub fn Words.new(name: Str) -> Words { Words { text: spoken_words(name) } }
+
 // `unnamed` has the signs, invisible tokens and words with a stray mark that have no spoken name.
 // They stand for themselves in `spoken`.
 pub type Speech { pub readonly spoken: Text = "", pub readonly unnamed: List<Text> = [] }
@@ -62,13 +69,13 @@ pub type Speech { pub readonly spoken: Text = "", pub readonly unnamed: List<Tex
 pub fn Speech.new() -> Speech { Speech {} }
 
 // A token that has no name of its own is spoken piece by piece.
-pub fn Speech.say_token(edit self, names: SpokenNames, token: Str) {
+pub fn Speech.say_token(edit self, names: Pronunciations, token: Str) {
   claim (old @spoken).is_prefix_of(@spoken)
   claim if @unnamed.is_empty() {
     (old @unnamed).is_empty() and has_symbols(@spoken, names, token)
   }
 
-  if names.get(token) is some(name) { return @say_words(name) }
+  if names.get(token) is some(words) { return append(edit @spoken, words.text) }
   if is_invisible(token) { return @say_unnamed(token) }
   parts = pieces(token)
   for at, piece in parts {
@@ -77,8 +84,8 @@ pub fn Speech.say_token(edit self, names: SpokenNames, token: Str) {
         and every done in parts[..at] { is_word(done) or has_name(@spoken, names, done) }
     }
 
-    if names.get(piece) is some(name) {
-      @say_words(name)
+    if names.get(piece) is some(words) {
+      append(edit @spoken, words.text)
     } else if is_word(piece) and not has_stray_mark(piece) {
       @say_words(piece)
     } else {
@@ -93,15 +100,15 @@ fn Speech.say_unnamed(edit self, symbol: Str) {
 }
 
 // The token is spoken by its name, or else each sign in it is.
-pub spec fn has_symbols(spoken: Str, names: SpokenNames, token: Str) -> Bool {
+pub spec fn has_symbols(spoken: Str, names: Pronunciations, token: Str) -> Bool {
   has_name(spoken, names, token)
     or (not is_invisible(token) and every c in token.chars {
       if needs_name(c) { is_utf8("{c}") and has_name(spoken, names, "{c}") }
     })
 }
 
-pub spec fn has_name(spoken: Str, names: SpokenNames, symbol: Str) -> Bool {
-  names.get(symbol) is some(name) and spoken.contains(spoken_words(name))
+pub spec fn has_name(spoken: Str, names: Pronunciations, symbol: Str) -> Bool {
+  names.get(symbol) is some(words) and spoken.contains(words.text)
 }
 
 spec fn needs_name(c: Char) -> Bool { not c.is_space() and not characters.is_letter_or_digit(c) }

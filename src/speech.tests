@@ -8,9 +8,13 @@ const sample_names: SpokenNames = Map.of_pairs([
   ("4", "for"),
 ])
 
+fn pronounced(names: SpokenNames) -> Pronunciations {
+  Map.of_pairs(names.map((symbol, name) => (symbol, Words(name))))
+}
+
 fn say(tokens: [Str]) -> Speech {
   var speech = Speech()
-  for token in tokens { speech.say_token(sample_names, token) }
+  for token in tokens { speech.say_token(pronounced(sample_names), token) }
   speech
 }
 
@@ -104,14 +108,14 @@ test "wherever a mark falls, it's heard or needs a name that it can be given" (g
     names[symbol] = "mark"
   }
 
-  speech.say_token(names, token)
+  speech.say_token(pronounced(names), token)
   expect speech.unnamed.is_empty() and is_audible(speech.spoken)
 }
 
 test "a stored name adds only what can be heard, and a new one adds something" (glyphs: Glyphs) {
   name = SpokenName.of(written(glyphs)) else return
   var speech = Speech()
-  speech.say_token(Map.of_pairs([("+", name)]), "+")
+  speech.say_token(pronounced(Map.of_pairs([("+", name)])), "+")
   expect is_audible(speech.spoken)
   if NewName.of(name) is not none { expect speech.spoken.is_empty() == name.is_empty() }
 }
@@ -138,7 +142,7 @@ test "no character makes a name that's over 80 bytes when it's spoken" {
     c = Char.of(u32(number)) else continue
     name: SpokenName = NewName.of("{c}".repeat(40 / c.utf8_size())) else continue
     var speech = Speech()
-    speech.say_token(Map.of_pairs([("+", name)]), "+")
+    speech.say_token(pronounced(Map.of_pairs([("+", name)])), "+")
     expect speech.spoken.size <= 80
   }
 }
@@ -207,7 +211,7 @@ fn words_of(letters: [Typed]) -> List<Word> {
 
 fn aloud(names: SpokenNames, token: Str) -> Text {
   var speech = Speech()
-  speech.say_token(names, token)
+  speech.say_token(pronounced(names), token)
   speech.spoken
 }
 

@@ -1,22 +1,27 @@
 // Which spoken names apply to which tokens. A keyword's name is only for that keyword, so a silent
 // `end` isn't left out of `endIndex` or "the end".
-import ./speech { SpokenNames }
+import ./speech { Pronunciations, SpokenNames, Words }
 import ./tokens { Token, Tokenizer }
 
 // `general` leaves out the names that were given to keywords.
-pub type Voice { pub readonly all: SpokenNames, pub readonly general: SpokenNames }
+pub type Voice { pub readonly all: Pronunciations, pub readonly general: Pronunciations }
 
 // `tokenizer` is of the draft or edition that gave the names.
 pub fn Voice.new(names: SpokenNames, tokenizer: Tokenizer) -> Voice {
-  claim every symbol: Text { result.all.get(symbol) == names.get(symbol) }
   claim every symbol: Text {
-    result.general.get(symbol)
-      == if tokenizer.is_keyword(symbol) { none } else { names.get(symbol) }
+    result.all.get(symbol) == names.get(symbol).map(name => Words(name))
   }
 
-  var general = names
+  claim every symbol: Text {
+    result.general.get(symbol)
+      == if tokenizer.is_keyword(symbol) { none } else { result.all.get(symbol) }
+  }
+
+  var all = Pronunciations()
+  for symbol, name in names { all[symbol] = Words(name) }
+  var general = copy all
   general.retain((symbol, _) => not tokenizer.is_keyword(symbol))
-  Voice { all: names, general }
+  Voice { all, general }
 }
 
 // Wherever `latest` has no name that applies, this voice's own is kept.
@@ -29,7 +34,7 @@ pub fn Voice.updated(self, latest: Voice) -> Voice {
   Voice { all: overlaid(@all, latest.all), general: overlaid(@general, latest.general) }
 }
 
-fn overlaid(own: SpokenNames, latest: SpokenNames) -> SpokenNames {
+fn overlaid(own: Pronunciations, latest: Pronunciations) -> Pronunciations {
   claim every symbol: Text {
     result.get(symbol) == (latest.get(symbol) else own.get(symbol))
   }
@@ -40,7 +45,7 @@ fn overlaid(own: SpokenNames, latest: SpokenNames) -> SpokenNames {
 }
 
 // A keyword with no name of its own is spoken piece by piece, and its pieces aren't keywords.
-pub fn Voice.names_for(self, token: Token) -> read SpokenNames {
+pub fn Voice.names_for(self, token: Token) -> read Pronunciations {
   claim if token.terminal is some(:name | :string) { identical(result, @general) }
 
   if token.terminal is some(:literal(_)) and @all.has(token.text) { @all } else { @general }

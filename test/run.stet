@@ -97,11 +97,19 @@ fn main() {
     panic("a page isn't spoken by the latest names")
   }
 
+  // An ordinary page of the largest edition takes all of that edition's examples to be spoken
+  // again.
+  ordinary = get(anyone(), "/editions/1/pages/p499/spoken?names=latest")
+  if not ordinary.ends_with("example: v 4999{" b 2".repeat(20 * 95)}. End of example.\n") {
+    panic("the largest edition isn't spoken by the latest names")
+  }
+
   // A crowd can read each part of those editions.
   read_at_once("/editions/3")
   read_at_once("/editions/2/no-longer-parse")
   read_at_once("/editions/1/pages/p0")
   read_at_once("/editions/1/pages/p0/spoken")
+  read_at_once("/editions/1/pages/p0?names=latest")
   read_at_once("/editions/3/pages/signs?names=latest")
   read_at_once("/editions/3/pages/signs/spoken?names=latest")
 
