@@ -166,6 +166,45 @@ test "a page is saved, listed and deleted" with scenarios {
   })
 }
 
+fn page_with(title: Str, paragraphs: [Str]) -> Page {
+  Page { title, blocks: paragraphs.map(text => Block.prose(Prose { text })) }
+}
+
+fn save_intro(by: TestClient, page: Page, version: Str? = none) -> Reply {
+  var body = json.object().put("title", page.title).put("blocks", page.blocks)
+  if version is some(sent) { body = body.put("version", sent) }
+  by.put("/draft/pages/intro", body.finish())
+}
+
+fn intro_version(by: TestClient) -> Text { by.get("/draft/pages/intro").text_at("version") }
+
+test "a save from an older version is refused, and one with no version isn't" with scenarios {
+  with_server(() => {
+    (ann, bo) = (appointed("ann", :contributor), appointed("bo", :contributor))
+    first = page_with("Intro", ["Hello."])
+    version = save_intro(ann, first).text_at("version")
+    expect intro_version(bo) == version
+
+    expect put_page(ann, "other", []) == 200 and name_symbol(ann, "+", "plus") == 200
+    scenarios.power_loss()
+    scenarios.start([])
+    expect save_intro(ann, first).text_at("version") == version
+
+    longer = save_intro(ann, page_with("Intro", ["Hello.", "Welcome."]), version)
+    expect longer.status() == 200 and longer.text_at("version") != version
+
+    (retitled, revision) = (page_with("Start", ["Hello."]), revision_now(bo))
+    expect conflict_in(save_intro(bo, retitled, version)) == "page_changed"
+    expect bo.get("/draft/pages/intro").body == longer.body and revision_now(bo) == revision
+    expect save_intro(bo, retitled).status() == 200
+
+    last = intro_version(bo)
+    expect ann.delete("/draft/pages/intro").status() == 204
+    expect conflict_in(save_intro(bo, retitled, last)) == "page_changed"
+    expect bo.get("/draft/pages/intro").status() == 404
+  })
+}
+
 test "a full manual has room again once a page is deleted" with scenarios {
   with_server(() => {
     ann = appointed("ann", :contributor)
