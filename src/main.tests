@@ -205,6 +205,81 @@ test "a save from an older version is refused, and one with no version isn't" wi
   })
 }
 
+// Each differs from the first in just one way.
+const intros: List<Page> = [
+  Page { title: "Intro", blocks: [:prose(Prose { text: "a" }), valid("a")] },
+  Page { title: "intro", blocks: [:prose(Prose { text: "a" }), valid("a")] },
+  Page { title: "Intro", blocks: [:prose(Prose { text: "a " }), valid("a")] },
+  Page { title: "Intro", blocks: [:prose(Prose { text: "a" }), valid("a ")] },
+  Page { title: "Intro", blocks: [:prose(Prose { text: "a" }), invalid("a")] },
+  Page { title: "Intro", blocks: [valid("a"), :prose(Prose { text: "a" })] },
+]
+
+type Intro = Int where 0 <= it < 6
+type Editor = ann | bo
+type Editing = fetch | save(Intro) | save_without_version(Intro) | delete
+type Editings = List<(Editor, Editing)> where 12 <= it.size <= 24
+
+test "a save with a version replaces only the page that its contributor saw" (editings: Editings)
+    with scenarios {
+  set_time_limit(5m)
+  with_server(() => {
+    people = Editor.all.map(editor => appointed(editor.name, :contributor))
+    var stored: Int? = 0, versions = Map<Int, Text>()  // by intro
+    versions[0] = save_intro(people[0], intros[0]).text_at("version")
+    var seen: List<Int> = [0, 0]  // by editor
+    for (editor, editing) in editings {
+      (by, before, revision) = (people[Int(editor)], stored, revision_now(people[0]))
+      match editing {
+        :fetch => if stored is some(intro) { seen[Int(editor)] = intro }
+        :save(intro) => {
+          reply = save_intro(by, intros[intro], versions[seen[Int(editor)]])
+          if stored == seen[Int(editor)] {
+            expect reply.body == by.get("/draft/pages/intro").body
+            stored = intro
+            seen[Int(editor)] = intro
+          } else {
+            expect conflict_in(reply) == "page_changed"
+          }
+        }
+        :save_without_version(intro) => {
+          expect save_intro(by, intros[intro]).status() == 200
+          stored = intro
+        }
+        :delete => {
+          expect by.delete("/draft/pages/intro").status() == if stored is none { 404 } else { 204 }
+          stored = none
+        }
+      }
+
+      expect (revision_now(by) == revision) == (stored == before)
+      fetched = by.get("/draft/pages/intro")
+      expect (fetched.status() == 404) == (stored is none)
+      intro = stored else continue
+      expect json.decode<Page>(fetched.body) == intros[intro]
+      for other, version in versions {
+        expect (fetched.text_at("version") == version) == (other == intro)
+      }
+
+      versions[intro] = fetched.text_at("version")
+    }
+  })
+}
+
+test "of six saves at once from one version, just one is kept" with scenarios {
+  with_server(() => {
+    olga = owner()
+    version = save_intro(olga, intros[0]).text_at("version")
+    statuses = simulate(
+      only: [],
+      () => tasks.map_index(6, i => save_intro(olga, page_with("Intro {i}", []), version).status()),
+    )
+    expect statuses.sorted() == [200, 409, 409, 409, 409, 409]
+    expect olga.get("/draft/pages/intro").text_at("title")
+      == "Intro {statuses.find(200) else never}"
+  })
+}
+
 test "a full manual has room again once a page is deleted" with scenarios {
   with_server(() => {
     ann = appointed("ann", :contributor)
