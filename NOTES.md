@@ -21,6 +21,7 @@
     Without it, so are its spoken forms.
 12. No reader hears a name that's only in the draft.
 13. A keyword's name never changes how a name or string is spoken, apart from `_`.
+14. A save with a `version` never replaces a page that differs from that version.
 
 ## Other rules
 - The older examples are those that any earlier edition published as valid, back to the first, with
@@ -76,7 +77,11 @@
   `q̌Size`, doesn't end a word before a capital.
 - A spoken name is refused if it's over 80 bytes once its ligatures are spelled out.
 - Pages are in the order of their slugs. Prose is read as written, and isn't checked.
-- If two contributors save the same rule, name or page, the later one replaces the earlier.
+- If two contributors save the same rule or name, or the same page with no `version`, the later one
+  replaces the earlier.
+- A page's version depends only on its title and blocks, so a page that's put back as it was has its old
+  version again. A `version` that's `null` counts as none, and an empty one gets 409.
+- A save with a `version` may be 100 bytes over a page's 64 KiB, to make room for it.
 - Saving something unchanged doesn't make a new revision, and a revision is released at most once.
 - What someone wrote stays when they delete their account.
 - A draft may have 500 rules of 4,000 bytes, 2,000 spoken names of 40 bytes, 5,000 exceptions, and

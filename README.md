@@ -146,7 +146,10 @@ Contributors:
 - `GET /draft` has the revision, grammar, spoken names and contents.
 - `PUT /draft/rules/NAME` takes `alternatives`, and `DELETE` removes the rule.
 - `PUT /draft/names` takes `symbol` and `spoken`, and `DELETE /draft/names?symbol=S` removes one.
-- `PUT /draft/pages/SLUG` takes `title` and `blocks`. It has `GET` and `DELETE` too.
+- `PUT /draft/pages/SLUG` takes `title` and `blocks`. It has `GET` and `DELETE` too. Fetching or saving a
+  page returns its `version`, which changes just when the page does. Send that back in a save's body, so
+  as not to undo someone else's: if the page has since changed or been deleted, the save gets 409
+  `page_changed`, and changes nothing.
 - `POST /draft/try` takes `code`, and returns its verdict, its spoken form and up to two readings,
   each as a tree and in words. If there's no parse, it says at which token it got stuck.
 - `GET /draft/report` lists all that holds a release: `undefined_rules`, `unnamed_symbols`, examples

@@ -1,5 +1,6 @@
 // The routes by which contributors edit the draft.
 import error
+import format
 import json { Json }
 import server/http { Request, Response }
 import server/verbs { Verbs }
@@ -9,13 +10,19 @@ import ./roles { Contributor }
 import ./speech { Nameable, NewName, SpokenNames }
 import ./state { database }
 
+// Even the largest page can be sent back with its version.
+const max_page_size = 65_536
+const room_for_version = 100
+
 pub fn add_routes(edit router: http.Router<Text>) {
   router.read("GET /draft", show_draft)
   router.write("PUT /draft/rules/:name", put_rule)
   router.write("DELETE /draft/rules/:name", delete_rule)
   router.read("GET /draft/pages/:slug", show_page)
-  router.write("PUT /draft/pages/:slug", put_page)
   router.write("DELETE /draft/pages/:slug", delete_page)
+  router.with(http.Options { max_body: max_page_size + room_for_version }, group => {
+    group.write("PUT /draft/pages/:slug", put_page)
+  })
 
   // A symbol such as `.` or `/` wouldn't survive in a path.
   router.write("PUT /draft/names", put_name)
@@ -74,15 +81,40 @@ fn delete_name(by: Contributor, request: Request, wanted: WantedName) -> Respons
   })
 }
 
-fn show_page(_: Contributor, slug: Slug) -> Page { error.found(database.state().pages.get(slug)) }
+data ShownPage is Json { page: format.Flat<Page>, version: Text }
 
-data SentPage is Json { title: Title, blocks: Blocks }
+fn ShownPage.new(page: Page) -> ShownPage {
+  ShownPage { page: format.Flat(page), version: page.version() }
+}
+
+fn show_page(_: Contributor, slug: Slug) -> ShownPage {
+  ShownPage(error.found(database.state().pages.get(slug)))
+}
+
+data SentPage is Json { title: Title, blocks: Blocks, version: Text? }
 
 // A page is saved whatever its examples do, since the grammar for them may still be to come.
-fn put_page(by: Contributor, request: Request, slug: Slug, sent: SentPage) -> Response {
+fn put_page(
+  by: Contributor,
+  request: Request,
+  slug: Slug,
+  body: http.Body,
+  sent: SentPage,
+) -> Response {
+  if sent.version is none and body.bytes.size > max_page_size {
+    fail error.new(413, "the request is too large", code: "too_large")
+  }
+
+  page = Page { title: sent.title, blocks: sent.blocks }
   database.write(request, by.caller, (state, _) => {
-    state.pages.put(slug, Page { title: sent.title, blocks: sent.blocks })
-    http.json_of(200, sent)
+    if not state.save_page(slug, page, sent.version) {
+      fail error.conflict(
+        "The page has been changed or deleted since that version. Fetch it again.",
+        code: "page_changed",
+      )
+    }
+
+    http.json_of(200, ShownPage(page))
   })
 }
 

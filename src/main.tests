@@ -280,6 +280,33 @@ test "of six saves at once from one version, just one is kept" with scenarios {
   })
 }
 
+test "the largest page can be saved with its version, and no larger one without" with scenarios {
+  with_server(() => {
+    olga = owner()
+    room = 65_536 - json.encode(page_with("Intro", [""])).size
+    expect save_intro(olga, page_with("Intro", ["a".repeat(room)])).status() == 200
+    expect save_intro(olga, page_with("Intro", ["b".repeat(room)]), intro_version(olga)).status()
+      == 200
+
+    larger = save_intro(olga, page_with("Intro", ["c".repeat(room + 1)]))
+    expect larger.status() == 413
+    expect save_intro(olga, page_with("Intro", ["c".repeat(room + 100)]), intro_version(olga)).body
+      == larger.body
+  })
+}
+
+test "an empty version isn't a new page's, and a retry gets its first reply" with scenarios {
+  with_server(() => {
+    olga = owner()
+    expect conflict_in(save_intro(olga, intros[0], "")) == "page_changed"
+    first = olga.put("/draft/pages/intro", `{"title":"Intro","blocks":[],"version":null}`)
+    retrying = olga.with_header("idempotency-key", "second")
+    for _ in 0..2 {
+      expect save_intro(retrying, intros[0], first.text_at("version")).status() == 200
+    }
+  })
+}
+
 test "a full manual has room again once a page is deleted" with scenarios {
   with_server(() => {
     ann = appointed("ann", :contributor)
@@ -746,6 +773,19 @@ test "what an older server released keeps the spoken forms that it had" with sce
     expect no_longer_parse(2).json_at("examples")
       == `[{"example":{"code":"call parseXMLFile","spoken":"call parse xmlfile","edition":1,"page":"calls"},"verdict":"no_parse"}]`
     expect anonymous().get("/editions/1/pages/calls").body == first.body
+  })
+}
+
+test "a draft page that an older server saved has a version, and no edition's page does"
+    with scenarios {
+  with_server_on(old_data, () => {
+    nina = new_owner("nina")
+    expect nina.put("/draft/pages/calls", nina.get("/draft/pages/calls").body).contains("version")
+    expect name_symbol(nina, "XML", "markup") == 200 and release_now(nina).int_at("number") == 2
+    for query in ["", "?names=latest"] {
+      page = nina.get("/editions/2/pages/calls{query}")
+      expect page.status() == 200 and not page.body.contains("version")
+    }
   })
 }
 
@@ -1826,6 +1866,8 @@ fn set_up_customer(name: Str) -> Customer {
   expect contributor.delete("/draft/rules/spare").status() == 204
   draft_a_clash(contributor)
   expect put_page(contributor, name, [valid(name)]) == 200
+  fetched = contributor.get("/draft/pages/{name}").body  // with its version
+  expect contributor.put("/draft/pages/{name}", fetched).status() == 200
   expect excuse(maintainer, first_clash(maintainer)) == 204
   expect release_now(maintainer).status() == 201
   expect put_rule(contributor, "term", ["NAME", "'(' program ')'", "'{name}'"]) == 200

@@ -1,5 +1,7 @@
 // The pages of the manual, as contributors write them.
+import codec
 import json { Json }
+import sha256
 import ./language { Code }
 
 // A page's name in its address. Pages are read in the order of their slugs.
@@ -20,6 +22,9 @@ pub Block is Json { tag = :member("type") }
 pub type Blocks = List<Block> where it.size <= 500, "must have at most 500 blocks"
 
 pub data Page is Json { title: Title, blocks: Blocks }
+
+// It depends only on the page, so it isn't stored, and a page that an older server saved has one.
+pub fn Page.version(self) -> Text { codec.hex(sha256.sha256(json.encode(self))) }
 
 pub fn Page.examples(self) -> List<Example> {
   claim every block in @blocks {

@@ -76,6 +76,16 @@ pub fn State.draft(self) -> Draft {
   }
 }
 
+// Returns false if the page isn't at `version`, which is the one that the contributor started from.
+pub fn State.save_page(edit self, slug: Str, page: Page, version: Text?) -> Bool {
+  claim result == (version is none or (old @pages).row(slug)?.version() == version)
+  claim if result { @pages.row(slug) == page } else { identical(self, old self) }
+
+  if version is not none and @pages.get(slug)?.version() != version { return false }
+  @pages.put(slug, page)
+  true
+}
+
 // It replaces any other for its spoken form, which could go on covering some of the same examples.
 pub fn State.record_exception(edit self, take exception: Exception) {
   id = exception.clash.id()
