@@ -59,6 +59,25 @@ test "someone can edit the draft only while a maintainer lets them" with scenari
   })
 }
 
+fn send_login(path: Str, name: Str) -> Reply {
+  anonymous()
+    .post(path, json.object().put("name", name).put("password", "a long password").finish())
+}
+
+test "nobody can join by a name that has an @" with scenarios {
+  with_server(() => {
+    for name in ["ann@example.com", "bo@home", "ann@", "@ann"] {
+      refused = send_login("/join", name)
+      expect refused.status() == 400 and refused.text_at("error") == "bad_name"
+      expect refused.text_at("message").contains("whose email address")
+      expect send_login("/login", name).status() == 401
+    }
+
+    ann = as_user("ann").with_login(send_login("/join", "ann+x"))
+    expect appoint(owner(), "ann+x", :contributor) == 204 and ann.get("/draft").status() == 200
+  })
+}
+
 test "only the owner can demote a maintainer" with scenarios {
   with_server(() => {
     (mia, max) = (appointed("mia", :maintainer), appointed("max", :maintainer))
