@@ -78,6 +78,35 @@ test "nobody can join by a name that has an @" with scenarios {
   })
 }
 
+// These mean something in an address or a path, or look as if they do.
+const name_parts: [Str] = ["", "ann", "É", "@", "＠", ".", "+", "%40", " ", "/", "?", "#"]
+
+test "whoever can join can be appointed" with scenarios {
+  set_time_limit(120s)
+  with_server(() => {
+    olga = owner()
+    var names = Set<Text>(), count = 0
+    for a in name_parts {
+      for b in name_parts { names.extend(name_parts.map(c => "{a}{b}{c}")) }
+    }
+
+    for name in names {
+      wait(10s)  // Sign-ups are limited to 600 an hour.
+      joined = send_login("/join", name)
+      if joined.status() != 200 {
+        expect joined.status() == 400 and joined.text_at("error") == "bad_name"
+        continue
+      }
+
+      expect appoint(olga, name.percent_encode(), :contributor) == 204
+      expect as_user("member").with_login(joined).get("/draft").status() == 200
+      count += 1
+    }
+
+    expect count > 300  // Many were really tried.
+  })
+}
+
 test "only the owner can demote a maintainer" with scenarios {
   with_server(() => {
     (mia, max) = (appointed("mia", :maintainer), appointed("max", :maintainer))
