@@ -132,6 +132,9 @@ Bodies are JSON. A list with a `next` goes on at `?from=NEXT`. A role includes t
 Anyone:
 - `POST /join` and `POST /login` take `name` and `password`, and return a `token`. With that,
   `POST /logout` ends the session, and `DELETE /me` the account.
+- Joining by a name that has an `@` gets 400 `bad_name`, since we can't check whose email address it is.
+  If you joined by one earlier and can't be appointed, join again by another name. You can still log in
+  to the old account, and delete it.
 - `GET /editions` lists the editions, newest first.
 - `GET /editions/N` has the grammar, spoken names, contents, and examples allowed to sound alike.
 - `GET /editions/N/pages/SLUG` is a page, with each example's spoken form.

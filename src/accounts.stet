@@ -23,6 +23,14 @@ pub fn add_routes(edit router: http.Router<Text>) {
 // server/members limits these two itself. Give any other route that lets anyone write a rate limit
 // (`stet doc http.Limit`).
 fn join(_: Anyone<NoLimit>, request: Request) -> Response {
+  // The library takes such a name for an unconfirmed address, and wouldn't find it to appoint it.
+  if members.login_in(request, "name").name.has('@') {
+    fail error.bad_request(
+      "A name can't have an @, because we can't check whose email address it is.",
+      code: "bad_name",
+    )
+  }
+
   members.sign_up_by_name(request, database)
 }
 

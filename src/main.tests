@@ -78,6 +78,13 @@ test "nobody can join by a name that has an @" with scenarios {
   })
 }
 
+test "the operator can still name an owner by an email address" with scenarios {
+  with_server(() => {
+    _ = sign_up("ann")
+    expect appoint(new_owner("nina@example.com"), "ann", :contributor) == 204
+  })
+}
+
 // These mean something in an address or a path, or look as if they do.
 const name_parts: [Str] = ["", "ann", "É", "@", "＠", ".", "+", "%40", " ", "/", "?", "#"]
 

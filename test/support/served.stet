@@ -33,9 +33,11 @@ pub fn anyone() -> web.Client {
   web.Client { site: web.site(settings.url("URL") else panic("URL isn't set")), timeout: 120s }
 }
 
-pub fn owner() -> web.Client {
+pub fn owner() -> web.Client { logged_in(owner_name, owner_password) }
+
+pub fn logged_in(name: Str, password: Str) -> web.Client {
   var api = anyone()
-  login = Login { name: owner_name, password: owner_password }
+  login = Login { name, password }
   token = api.post_json<Joined>("/login", json.encode(login)).token
   api.auth = web.bearer_from_secret(copy token, settings.url("URL") else panic("URL isn't set"))
   api
