@@ -1543,6 +1543,47 @@ test "even the newest edition keeps its spoken forms, if today's rules would mak
   })
 }
 
+// Returns the owner, who released `print f()` with silent brackets.
+fn release_silent_call() -> TestClient {
+  olga = draft_statements()
+  name_all(olga, [("(", ""), (")", "")])
+  expect put_rule(olga, "atom", atoms + ["NAME '(' ')'"]) == 200
+  expect put_page(olga, "sums", [valid("print f()"), invalid("")]) == 200
+  expect release_now(olga).int_at("number") == 1
+  olga
+}
+
+test "an example with no words says that there's nothing to hear" with scenarios {
+  with_server(() => {
+    _ = release_silent_call()
+    for query in ["", "?names=latest"] {
+      expect anonymous()
+        .get("/editions/1/pages/sums/spoken{query}").body
+        .ends_with("\n\nInvalid example, with nothing to hear. End of example.\n")
+      expect spoken_in(anonymous().get("/editions/1/pages/sums{query}")) == ["print f", ""]
+    }
+  })
+}
+
+test "a silent group says that there's nothing to hear, and a warning can't be silent"
+    with scenarios {
+  with_server(() => {
+    olga = release_silent_call()
+    expect put_rule(olga, "atom", atoms + ["NAME args"]) == 200
+    expect put_rule(olga, "args", ["'(' ')'"]) == 200
+    for warning in ["\u{ad}", "\u{3164}", "...", ""] {
+      refused = warn_now(olga, warning)
+      expect refused.status() == 400 and refused.text_at("field") == "warning"
+      expect anonymous().get("/editions/2").status() == 404
+    }
+
+    expect warn_now(olga, "Calls have changed.").status() == 201
+    expect spoken_changes(2).body
+      .ends_with("\n\nRegrouped: print f. End of example. New group, with nothing to hear.\n")
+    expect edition_changes(2).text_at("changes.0.now") == ""
+  })
+}
+
 // In this small language an example is one word, which parses just when the grammar has it.
 type Word = red | green | blue
 type Sheet = first | second
