@@ -1,8 +1,7 @@
 // The released editions, numbered from 1. Only this module can edit them.
 import server/saved_state { Tx }
 import server/store
-import ./changes { Change, Counts, Summary, needs_warning }
-import ./clashes { Reason }
+import ./changes { Change, Counts, Summary, Warning, needs_warning }
 import ./comparison { History }
 import ./edition { BrokenExample, Edition, FrontMatter, OlderExample, SpokenExample, SpokenPage }
 import ./manual { Example }
@@ -58,7 +57,7 @@ pub fn Archive.history(self) -> History {
 }
 
 // Returns the new edition's number.
-pub fn Archive.publish(edit self, release: Release, warning: Reason?, tx: Tx) -> Int {
+pub fn Archive.publish(edit self, release: Release, warning: Warning?, tx: Tx) -> Int {
   proved require (warning is not none) == needs_warning(release.changes)
 
   claim @front_matter.row(result) is some(front) and identical(front, release.front)

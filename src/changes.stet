@@ -1,5 +1,6 @@
 // What a grammar does to an older example, as it's told to contributors and readers.
 import json { Json }
+import unicode
 import ./clashes { Reason }
 import ./edition { OlderExample }
 
@@ -57,6 +58,14 @@ pub fn Counts.new(changes: [Change]) -> Counts {
 }
 
 fn count_of(changes: [Change], kind: Kind) -> Int { changes.count(each => each.change == kind) }
+
+// A new warning has something to hear. One that's already stored may not.
+pub type Warning = Reason
+  where it.char_list().any(is_visible_letter_or_digit), "must have a visible letter or digit"
+
+fn is_visible_letter_or_digit(c: Char) -> Bool {
+  (unicode.is_letter(c) or unicode.is_digit(c)) and not unicode.is_default_ignorable(c)
+}
 
 // What an edition says of its whole list. Its Edition row has the maintainer who gave the warning.
 pub data Summary { counts: Counts, warning: Reason? }

@@ -32,3 +32,29 @@ test "each kind of change is counted and read aloud" {
     restored: 5,
   }
 }
+
+type Spoken = silence | word
+
+fn Spoken.text(self) -> Text {
+  if self is :word { "a" } else { "" }
+}
+
+test "each example and group is followed by its words, or says that it has none" (
+  kind: Kind,
+  spoken: Spoken,
+  was: Spoken?,
+  now: Spoken?,
+) {
+  example = OlderExample { code: "a", spoken: spoken.text(), edition: 1, page: "intro" }
+  change = Change { change: kind, example, was: was?.text(), now: now?.text() }
+  aloud = script(2, none, [change], total: 1)
+  forms: [Spoken?] = [spoken, was, now]
+  expect aloud.count(": a.") == forms.count(form => form == :word)
+  expect aloud.count(", with nothing to hear.") == forms.count(form => form == :silence)
+  expect aloud.count(":") == aloud.count(": a.")
+}
+
+test "a warning may be in any alphabet, but needs a letter or a digit that can be seen" {
+  expect Warning.of(each("a", "7", "Ж", "数", "٣", "ע", "... \u{ad}x")) is not none
+  expect Warning.of(each("", " ", "\u{a0}", "...", "_", "⚠", "\u{301}", "\u{115f}\u{ffa0}")) is none
+}
