@@ -39,7 +39,8 @@
   example's own edition only named as part of a longer one. Then it's spoken as that edition would
   split it, and a sign that still has no name stands for itself. A group of silent tokens is "". A word
   that's no longer a keyword is a name there, so it doesn't get the keyword's name.
-- A warning is read as written. One that's `null` counts as none.
+- A warning is read as written, even an older one with no letter or digit. One that's `null` counts as
+  none. A digit is 0 to 9 in any script, so `½` isn't one.
 - The draft's changes are worked out afresh for each reply, and `next` goes on after the last entry
   that was sent, even if the draft has changed since.
 - An owner is removed only by deleting their own account. One owner can't demote another.

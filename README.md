@@ -144,6 +144,8 @@ Anyone:
 - `GET /editions/N/changes` has any `warning`, the `counts` of each kind, and 100 `changes` at a time.
 - `GET /editions/N/changes/spoken` is the warning and the first 100 as plain text to read aloud. Both
   get 404 for an edition from before changes were listed.
+- In plain text, an example or group with no spoken words says so, as in "Invalid example, with nothing
+  to hear." Its spoken form in the JSON is "".
 
 Contributors:
 - `GET /draft` has the revision, grammar, spoken names and contents.
@@ -164,9 +166,10 @@ Contributors:
 Maintainers:
 - `PUT /draft/exceptions/ID` takes a `reason`, and allows the clash that has that id in the report.
   `DELETE` withdraws it, by its id in the report or in the list of exceptions.
-- `POST /editions` takes the `revision` that was reviewed, and any `warning`, of up to 2,000 bytes.
-  It's refused with 409 and the first that fits of `draft_changed`, `already_released`, `held`, and
-  `warning_needed` or `warning_not_needed`.
+- `POST /editions` takes the `revision` that was reviewed, and any `warning`, of up to 2,000 bytes. A
+  warning needs a visible letter or digit, in any alphabet, or it gets 400. A release is refused with 409
+  and the first that fits of `draft_changed`, `already_released`, `held`, and `warning_needed` or
+  `warning_not_needed`.
 - `PUT /members/NAME/role` takes a `role` of `reader`, `contributor` or `maintainer`. Only the owner
   can demote a maintainer, and nobody can appoint an owner.
 

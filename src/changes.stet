@@ -2,7 +2,7 @@
 import json { Json }
 import unicode
 import ./clashes { Reason }
-import ./edition { OlderExample }
+import ./edition { OlderExample, announce }
 
 // A list of changes is in this order. The first two leave an example valid with another meaning,
 // which a reader couldn't find out by trying it.
@@ -76,9 +76,9 @@ pub fn script(edition: Int, warning: Reason?, first: [Change], total: Int) -> Te
   if warning is some(text) { script.add("\nWarning: {text}\n") }
   if total == 0 { script.add("\nNo changes.\n") }
   for each in first {
-    script.add("\n{each.change.announcement}: {each.example.spoken}. End of example.")
-    if each.was is some(group) { script.add(" Old group: {group}.") }
-    if each.now is some(group) { script.add(" New group: {group}.") }
+    script.add("\n{announce(each.change.announcement, each.example.spoken)} End of example.")
+    if each.was is some(group) { script.add(" {announce("Old group", group)}") }
+    if each.now is some(group) { script.add(" {announce("New group", group)}") }
     script.push('\n')
   }
 

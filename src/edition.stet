@@ -74,14 +74,19 @@ pub fn SpokenPage.script(self, names: Int? = none, would_clash: Bool = false) ->
     match block {
       :prose(prose) => script.add("\n{prose.text}\n")
       :example(example) =>
-        script.add("\n{announce(example.marked)}: {example.spoken}. End of example.\n")
+        script.add("\n{announce(label_of(example.marked), example.spoken)} End of example.\n")
     }
   }
 
   script
 }
 
-table announce(marked: Mark) -> Str {
+// Silence after the label would sound like a failure.
+pub fn announce(label: Str, spoken: Str) -> Text {
+  if spoken.is_empty() { "{label}, with nothing to hear." } else { "{label}: {spoken}." }
+}
+
+table label_of(marked: Mark) -> Str {
   :valid   => "Valid example"
   :invalid => "Invalid example"
 }

@@ -3,8 +3,7 @@ import error
 import json { Json }
 import server/http { Created, Reply, Request, Response }
 import server/verbs { Verbs }
-import ./changes { needs_warning }
-import ./clashes { Reason }
+import ./changes { Warning, needs_warning }
 import ./release
 import ./review { Review }
 import ./review_routes
@@ -16,7 +15,7 @@ pub fn add_routes(edit router: http.Router<Text>) {
 }
 
 // The revision of the draft that the maintainer reviewed, and their warning for readers.
-data Reviewed is Json { revision: Int, warning: Reason? }
+data Reviewed is Json { revision: Int, warning: Warning? }
 
 pub data ListedEdition is Json { number: Int, revision: Int, released_at: Moment }
 
