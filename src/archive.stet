@@ -34,9 +34,25 @@ pub fn Archive.has_released(self, revision: Int) -> Bool {
 
 // The examples on all of an edition's pages.
 pub fn Archive.examples_in(self, number: Int) -> List<Example> {
-  var examples = List<Example>()
-  for row in @pages.all().under(number) { examples.append(row.value().examples()) }
-  examples
+  claim every slug: Text {
+    if @pages.row((number, slug)) is some(page) {
+      every example in page.examples() { result.has(example) }
+    }
+  }
+
+  claim every example in result {
+    any slug: Text {
+      @pages.row((number, slug)) is some(page) and page.examples().has(example)
+    }
+  }
+
+  keys = @pages.all().under(number).keys()
+  prove every slug: Text {
+    if @pages.row((number, slug)) is not none { keys.has((number, slug)) }
+  }
+
+  prove every key in keys { key.0 == number and @pages.row((number, key.1)) is not none }
+  keys.flat_map(key => @pages.read(key, page => page.examples()) else panic("a key has a row"))
 }
 
 // These come newest first, since a reader is likeliest to have met those.

@@ -244,11 +244,13 @@ pub spec fn lists_broken(
 
 pub proof fn same_grammar_changes_nothing(draft: Draft, history: History, code: Code) {
   require history.has_grammar(draft.rules), history.language(history.latest()) returns _
+  require draft.language() returns _
   claim history.language(history.latest()).parse(code) == draft.language().parse(code)
 
   maps_go_by_entries()
   front = history.editions.row(history.latest()) else never
   prove identical(front.rules, draft.rules)
+  prove identical(history.language(history.latest()), Language(draft.rules, front.names))
 }
 
 // No example that readers know gets another meaning, unless it's listed and a warning is needed.

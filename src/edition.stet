@@ -39,6 +39,18 @@ pub SpokenBlock is Json { tag = :member("type") }
 pub data SpokenPage is Json { title: Text, blocks: List<SpokenBlock> }
 
 pub fn SpokenPage.examples(self) -> List<Example> {
+  claim every block in @blocks {
+    if block is :example(shown) {
+      result.has(Example { code: shown.code, marked: shown.marked })
+    }
+  }
+
+  claim every example in result {
+    any block in @blocks {
+      block is :example(shown) and shown.code == example.code and shown.marked == example.marked
+    }
+  }
+
   @blocks.filter_map(block => match block {
     :prose(_) => none
     :example(example) => Example { code: example.code, marked: example.marked }

@@ -38,13 +38,69 @@ fn Respeaker.respeak_block(self, block: SpokenBlock) -> SpokenBlock {
 
 // Whether some of the edition's examples would clash, other than those that it allowed to.
 pub fn Respeaker.makes_clash(self, examples: [Example]) -> Bool {
-  examples.group_by(example => @sound(example)).any((_, alike) => @is_new_clash(alike))
+  spec has_leaves = every example in examples { @leaves(example) returns _ }
+  claim if has_leaves and not result {
+    every a in examples {
+      every b in examples {
+        @speak(a.code) != @speak(b.code) or @leaves(a) == @leaves(b) or @allows(a, b)
+      }
+    }
+  }
+
+  // It's never a false alarm.
+  claim if has_leaves and result {
+    any a in examples {
+      any b in examples {
+        @sound(a) == @sound(b) and @leaves(a) != @leaves(b) and not @is_excused(examples, @sound(a))
+      }
+    }
+  }
+
+  groups = examples.group_by(example => @sound(example))
+  prove every a in examples { @sound(a) returns _ }
+  prove every a in examples { groups.get(@sound(a)) is some(alike) and alike.has(a) }
+  prove every sound, alike in groups {
+    every a in alike { examples.has(a) and @sound(a) == sound }
+  }
+
+  for sound, alike in groups {
+    invariant if has_leaves {
+      every a in examples {
+        every b in examples {
+          _rest.has(@sound(a))
+            or @sound(a) != @sound(b)
+            or @leaves(a) == @leaves(b)
+            or @allows(a, b)
+        }
+      }
+    }
+
+    prove every a in examples {
+      if @sound(a) == sound { alike.has(a) }
+    }
+
+    prove if has_leaves {
+      every a in alike { @leaves(a) returns _ }
+    }
+
+    if @is_new_clash(alike) { return true }
+  }
+
+  false
 }
 
 // An edition's spoken forms can take 40 MB, so they're grouped by their hashes.
 fn Respeaker.sound(self, example: Example) -> [u8; 32] { sha256.sha256(@speak(example.code)) }
 
 fn Respeaker.is_new_clash(self, alike: [Example]) -> Bool {
+  claim result
+    == ((any a in alike {
+      any b in alike { @leaves(a) != @leaves(b) }
+    })
+      and not any codes in @allowed {
+        every example in alike { codes.has(example.code) }
+      })
+
   if alike.size < 2 { return false }
   if @allowed.any(codes => alike.all(example => codes.has(example.code))) { return false }
 
@@ -72,6 +128,17 @@ pub spec fn Respeaker.is_made_of(self, own: FrontMatter, latest: Voice) -> Bool 
 pub spec fn Respeaker.speaks(self, page: SpokenPage) -> Bool {
   every block in page.blocks {
     if block is :example(example) { example.spoken == @speak(example.code) }
+  }
+}
+
+spec fn Respeaker.allows(self, a: Example, b: Example) -> Bool {
+  any codes in @allowed { codes.has(a.code) and codes.has(b.code) }
+}
+
+// One allowed clash has every example that sounds this way.
+spec fn Respeaker.is_excused(self, examples: [Example], sound: [u8; 32]) -> Bool {
+  any codes in @allowed {
+    every example in examples { @sound(example) != sound or codes.has(example.code) }
   }
 }
 
