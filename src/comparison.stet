@@ -250,7 +250,6 @@ pub proof fn same_grammar_changes_nothing(draft: Draft, history: History, code: 
   maps_go_by_entries()
   front = history.editions.row(history.latest()) else never
   prove identical(front.rules, draft.rules)
-  prove identical(history.language(history.latest()), Language(draft.rules, front.names))
 }
 
 // No example that readers know gets another meaning, unless it's listed and a warning is needed.

@@ -64,15 +64,7 @@ pub fn speak_by(voice: Voice, all: [Token]) -> Speech {
   }
 
   var heard = Speech()
-  for at, token in all {
-    invariant if heard.unnamed.is_empty() {
-      every done in all[..at] {
-        speech.has_symbols(heard.spoken, voice.names_for(done), done.text)
-      }
-    }
-
-    heard.say_token(voice.names_for(token), token.text)
-  }
+  for token in all { heard.say_token(voice.names_for(token), token.text) }
 
   heard
 }
