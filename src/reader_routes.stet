@@ -27,10 +27,14 @@ pub fn add_routes(edit router: http.Router<Text>) {
   // A slow machine may need over the usual 250 ms for the largest grammar, or the longest changes.
   router.with(http.Options { cpu: 2s }, group => {
     group.read("GET /editions/:number", show_edition)
-    group.read("GET /editions/:number/pages/:slug", show_page)
-    group.read("GET /editions/:number/pages/:slug/spoken", speak_page)
     group.read("GET /editions/:number/changes", list_changes)
     group.read("GET /editions/:number/changes/spoken", speak_changes)
+  })
+
+  // With the latest names, a page speaks its whole edition, which can take a fast machine a second.
+  router.with(http.Options { cpu: 10s }, group => {
+    group.read("GET /editions/:number/pages/:slug", show_page)
+    group.read("GET /editions/:number/pages/:slug/spoken", speak_page)
   })
 }
 
