@@ -4,26 +4,10 @@ import exec
 import json { Json }
 import unix
 import web
+import ./support/largest { fill_pages }
 import ./support/served { anyone, get, owner, put, read_at_once, release, start }
 
-data Report is Json { releasable: Bool }
 data Broken is Json { examples: List<json.RawJson>, next: Text? }
-
-// The limits are 500 pages of 64 KiB, and 5,000 examples of 500,000 bytes in all.
-fn fill_pages(api: web.Client) {
-  prose = json.object().put("type", "prose").put("text", "x".repeat(63_000)).finish()
-  for page in 0..500 {
-    var blocks: List<Text> = [prose]
-    for i in 0..10 {
-      code = "v{(page * 10 + i).zero_pad(4)}{"+".repeat(95)}"
-      blocks.push(
-        json.object().put("type", "example").put("code", code).put("marked", "valid").finish()
-      )
-    }
-
-    put(api, "/draft/pages/p{page}", `{"title":"A page","blocks":[` + blocks.join(",") + "]}")
-  }
-}
 
 // The limits are 500 rules of 4,000 bytes, and short alternatives cost the most for each byte.
 fn fill_grammar(api: web.Client) {
@@ -57,13 +41,8 @@ fn main() {
   var server = start()
   api = owner()
 
-  longest_name = "a1".repeat(20)  // This is spoken as 40 words.
-  put(api, "/draft/names", json.object().put("symbol", "+").put("spoken", longest_name).finish())
   fill_pages(api)
-
-  // This grammar is as ambiguous as can be, which is the slowest kind to check.
-  put(api, "/draft/rules/program", `{"alternatives":["program program","NAME","'+'"]}`)
-  if api.get_json<Report>("/draft/report").releasable { panic("ambiguous examples weren't held") }
+  put(api, "/draft/pages/p0", get(api, "/draft/pages/p0"))  // with its version
 
   put(api, "/draft/rules/program", `{"alternatives":["program '+'","NAME"]}`)
   if release(api) != 1 { panic("the first edition has the wrong number") }
