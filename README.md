@@ -204,9 +204,19 @@ Proved, for every grammar and draft:
   only tested.
 - (10) Publishing stores the release's changes and its warning, and no route changes them afterward.
 - (11) A reader's page has the title, prose, code, marks and order that it was released with. Without
-  `?names=latest`, it has the released spoken forms too. With it, each example is split by its own
-  edition's grammar. It's spoken with the newest edition's names, or its own edition's for a symbol that
-  has none there. How those names are then said is only tested.
+  `?names=latest`, it has the released spoken forms too. With it, unless there would be a clash, each
+  example is split by its own edition's grammar. It's spoken with the newest edition's names, or its own
+  edition's for a symbol that has none there. How those names are then said is only tested.
+- (2) If the latest names are used, any two of the edition's examples that sound alike by them are both
+  invalid, or are both valid with tokens of the same kinds and spoken forms, or are in one clash that the
+  edition allowed. They're refused only if two examples sound alike and differ in that way, and no allowed
+  clash has all that sound like them. Sounds are compared by their SHA-256. That those tokens settle a
+  valid example's structure is only tested.
+- (13) The names that a name or a string is spoken with leave out those that a draft or edition gave to its
+  own keywords, and no others. Finding which words are keywords is only tested.
+- (14) Saving a page with a `version` succeeds just when the page exists and has that version, and
+  otherwise changes nothing. That the route saves this way, and that different pages have different
+  versions, are only tested.
 - A draft isn't held without a reason: an undefined rule, an example whose verdict doesn't fit its mark,
   an unnamed symbol, or a clash with no exception. That `ambiguous`, `too_complex` and "unnamed" are never
   false alarms is only tested.
@@ -216,6 +226,7 @@ Checked by the compiler: (7, 12) the routes that show editions can read only the
 Checked at run time:
 - (3, 5) At every change to the data: the role of whoever edits the draft, records an exception or
   releases, that a new edition is of the draft's current revision, and the draft's size.
+- That a new warning has a visible letter or digit.
 - (2) That nothing in a tree has a character that its fingerprint uses as a separator.
 
 Only tested:
@@ -237,8 +248,12 @@ Only tested:
   model, which doesn't use the parser, on 1,000 drawn histories.
 - (10) That an edition's list is the one that its draft showed. One function works out both, and runs
   of releases and power cuts compare them.
-- (6, 12) What's heard by the latest names. It's compared with a plain model on drawn code and names, and
-  tried on an older build's data, and during a release and an edit.
+- (6, 12, 13) What's heard by the latest names. It's compared with a plain model on drawn code, names and
+  keywords, and tried on an older build's data, and during a release and an edit.
+- (2) That a clash by the latest names is judged as a release would judge it. The two are compared on
+  2,000 drawn editions.
+- (14) Saves by two contributors in drawn orders, and six at once.
+- That whoever can join can be appointed, on over 1,400 odd names.
 - What reports and other replies say, including an edition's contents and its allowed clashes.
 - Releases that race with edits or each other, or meet a crash or a bad disk, the largest draft, the
   longest changes, and 100,000 older examples.
