@@ -15,6 +15,11 @@ fn with_server(scenario: fn()) {
   scenarios.run(main, settings: ["OWNER_NAME=olga", "OWNER_PASSWORD=olga password"], scenario)
 }
 
+fn lose_power_and_restart() {
+  scenarios.power_loss()
+  scenarios.start([])
+}
+
 fn log_in_as(name: Str) -> TestClient {
   as_user(name)
     .with_login(anonymous().post("/login", "name={name}&password={name}+password", :form))
@@ -241,8 +246,7 @@ test "a save from an older version is refused, and one with no version isn't" wi
     expect intro_version(bo) == version
 
     expect put_page(ann, "other", []) == 200 and name_symbol(ann, "+", "plus") == 200
-    scenarios.power_loss()
-    scenarios.start([])
+    lose_power_and_restart()
     expect save_intro(ann, first).text_at("version") == version
 
     longer = save_intro(ann, page_with("Intro", ["Hello.", "Welcome."]), version)
@@ -501,13 +505,17 @@ test "an exception covers only what its maintainer saw" with scenarios {
   })
 }
 
-fn release_revision(by: TestClient, revision: Int) -> Reply {
-  by.post("/editions", json.object().put("revision", revision).finish())
+fn release_revision(by: TestClient, revision: Int, warning: Str? = none) -> Reply {
+  var body = json.object().put("revision", revision)
+  if warning is some(sent) { body = body.put("warning", sent) }
+  by.post("/editions", body.finish())
 }
 
 fn revision_now(by: TestClient) -> Int { by.get("/draft").int_at("revision") }
 
-fn release_now(by: TestClient) -> Reply { release_revision(by, revision_now(by)) }
+fn release_now(by: TestClient, warning: Str? = none) -> Reply {
+  release_revision(by, revision_now(by), warning)
+}
 
 test "a clash holds a release until it has an exception, and readers are told of it"
     with scenarios {
@@ -735,7 +743,7 @@ test "a clash is allowed just as a maintainer last decided" (decisions: Decision
   })
 }
 
-fn draft_sums(by: TestClient) {
+fn draft_subtraction(by: TestClient) {
   expect put_rule(by, "program", ["program '-' NAME", "NAME"]) == 200
   expect name_symbol(by, "-", "minus") == 200
   expect put_page(by, "sums", [valid("a - b"), valid("a"), invalid("a -")]) == 200
@@ -745,7 +753,7 @@ test "an edition is the draft that was reviewed, whatever happens to the draft l
     with scenarios {
   with_server(() => {
     mia = appointed("mia", :maintainer)
-    draft_sums(mia)
+    draft_subtraction(mia)
     reviewed = revision_now(mia)
     expect name_symbol(mia, "-", "less") == 200
     expect release_revision(mia, reviewed).text_at("error") == "draft_changed"
@@ -765,7 +773,7 @@ fn no_longer_parse(number: Int) -> Reply { anonymous().get("/editions/{number}/n
 test "an edition lists what any earlier one called valid, and it can't parse" with scenarios {
   with_server(() => {
     mia = appointed("mia", :maintainer)
-    draft_sums(mia)
+    draft_subtraction(mia)
     expect release_now(mia).status() == 201
 
     // The second edition drops the page, and the third drops the syntax.
@@ -786,7 +794,7 @@ test "an edition lists what any earlier one called valid, and it can't parse" wi
 test "an example that two editions published is listed once, as it last appeared" with scenarios {
   with_server(() => {
     mia = appointed("mia", :maintainer)
-    draft_sums(mia)
+    draft_subtraction(mia)
     expect release_now(mia).status() == 201
 
     expect put_page(mia, "sums", []) == 200 and put_page(mia, "moved", [valid("a - b")]) == 200
@@ -893,14 +901,6 @@ fn outline_of(reply: Reply) -> List<Text> {
   changes_in(reply).map(each => "{each.change}: {each.example.code}")
 }
 
-fn warn_of_revision(by: TestClient, revision: Int, warning: Str) -> Reply {
-  by.post("/editions", json.object().put("revision", revision).put("warning", warning).finish())
-}
-
-fn warn_now(by: TestClient, warning: Str) -> Reply {
-  warn_of_revision(by, revision_now(by), warning)
-}
-
 fn conflict_in(reply: Reply) -> Text {
   expect reply.status() == 409
   reply.text_at("error")
@@ -943,17 +943,14 @@ fn expect_swap_is_warned_of(by: TestClient) {
   (warning, first_revision) =
     ("Plus now binds tighter.", anonymous().get("/editions").int_at("editions.0.revision"))
   expect conflict_in(release_now(by)) == "warning_needed"
-  expect warn_now(by, " ").status() == 400
-  expect conflict_in(warn_of_revision(by, first_revision, warning)) == "draft_changed"
-  released = warn_now(by, warning)
+  expect release_now(by, warning: " ").status() == 400
+  expect conflict_in(release_revision(by, first_revision, warning)) == "draft_changed"
+  released = release_now(by, warning)
   expect released.status() == 201 and released.int_at("number") == 2
   expect no_longer_parse(2).json_at("examples") == "[]"
   expect_no_changes(by)
 
-  if each(false, true) {
-    scenarios.power_loss()
-    scenarios.start([])
-  }
+  if each(false, true) { lose_power_and_restart() }
 
   expect edition_changes(2).body
     == `{"warning":"Plus now binds tighter.","counts":`
@@ -1012,17 +1009,18 @@ test "an edition from before changes were listed has none, and is still compared
 test "a warning has a reason's limits, and the older refusals come before it" with scenarios {
   with_server(() => {
     mia = release_printing()
-    expect conflict_in(warn_now(mia, "Take care.")) == "already_released"
+    expect conflict_in(release_now(mia, warning: "Take care.")) == "already_released"
     expect put_rule(mia, "atom", ["NAME"]) == 200
-    expect conflict_in(warn_now(mia, "Take care.")) == "held"
+    expect conflict_in(release_now(mia, warning: "Take care.")) == "held"
 
     draft_printing(mia)
     swap_precedence(mia)
-    expect warn_now(appointed("ann", :contributor), "Take care.").status() == 403
-    expect warn_now(mia, "").status() == 400 and warn_now(mia, "a".repeat(2_001)).status() == 400
+    expect release_now(appointed("ann", :contributor), warning: "Take care.").status() == 403
+    expect release_now(mia, warning: "").status() == 400
+      and release_now(mia, warning: "a".repeat(2_001)).status() == 400
     with_null = `{"warning":null,"revision":` + "{revision_now(mia)}" + "}"
     expect conflict_in(mia.post("/editions", with_null)) == "warning_needed"
-    expect warn_now(mia, "a".repeat(2_000)).int_at("number") == 2
+    expect release_now(mia, warning: "a".repeat(2_000)).int_at("number") == 2
     expect conflict_in(release_now(mia)) == "already_released"
   })
 }
@@ -1036,7 +1034,7 @@ test "renaming and wrapping rules, or renaming a sign, changes nothing" with sce
     expect put_rule(mia, "product", ["product '*' power", "power"]) == 200
     expect name_symbol(mia, "+", "add") == 200
     expect_no_changes(mia)
-    expect conflict_in(warn_now(mia, "Take care.")) == "warning_not_needed"
+    expect conflict_in(release_now(mia, warning: "Take care.")) == "warning_not_needed"
     expect release_now(mia).int_at("number") == 2
   })
 }
@@ -1056,7 +1054,7 @@ test "a held draft has its changes, in the order of their kinds" with scenarios 
     expect put_page(mia, "sums", [valid("print a")]) == 200
     expect changes_in(mia.get("/draft/changes")) == changes_in(held)
     expect conflict_in(release_now(mia)) == "warning_needed"
-    expect warn_now(mia, "Nothing is now a keyword.").status() == 201
+    expect release_now(mia, warning: "Nothing is now a keyword.").status() == 201
 
     retitled = json.encode(Page { title: "Printing", blocks: [valid("print a")] })
     expect mia.put("/draft/pages/sums", retitled).status() == 200
@@ -1101,7 +1099,7 @@ test "an example that only gains a group has no old one" with scenarios {
     expect listed.text_at("changes.0.now") == "plus b times c"
     expect listed.text_at("changes.1.now") == "plus b" and not listed.contains(`"was"`)
 
-    expect warn_now(mia, "Sums have tails.").status() == 201
+    expect release_now(mia, warning: "Sums have tails.").status() == 201
     expect spoken_changes(2).body
       .ends_with("\n\nRegrouped: print a plus b plus c. End of example. New group: plus b.\n")
   })
@@ -1192,8 +1190,8 @@ fn name_all(by: TestClient, names: [(Str, Str)]) {
   for (symbol, spoken) in names { expect name_symbol(by, symbol, spoken) == 200 }
 }
 
-fn sums_by_latest(number: Int) -> Reply {
-  anonymous().get("/editions/{number}/pages/sums?names=latest")
+fn by_latest(number: Int, slug: Str) -> Reply {
+  anonymous().get("/editions/{number}/pages/{slug}?names=latest")
 }
 
 fn spoken_in(page: Reply) -> List<Text> {
@@ -1207,7 +1205,7 @@ test "the latest names are the newest edition's, and not the draft's" with scena
   with_server(() => {
     olga = release_sums()
     expect anonymous().get("/editions/1/pages/sums").body == first_sums + "}"
-    expect sums_by_latest(1).body == first_sums + `,"names":1}`
+    expect by_latest(1, "sums").body == first_sums + `,"names":1}`
 
     expect name_symbol(olga, "+", "add") == 200
     for listener in [anonymous(), olga] {
@@ -1222,7 +1220,7 @@ test "an older page is spoken by the latest names, only for a listener who asks"
     paths = ["/editions/1/pages/sums", "/editions/1/pages/sums/spoken"]
     released = paths.map(path => anonymous().get(path).body)
     expect name_symbol(olga, "+", "add") == 200 and release_now(olga).int_at("number") == 2
-    expect sums_by_latest(1).int_at("names") == 2
+    expect by_latest(1, "sums").int_at("names") == 2
 
     aloud = anonymous().get("/editions/1/pages/sums/spoken?names=latest")
     expect aloud.header("content-type").starts_with("text/plain")
@@ -1253,13 +1251,10 @@ test "every edition's page is spoken by the newest one's names, even after a res
     name_all(olga, [("+", "and"), ("4", "four"), (")", "")])
     expect release_now(olga).int_at("number") == 3
 
-    if each(false, true) {
-      scenarios.power_loss()
-      scenarios.start([])
-    }
+    if each(false, true) { lose_power_and_restart() }
 
     for number in 1..=3 {
-      page = sums_by_latest(number)
+      page = by_latest(number, "sums")
       expect page.int_at("names") == 3
       expect spoken_in(page) == ["print a and b", "print open a at most four", "print a and and"]
     }
@@ -1275,7 +1270,7 @@ test "a symbol that's no longer named keeps its own edition's name" with scenari
     put_sums(olga, [valid("print a + b")])
     expect release_now(olga).int_at("number") == 2
 
-    expect spoken_in(sums_by_latest(1))[1] == "print bracket a at most 4 close"
+    expect spoken_in(by_latest(1, "sums"))[1] == "print bracket a at most 4 close"
     expect no_longer_parse(2).text_at("examples.0.example.spoken") == "print open a at most 4 close"
     expect edition_changes(2).text_at("changes.0.example.spoken") == "print open a at most 4 close"
   })
@@ -1287,8 +1282,8 @@ test "a name that only an edition in between gave isn't heard" with scenarios {
     expect name_symbol(olga, "4", "four") == 200 and release_now(olga).int_at("number") == 2
     expect olga.delete("/draft/names?symbol=4").status() == 204
     expect release_now(olga).int_at("number") == 3
-    expect spoken_in(sums_by_latest(1))[1] == "print open a at most 4 close"
-    expect spoken_in(sums_by_latest(2))[1] == "print open a at most four close"
+    expect spoken_in(by_latest(1, "sums"))[1] == "print open a at most 4 close"
+    expect spoken_in(by_latest(2, "sums"))[1] == "print open a at most four close"
   })
 }
 
@@ -1300,9 +1295,9 @@ test "an older example keeps its own edition's tokens and mark" with scenarios {
     put_sums(olga, [valid("print a + b"), valid("print (a <= 4)"), valid("print a ++")])
     expect release_now(olga).int_at("number") == 2
 
-    expect sums_by_latest(1).json_at("blocks.3")
+    expect by_latest(1, "sums").json_at("blocks.3")
       == `{"type":"example","code":"print a ++","marked":"invalid","spoken":"print a add add"}`
-    for page in [sums_by_latest(2), anonymous().get("/editions/2/pages/sums")] {
+    for page in [by_latest(2, "sums"), anonymous().get("/editions/2/pages/sums")] {
       expect spoken_in(page)[2] == "print a increment"
     }
   })
@@ -1338,13 +1333,12 @@ test "without the option, a page ignores the rest of its query" with scenarios {
 
 test "what an older server released is spoken by today's rules, with the option" with scenarios {
   with_server_on(old_data, () => {
-    path = "/editions/1/pages/calls"
-    expect spoken_in(anonymous().get("{path}?names=latest")) == ["call parse xml file"]
+    expect spoken_in(by_latest(1, "calls")) == ["call parse xml file"]
 
     nina = new_owner("nina")
     expect name_symbol(nina, "XML", "markup") == 200 and release_now(nina).int_at("number") == 2
-    expect spoken_in(anonymous().get("{path}?names=latest")) == ["call parse markup file"]
-    expect spoken_in(anonymous().get(path)) == ["call parse xmlfile"]
+    expect spoken_in(by_latest(1, "calls")) == ["call parse markup file"]
+    expect spoken_in(anonymous().get("/editions/1/pages/calls")) == ["call parse xmlfile"]
   })
 }
 
@@ -1358,7 +1352,7 @@ test "names that would hold a release aren't used for an older edition either" w
     put_sums(olga, [])
     expect release_now(olga).int_at("number") == 3
 
-    for page in [sums_by_latest(2), anonymous().get("/editions/2/pages/sums")] {
+    for page in [by_latest(2, "sums"), anonymous().get("/editions/2/pages/sums")] {
       expect spoken_in(page) == ["print a plus open b plus c close", "print a plus b plus c"]
     }
   })
@@ -1373,10 +1367,10 @@ test "a listener who races with a release and an edit hears the edition that the
     replies = simulate(only: [], () => tasks.map_index(4, i => match i {
       0 => release_revision(olga, revision)
       1 => olga.put("/draft/names", `{"symbol":"+","spoken":"unreleased"}`)
-      else => sums_by_latest(1)
+      else => by_latest(1, "sums")
     }))
 
-    for page in replies[2..] + [sums_by_latest(1)] {
+    for page in replies[2..] + [by_latest(1, "sums")] {
       number = page.int_at("names")
       expect number == 1 or (number == 2 and replies[0].status() == 201)
       expect spoken_in(page)[0] == ["print a plus b", "print a add b"][number - 1]
@@ -1427,8 +1421,8 @@ test "a later keyword's name isn't used for an older example's names" with scena
     expect put_rule(olga, "program", ["'print' sum", "'print' sum 'stop'"]) == 200
     release_names(olga, [("stop", ""), ("+", "add")])
 
-    expect sums_by_latest(1).int_at("names") == 2
-    expect spoken_in(sums_by_latest(1)) == ["print stop add stop index"]
+    expect by_latest(1, "sums").int_at("names") == 2
+    expect spoken_in(by_latest(1, "sums")) == ["print stop add stop index"]
   })
 }
 
@@ -1440,12 +1434,12 @@ const old_keywords = embed "old_keywords/"
 test "a name that was released without its keyword has it only by the latest names" with scenarios {
   with_server_on(old_keywords, () => {
     expect spoken_in(anonymous().get("/editions/1/pages/sums")) == ["print index"]
-    expect spoken_in(sums_by_latest(1)) == ["print end index"]
+    expect spoken_in(by_latest(1, "sums")) == ["print end index"]
   })
 }
 
 fn expect_by_latest(number: Int, slug: Str, names: Int, spoken: [Text]) {
-  page = anonymous().get("/editions/{number}/pages/{slug}?names=latest")
+  page = by_latest(number, slug)
   expect page.int_at("names") == names and spoken_in(page) == spoken
 }
 
@@ -1462,12 +1456,9 @@ test "an edition keeps its spoken forms for as long as the latest names would ma
     expect olga.delete("/draft/pages/two").status() == 204
     name_all(olga, [("-", "plus"), ("(", "bracket")])
     expect release_now(olga).int_at("number") == 2
-    if each(false, true) {
-      scenarios.power_loss()
-      scenarios.start([])
-    }
+    if each(false, true) { lose_power_and_restart() }
 
-    expect anonymous().get("/editions/1/pages/one?names=latest").body
+    expect by_latest(1, "one").body
       == `{"title":"One","blocks":[{"type":"example","code":"print a + b","marked":"valid","spoken":"print a plus b"}],"names":1}`
     expect_by_latest(1, "two", names: 1, ["print a minus b"])
     expect_by_latest(1, "three", names: 1, ["print open a close"])
@@ -1572,12 +1563,12 @@ test "a silent group says that there's nothing to hear, and a warning can't be s
     expect put_rule(olga, "atom", atoms + ["NAME args"]) == 200
     expect put_rule(olga, "args", ["'(' ')'"]) == 200
     for warning in ["\u{ad}", "\u{3164}", "...", ""] {
-      refused = warn_now(olga, warning)
+      refused = release_now(olga, warning)
       expect refused.status() == 400 and refused.text_at("field") == "warning"
       expect anonymous().get("/editions/2").status() == 404
     }
 
-    expect warn_now(olga, "Calls have changed.").status() == 201
+    expect release_now(olga, warning: "Calls have changed.").status() == 201
     expect spoken_changes(2).body
       .ends_with("\n\nRegrouped: print f. End of example. New group, with nothing to hear.\n")
     expect edition_changes(2).text_at("changes.0.now") == ""
@@ -1684,10 +1675,7 @@ test "releases and their older examples agree with a plain model" (actions: Acti
             released = reply.int_at("revision")
           }
         }
-        :crash => {
-          scenarios.power_loss()
-          scenarios.start([])
-        }
+        :crash => lose_power_and_restart()
       }
     }
 
@@ -1750,9 +1738,9 @@ test "each edition keeps the changes that its draft showed, and warns of a new m
       is_warned = expected.any(line => line.starts_with("reto") or line.starts_with("regr"))
       if is_warned {
         expect conflict_in(release_now(olga)) == "warning_needed"
-        expect warn_now(olga, "Warning {index}.").status() == 201
+        expect release_now(olga, warning: "Warning {index}.").status() == 201
       } else {
-        expect conflict_in(warn_now(olga, "Warning {index}.")) == "warning_not_needed"
+        expect conflict_in(release_now(olga, warning: "Warning {index}.")) == "warning_not_needed"
         expect release_now(olga).status() == 201
       }
 
@@ -1763,10 +1751,7 @@ test "each edition keeps the changes that its draft showed, and warns of a new m
 
       latest = plan.style
       if is_shown { own = plan.style }
-      if plan.loses_power {
-        scenarios.power_loss()
-        scenarios.start([])
-      }
+      if plan.loses_power { lose_power_and_restart() }
     }
 
     for index, body in published { expect edition_changes(index + 1).body == body }
@@ -1777,7 +1762,7 @@ test "each edition keeps the changes that its draft showed, and warns of a new m
 test "when two maintainers release at once, there's one edition" with scenarios {
   with_server(() => {
     people = [appointed("mia", :maintainer), appointed("max", :maintainer)]
-    draft_sums(people[0])
+    draft_subtraction(people[0])
     revision = revision_now(people[0])
     statuses = simulate(
       only: [],
@@ -1814,7 +1799,7 @@ test "when two maintainers allow a clash as it grows, one exception is left" wit
 test "an edit that races with a release is never published unchecked" with scenarios {
   with_server(() => {
     (mia, ann) = (appointed("mia", :maintainer), appointed("ann", :contributor))
-    draft_sums(ann)
+    draft_subtraction(ann)
     revision = revision_now(mia)
     statuses = simulate(only: [], () => tasks.map_index(3, i => match i {
       0 => release_revision(mia, revision).status()
@@ -1841,7 +1826,7 @@ test "when two maintainers warn at once, the edition has its own maintainer's wa
     revision = revision_now(people[0])
     statuses = simulate(
       only: [],
-      () => tasks.map_index(2, i => warn_of_revision(people[i], revision, "Warning {i}.").status()),
+      () => tasks.map_index(2, i => release_revision(people[i], revision, "Warning {i}.").status()),
     )
     expect statuses.sorted() == [201, 409] and edition_changes(3).status() == 404
     expect edition_changes(2).text_at("warning") == "Warning {statuses.find(201) else never}."
@@ -1878,10 +1863,10 @@ test "whatever fails, an edition is saved with its changes and warning or not at
     mia = release_printing()
     swap_precedence(mia)
     (revision, retrying) = (revision_now(mia), mia.with_header("idempotency-key", "second"))
-    _ = simulate(() => warn_of_revision(retrying, revision, "Take care."))
+    _ = simulate(() => release_revision(retrying, revision, "Take care."))
     expect edition_changes(2).status() == anonymous().get("/editions/2").status()
 
-    expect warn_of_revision(retrying, revision, "Take care.").int_at("number") == 2
+    expect release_revision(retrying, revision, "Take care.").int_at("number") == 2
     expect edition_changes(2).text_at("warning") == "Take care."
     expect edition_changes(2).json_at("changes") == swapped
   })
@@ -1892,7 +1877,7 @@ test "whatever fails, an edition is saved whole or not at all, and a retry doesn
     with scenarios {
   with_server(() => {
     mia = appointed("mia", :maintainer)
-    draft_sums(mia)
+    draft_subtraction(mia)
     (revision, retrying) = (revision_now(mia), mia.with_header("idempotency-key", "first"))
     reply = simulate(() => release_revision(retrying, revision))
 
@@ -1967,9 +1952,9 @@ fn set_up_customer(name: Str) -> Customer {
   expect excuse(maintainer, first_clash(maintainer)) == 204
   expect release_now(maintainer).status() == 201
   expect put_rule(contributor, "term", ["NAME", "'(' program ')'", "'{name}'"]) == 200
-  expect warn_now(maintainer, "There's a new keyword.").status() == 201
+  expect release_now(maintainer, warning: "There's a new keyword.").status() == 201
   expect put_rule(contributor, "term", ["NAME", "'(' program ')'"]) == 200
-  expect warn_now(maintainer, "It's a name again.").status() == 201
+  expect release_now(maintainer, warning: "It's a name again.").status() == 201
 
   // This leaves one to release.
   expect put_page(contributor, name, [valid(name), valid("b")]) == 200
