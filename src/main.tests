@@ -9,43 +9,11 @@ import ./changes { Change }
 import ./edition { BrokenExample, OlderExample, SpokenPage }
 import ./manual { Block, Page, Prose }
 import ./report { Report, ShownClash }
+import ./roles { Role }
 import ./samples { invalid, valid }
-
-fn with_server(scenario: fn()) {
-  scenarios.run(main, settings: ["OWNER_NAME=olga", "OWNER_PASSWORD=olga password"], scenario)
-}
-
-fn lose_power_and_restart() {
-  scenarios.power_loss()
-  scenarios.start([])
-}
-
-fn log_in_as(name: Str) -> TestClient {
-  as_user(name)
-    .with_login(anonymous().post("/login", "name={name}&password={name}+password", :form))
-}
-
-fn owner() -> TestClient { log_in_as("olga") }
-
-// Starts the server again, with this OWNER_NAME.
-fn new_owner(name: Str) -> TestClient {
-  scenarios.start(["OWNER_NAME={name}", "OWNER_PASSWORD={name} password"])
-  log_in_as(name)
-}
-
-fn sign_up(name: Str) -> TestClient {
-  as_user(name).with_login(anonymous().post("/join", "name={name}&password={name}+password", :form))
-}
-
-fn appoint(by: TestClient, name: Str, role: Role) -> Int {
-  by.put("/members/{name}/role", json.object().put("role", role.name).finish()).status()
-}
-
-fn appointed(name: Str, role: Role) -> TestClient {
-  member = sign_up(name)
-  expect appoint(owner(), name, role) == 204
-  member
-}
+import ./scenes/support/people { appoint, appointed, new_owner, owner, sign_up }
+import ./scenes/support/old_builds { before_capitals, before_changes, before_keywords }
+import ./scenes/support/server { lose_power_and_restart, with_server, with_server_on }
 
 const any_name = `{"alternatives":["NAME"]}`
 
@@ -812,17 +780,8 @@ test "an example that two editions published is listed once, as it last appeared
   })
 }
 
-// The build of commit 9ae140f saved this, once olga had done draft_calls and released one example.
-// It spoke `parseXMLFile` another way, so no later build can make this data again.
-const old_data = embed "old_data/"
-
-fn with_server_on(saved: [(Str, [u8])], scenario: fn()) {
-  files: List<(Text, List<u8>)> = saved.map(((name, bytes)) => ("data/{name}", bytes))
-  scenarios.run(main, files: files.map(((path, bytes)) => (path[..], bytes[..])), scenario)
-}
-
 test "what an older server released keeps the spoken forms that it had" with scenarios {
-  with_server_on(old_data, () => {
+  with_server_on(before_capitals, () => {
     nina = new_owner("nina")  // A real password hash doesn't match in a scene.
     first = anonymous().get("/editions/1/pages/calls")
     expect first.text_at("blocks.0.spoken") == "call parse xmlfile"
@@ -841,7 +800,7 @@ test "what an older server released keeps the spoken forms that it had" with sce
 
 test "a draft page that an older server saved has a version, and no edition's page does"
     with scenarios {
-  with_server_on(old_data, () => {
+  with_server_on(before_capitals, () => {
     nina = new_owner("nina")
     expect nina.put("/draft/pages/calls", nina.get("/draft/pages/calls").body).contains("version")
     expect name_symbol(nina, "XML", "markup") == 200 and release_now(nina).int_at("number") == 2
@@ -975,13 +934,9 @@ test "swapping precedence regroups an example, and takes a warning" with scenari
   })
 }
 
-// The build of commit 9d7ebb6 saved this, once olga had done draft_printing and released it. That
-// build listed no changes.
-const old_printing = embed "old_printing/"
-
 test "an edition from before changes were listed has none, and is still compared with"
     with scenarios {
-  with_server_on(old_printing, () => {
+  with_server_on(before_changes, () => {
     nina = new_owner("nina")
     expect edition_changes(1).status() == 404 and spoken_changes(1).status() == 404
     expect anonymous().get("/editions/1").body
@@ -1332,7 +1287,7 @@ test "without the option, a page ignores the rest of its query" with scenarios {
 }
 
 test "what an older server released is spoken by today's rules, with the option" with scenarios {
-  with_server_on(old_data, () => {
+  with_server_on(before_capitals, () => {
     expect spoken_in(by_latest(1, "calls")) == ["call parse xml file"]
 
     nina = new_owner("nina")
@@ -1426,13 +1381,8 @@ test "a later keyword's name isn't used for an older example's names" with scena
   })
 }
 
-// The build of commit 08173ff saved this, once olga had done draft_statements and made `end`
-// silent. Edition 1 has `print endIndex` on the page `sums`, and edition 2 adds the invalid
-// `print End index` on the page `words`. Then ann@example.com joined.
-const old_keywords = embed "old_keywords/"
-
 test "a name that was released without its keyword has it only by the latest names" with scenarios {
-  with_server_on(old_keywords, () => {
+  with_server_on(before_keywords, () => {
     expect spoken_in(anonymous().get("/editions/1/pages/sums")) == ["print index"]
     expect spoken_in(by_latest(1, "sums")) == ["print end index"]
   })
@@ -1526,7 +1476,7 @@ test "examples that were allowed to sound alike still may, but not like another"
 
 test "even the newest edition keeps its spoken forms, if today's rules would make a clash"
     with scenarios {
-  with_server_on(old_keywords, () => {
+  with_server_on(before_keywords, () => {
     expect_by_latest(2, "sums", names: 2, ["print index"])
     expect anonymous()
       .get("/editions/2/pages/sums/spoken?names=latest")

@@ -5,11 +5,11 @@ import io
 import web
 import ./support/served { logged_in, start }
 
-const old_keywords = embed "../src/old_keywords/"
+const before_keywords = embed "../src/scenes/old_data/before_keywords/"
 
 fn main() {
   io.make_folders("data")
-  for (name, bytes) in old_keywords { io.save("data/{name}", bytes) }
+  for (name, bytes) in before_keywords { io.save("data/{name}", bytes) }
 
   server = start()
   _ = logged_in("ann@example.com", "ann password").request("/me", web.Request { method: "DELETE" })
