@@ -5,17 +5,24 @@ import server/access_test { Customer }
 import server/request_search
 import server/scenarios { Reply, TestClient, anonymous, as_user, day, wait }
 import server/two_worlds
-import ./changes { Change }
-import ./edition { BrokenExample, OlderExample, SpokenPage }
+import ./edition { BrokenExample, OlderExample }
 import ./manual { Block, Page, Prose }
 import ./report { Report, ShownClash }
 import ./roles { Role }
 import ./samples { invalid, valid }
-import ./scenes/support/people { appoint, appointed, new_owner, owner, sign_up }
+import ./scenes/support/languages {
+  atoms, draft_a_clash, draft_calls, draft_printing, draft_statements, draft_subtraction,
+  release_printing, release_silent_call, swap_precedence,
+}
 import ./scenes/support/old_builds { before_capitals, before_changes, before_keywords }
+import ./scenes/support/people { appoint, appointed, new_owner, owner, sign_up }
+import ./scenes/support/requests {
+  any_name, by_latest, changes_in, conflict_in, edition_changes, excuse, expect_no_changes,
+  first_clash, is_releasable, name_all, name_symbol, no_counts, no_longer_parse, outline_of,
+  put_page, put_rule, release_now, release_revision, revision_now, spoken_changes, spoken_in,
+  try_aloud,
+}
 import ./scenes/support/server { lose_power_and_restart, with_server, with_server_on }
-
-const any_name = `{"alternatives":["NAME"]}`
 
 test "someone can edit the draft only while a maintainer lets them" with scenarios {
   with_server(() => {
@@ -146,11 +153,6 @@ test "a rule is saved if its name and its notation are right" with scenarios {
   })
 }
 
-fn name_symbol(by: TestClient, symbol: Str, spoken: Str) -> Int {
-  by.put("/draft/names", json.object().put("symbol", symbol).put("spoken", spoken).finish())
-    .status()
-}
-
 test "the draft shows its rules and spoken names, and its revision counts its changes"
     with scenarios {
   with_server(() => {
@@ -170,10 +172,6 @@ test "the draft shows its rules and spoken names, and its revision counts its ch
 
     expect ann.get("/draft").body == `{"revision":4,"grammar":{},"spoken_names":{},"pages":[]}`
   })
-}
-
-fn put_page(by: TestClient, slug: Str, blocks: [Block]) -> Int {
-  by.put("/draft/pages/{slug}", json.encode(Page { title: "About {slug}", blocks })).status()
 }
 
 test "a page is saved, listed and deleted" with scenarios {
@@ -348,10 +346,6 @@ test "a full manual has room again once a page is deleted" with scenarios {
   })
 }
 
-fn put_rule(by: TestClient, name: Str, alternatives: [Str]) -> Int {
-  by.put("/draft/rules/{name}", json.object().put("alternatives", alternatives).finish()).status()
-}
-
 test "trying an example shows its competing readings, until the grammar is mended" with scenarios {
   with_server(() => {
     ann = appointed("ann", :contributor)
@@ -393,16 +387,6 @@ test "the report says what holds a release, and where" with scenarios {
   })
 }
 
-// With silent brackets, `a - (b - c)` and `a - b - c` sound alike.
-fn draft_a_clash(by: TestClient) {
-  expect put_rule(by, "program", ["program '-' term", "term"]) == 200
-  expect put_rule(by, "term", ["NAME", "'(' program ')'"]) == 200
-  expect name_symbol(by, "-", "minus") == 200
-  expect name_symbol(by, "(", "") == 200 and name_symbol(by, ")", "") == 200
-  expect put_page(by, "brackets", [valid("a - (b - c)")]) == 200
-  expect put_page(by, "sums", [valid("a - b - c"), invalid("a -")]) == 200
-}
-
 test "the report shows examples that sound alike, until a bracket is spoken" with scenarios {
   with_server(() => {
     ann = appointed("ann", :contributor)
@@ -418,14 +402,6 @@ test "the report shows examples that sound alike, until a bracket is spoken" wit
     expect ann.get("/draft/report").json_at("releasable") == "true"
   })
 }
-
-fn first_clash(by: TestClient) -> Text { by.get("/draft/report").text_at("clashes.0.id") }
-
-fn excuse(by: TestClient, clash: Str) -> Int {
-  by.put("/draft/exceptions/{clash}", `{"reason":"The page is about this."}`).status()
-}
-
-fn is_releasable(by: TestClient) -> Bool { by.get("/draft/report").json_at("releasable") == "true" }
 
 test "a maintainer records an exception, and withdraws it" with scenarios {
   with_server(() => {
@@ -473,18 +449,6 @@ test "an exception covers only what its maintainer saw" with scenarios {
   })
 }
 
-fn release_revision(by: TestClient, revision: Int, warning: Str? = none) -> Reply {
-  var body = json.object().put("revision", revision)
-  if warning is some(sent) { body = body.put("warning", sent) }
-  by.post("/editions", body.finish())
-}
-
-fn revision_now(by: TestClient) -> Int { by.get("/draft").int_at("revision") }
-
-fn release_now(by: TestClient, warning: Str? = none) -> Reply {
-  release_revision(by, revision_now(by), warning)
-}
-
 test "a clash holds a release until it has an exception, and readers are told of it"
     with scenarios {
   with_server(() => {
@@ -510,16 +474,6 @@ test "a clash holds a release until it has an exception, and readers are told of
       == "About brackets\n\nValid example: a minus b minus c. End of example.\n"
     expect reader.get("/editions/1/pages/missing").status() == 404
   })
-}
-
-fn draft_calls(by: TestClient) {
-  expect put_rule(by, "program", ["'call' names", "'say' STRING"]) == 200
-  expect put_rule(by, "names", ["NAME", "names NAME"]) == 200
-  expect name_symbol(by, `"`, "quote") == 200
-}
-
-fn try_aloud(by: TestClient, code: Str) -> Text {
-  by.post("/draft/try", json.object().put("code", code).finish()).text_at("spoken")
 }
 
 test "a word that follows capitals is spoken apart, unless it has just an s" with scenarios {
@@ -711,12 +665,6 @@ test "a clash is allowed just as a maintainer last decided" (decisions: Decision
   })
 }
 
-fn draft_subtraction(by: TestClient) {
-  expect put_rule(by, "program", ["program '-' NAME", "NAME"]) == 200
-  expect name_symbol(by, "-", "minus") == 200
-  expect put_page(by, "sums", [valid("a - b"), valid("a"), invalid("a -")]) == 200
-}
-
 test "an edition is the draft that was reviewed, whatever happens to the draft later"
     with scenarios {
   with_server(() => {
@@ -735,8 +683,6 @@ test "an edition is the draft that was reviewed, whatever happens to the draft l
     expect anonymous().get("/editions").int_at("editions.0.number") == 2
   })
 }
-
-fn no_longer_parse(number: Int) -> Reply { anonymous().get("/editions/{number}/no-longer-parse") }
 
 test "an edition lists what any earlier one called valid, and it can't parse" with scenarios {
   with_server(() => {
@@ -826,55 +772,7 @@ test "a long list of older examples comes in parts" with scenarios {
   })
 }
 
-fn draft_printing(by: TestClient) {
-  expect put_rule(by, "program", ["'print' sum"]) == 200
-  expect put_rule(by, "sum", ["sum '+' product", "product"]) == 200
-  expect put_rule(by, "product", ["product '*' atom", "atom"]) == 200
-  expect put_rule(by, "atom", ["NAME", "NUMBER"]) == 200
-  expect name_symbol(by, "+", "plus") == 200 and name_symbol(by, "*", "times") == 200
-  codes: [Str] = ["print a + b * c", "print a + b + c", "print nothing", "print 4"]
-  expect put_page(by, "sums", codes.map(code => valid(code))) == 200
-}
-
-// Returns the maintainer who released it as edition 1.
-fn release_printing() -> TestClient {
-  mia = appointed("mia", :maintainer)
-  draft_printing(mia)
-  expect release_now(mia).int_at("number") == 1
-  mia
-}
-
-fn swap_precedence(by: TestClient) {
-  expect put_rule(by, "sum", ["sum '*' product", "product"]) == 200
-  expect put_rule(by, "product", ["product '+' atom", "atom"]) == 200
-}
-
 const swapped = `[{"change":"regrouped","example":{"code":"print a + b * c","spoken":"print a plus b times c","edition":1,"page":"sums"},"was":"b times c","now":"a plus b"}]`
-
-const no_counts =
-  `{"retokenized":0,"regrouped":0,"ambiguous":0,"no_parse":0,"too_complex":0,"restored":0}`
-
-fn changes_in(reply: Reply) -> List<Change> { json.decode<List<Change>>(reply.json_at("changes")) }
-
-fn outline_of(reply: Reply) -> List<Text> {
-  changes_in(reply).map(each => "{each.change}: {each.example.code}")
-}
-
-fn conflict_in(reply: Reply) -> Text {
-  expect reply.status() == 409
-  reply.text_at("error")
-}
-
-fn edition_changes(number: Int) -> Reply { anonymous().get("/editions/{number}/changes") }
-
-fn spoken_changes(number: Int) -> Reply { anonymous().get("/editions/{number}/changes/spoken") }
-
-fn expect_no_changes(by: TestClient) {
-  listed = by.get("/draft/changes")
-  expect listed.int_at("revision") == revision_now(by)
-  expect listed.json_at("needs_warning") == "false" and listed.json_at("counts") == no_counts
-  expect listed.json_at("changes") == "[]" and not listed.contains(`"next"`)
-}
 
 test "a draft has no changes before the first edition, or just after it" with scenarios {
   with_server(() => {
@@ -1141,19 +1039,6 @@ fn release_sums() -> TestClient {
   olga
 }
 
-fn name_all(by: TestClient, names: [(Str, Str)]) {
-  for (symbol, spoken) in names { expect name_symbol(by, symbol, spoken) == 200 }
-}
-
-fn by_latest(number: Int, slug: Str) -> Reply {
-  anonymous().get("/editions/{number}/pages/{slug}?names=latest")
-}
-
-fn spoken_in(page: Reply) -> List<Text> {
-  blocks = json.decode<SpokenPage>(page.body).blocks
-  blocks.filter_map(block => if block is :example(example) { example.spoken } else { none })
-}
-
 const first_sums = `{"title":"Sums","blocks":[{"type":"prose","text":"Say plus for +."},{"type":"example","code":"print a + b","marked":"valid","spoken":"print a plus b"},{"type":"example","code":"print (a <= 4)","marked":"valid","spoken":"print open a at most 4 close"},{"type":"example","code":"print a ++","marked":"invalid","spoken":"print a plus plus"}]`
 
 test "the latest names are the newest edition's, and not the draft's" with scenarios {
@@ -1333,19 +1218,6 @@ test "a listener who races with a release and an edit hears the edition that the
   })
 }
 
-const atoms: [Str] = ["NAME", "STRING", "'(' sum ')'"]
-
-// Returns the owner, who drafted it.
-fn draft_statements() -> TestClient {
-  olga = owner()
-  expect put_rule(olga, "program", ["'print' sum", "'print' sum 'end'"]) == 200
-  expect put_rule(olga, "sum", ["sum '+' atom", "sum '-' atom", "atom"]) == 200
-  expect put_rule(olga, "atom", atoms) == 200
-  name_all(olga, [("+", "plus"), ("-", "minus"), ("(", "open"), (")", "close")])
-  name_all(olga, [(`"`, "quote"), ("_", "under")])
-  olga
-}
-
 // Leaves only `print a` on the page `sums`, and releases that with these names.
 fn release_names(by: TestClient, names: [(Str, Str)]) {
   expect put_page(by, "sums", [valid("print a")]) == 200
@@ -1482,16 +1354,6 @@ test "even the newest edition keeps its spoken forms, if today's rules would mak
       .get("/editions/2/pages/sums/spoken?names=latest")
       .contains("Spoken by the names of edition 2, because the latest names would make")
   })
-}
-
-// Returns the owner, who released `print f()` with silent brackets.
-fn release_silent_call() -> TestClient {
-  olga = draft_statements()
-  name_all(olga, [("(", ""), (")", "")])
-  expect put_rule(olga, "atom", atoms + ["NAME '(' ')'"]) == 200
-  expect put_page(olga, "sums", [valid("print f()"), invalid("")]) == 200
-  expect release_now(olga).int_at("number") == 1
-  olga
 }
 
 test "an example with no words says that there's nothing to hear" with scenarios {
