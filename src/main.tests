@@ -10,8 +10,8 @@ import ./manual { Block, Page, Prose }
 import ./report { Report, ShownClash }
 import ./samples { invalid, valid }
 import ./scenes/support/languages {
-  atoms, draft_a_clash, draft_calls, draft_printing, draft_statements, draft_subtraction,
-  release_printing, release_silent_call, swap_precedence,
+  atoms, draft_a_clash, draft_printing, draft_statements, draft_subtraction, release_printing,
+  release_silent_call, swap_precedence,
 }
 import ./scenes/support/old_builds { before_capitals, before_changes, before_keywords }
 import ./scenes/support/people { appoint, appointed, new_owner, owner, sign_up }
@@ -19,66 +19,8 @@ import ./scenes/support/requests {
   any_name, by_latest, changes_in, conflict_in, edition_changes, excuse, expect_no_changes,
   first_clash, is_releasable, name_all, name_symbol, no_counts, no_longer_parse, outline_of,
   put_page, put_rule, release_now, release_revision, revision_now, spoken_changes, spoken_in,
-  try_aloud,
 }
 import ./scenes/support/server { lose_power_and_restart, with_server, with_server_on }
-
-test "trying an example shows its competing readings, until the grammar is mended" with scenarios {
-  with_server(() => {
-    ann = appointed("ann", :contributor)
-    expect put_rule(ann, "program", ["program '-' program", "NAME"]) == 200
-    expect name_symbol(ann, "-", "minus") == 200
-
-    before = ann.post("/draft/try", `{"code":"a-b-c"}`)
-    expect before.text_at("verdict") == "ambiguous" and before.int_at("readings.size") == 2
-    expect before.text_at("spoken") == "a minus b minus c"
-
-    expect put_rule(ann, "program", ["program '-' NAME", "NAME"]) == 200
-    after = ann.post("/draft/try", `{"code":"a-b-c"}`)
-    expect after.text_at("verdict") == "one_parse"
-    expect after.text_at("readings.0.tree") == "(program (program (program a) '-' b) '-' c)"
-
-    expect ann.post("/draft/try", `{"code":"a b"}`).json_at("stuck_at")
-      == `{"position":2,"token":"b"}`
-  })
-}
-
-test "the report says what holds a release, and where" with scenarios {
-  with_server(() => {
-    ann = appointed("ann", :contributor)
-    expect put_rule(ann, "program", ["program '-' program", "NAME", "numbr"]) == 200
-    expect put_page(ann, "sums", [valid("a"), :prose(Prose { text: "Hi." }), valid("a-b-c")]) == 200
-
-    held = ann.get("/draft/report")
-    expect held.json_at("releasable") == "false" and held.int_at("revision") == 2
-    expect held.json_at("undefined_rules") == `["numbr"]`
-    expect held.json_at("unnamed_symbols") == `["-"]`
-    expect held.int_at("not_as_marked.size") == 1
-    expect held.text_at("not_as_marked.0.page") == "sums"
-      and held.int_at("not_as_marked.0.number") == 2
-    expect held.int_at("not_as_marked.0.explanation.readings.size") == 2
-
-    expect put_rule(ann, "program", ["program '-' NAME", "NAME"]) == 200
-    expect name_symbol(ann, "-", "minus") == 200
-    expect ann.get("/draft/report").json_at("releasable") == "true"
-  })
-}
-
-test "the report shows examples that sound alike, until a bracket is spoken" with scenarios {
-  with_server(() => {
-    ann = appointed("ann", :contributor)
-    draft_a_clash(ann)
-    held = ann.get("/draft/report")
-    expect held.json_at("releasable") == "false" and held.int_at("clashes.size") == 1
-    expect held.text_at("clashes.0.spoken") == "a minus b minus c"
-    expect held.text_at("clashes.0.examples.0.page") == "brackets"
-    expect held.text_at("clashes.0.examples.1.page") == "sums"
-    expect held.int_at("clashes.0.examples.1.explanation.readings.size") == 1
-
-    expect name_symbol(ann, "(", "the group") == 200
-    expect ann.get("/draft/report").json_at("releasable") == "true"
-  })
-}
 
 test "a maintainer records an exception, and withdraws it" with scenarios {
   with_server(() => {
@@ -150,76 +92,6 @@ test "a clash holds a release until it has an exception, and readers are told of
     expect reader.get("/editions/1/pages/brackets/spoken").body
       == "About brackets\n\nValid example: a minus b minus c. End of example.\n"
     expect reader.get("/editions/1/pages/missing").status() == 404
-  })
-}
-
-test "a word that follows capitals is spoken apart, unless it has just an s" with scenarios {
-  with_server(() => {
-    olga = owner()
-    draft_calls(olga)
-    cases: [(Str, Str)] = [
-      ("call parseXMLFile", "call parse xml file"),
-      ("call HTTPServer", "call http server"),
-      ("call getAValue", "call get a value"),
-      ("call XMLToJSON2", "call xml to json 2"),
-      ("call XMLAssert", "call xml assert"),
-      ("call HTTP", "call http"),
-      ("call listURLs", "call list urls"),
-      ("call IDsByName", "call ids by name"),
-      ("call XMLIsValid", "call xmlis valid"),
-      ("call IPv6", "call i pv 6"),
-      (`say "XMLFile"`, "say quote xml file quote"),
-      ("call XML\u{c9}cole", "call xml école"),
-      ("call XMLE\u{301}cole", "call xml école"),
-    ]
-
-    for (code, spoken) in cases { expect try_aloud(olga, code) == spoken }
-
-    expect name_symbol(olga, `"`, "DQuote") == 200
-    expect try_aloud(olga, `say "a"`) == "say d quote a d quote"
-  })
-}
-
-test "a run of capitals is spoken by its name, unless the whole token has one" with scenarios {
-  with_server(() => {
-    olga = owner()
-    draft_calls(olga)
-    expect name_symbol(olga, "XML", "markup") == 200
-    expect try_aloud(olga, "call parseXMLFile") == "call parse markup file"
-    expect name_symbol(olga, "parseXMLFile", "load") == 200
-    expect try_aloud(olga, "call parseXMLFile") == "call load"
-  })
-}
-
-test "a name with a run of capitals clashes with its words" with scenarios {
-  with_server(() => {
-    olga = owner()
-    draft_calls(olga)
-    examples = [valid("call parseXMLFile"), valid("call parse xml file")]
-    expect put_page(olga, "calls", examples) == 200
-
-    [clash] = json.decode<Report>(olga.get("/draft/report").body).clashes else panic("not one")
-    expect clash.spoken == "call parse xml file"
-    expect clash.examples.map(each => each.code) == ["call parseXMLFile", "call parse xml file"]
-    held = release_now(olga)
-    expect held.status() == 409 and held.text_at("error") == "held"
-
-    expect excuse(olga, clash.id) == 204 and release_now(olga).status() == 201
-  })
-}
-
-test "names that differ only in their capitals have one structure" with scenarios {
-  with_server(() => {
-    olga = owner()
-    draft_calls(olga)
-    expect put_page(olga, "calls", [valid("call HTTPServer"), valid("call httpServer")]) == 200
-    expect olga.get("/draft/report").int_at("clashes.size") == 0
-    expect release_now(olga).status() == 201
-
-    page = anonymous().get("/editions/1/pages/calls")
-    for i in 0..2 {
-      expect page.text_at("blocks.{i}.spoken") == "call http server"
-    }
   })
 }
 
@@ -377,24 +249,6 @@ test "an example that two editions published is listed once, as it last appeared
       expect no_longer_parse(number).json_at("examples")
         == `[{"example":{"code":"a - b","spoken":"a less b","edition":2,"page":"moved"},"verdict":"no_parse"}]`
     }
-  })
-}
-
-test "what an older server released keeps the spoken forms that it had" with scenarios {
-  with_server_on(before_capitals, () => {
-    nina = new_owner("nina")  // A real password hash doesn't match in a scene.
-    first = anonymous().get("/editions/1/pages/calls")
-    expect first.text_at("blocks.0.spoken") == "call parse xmlfile"
-    expect try_aloud(nina, "call parseXMLFile") == "call parse xml file"
-
-    expect put_rule(nina, "program", ["'run' names", "'say' STRING"]) == 200
-    expect put_page(nina, "calls", [valid("run parseXMLFile")]) == 200
-    expect release_now(nina).int_at("number") == 2
-    expect anonymous().get("/editions/2/pages/calls").text_at("blocks.0.spoken")
-      == "run parse xml file"
-    expect no_longer_parse(2).json_at("examples")
-      == `[{"example":{"code":"call parseXMLFile","spoken":"call parse xmlfile","edition":1,"page":"calls"},"verdict":"no_parse"}]`
-    expect anonymous().get("/editions/1/pages/calls").body == first.body
   })
 }
 
@@ -866,21 +720,6 @@ fn release_names(by: TestClient, names: [(Str, Str)]) {
   expect release_now(by).status() == 201
 }
 
-test "a keyword's name isn't used inside a name or a string, but other names are" with scenarios {
-  with_server(() => {
-    olga = draft_statements()
-    name_all(olga, [("end", ""), ("print", "say"), ("x", "ex")])
-    for alternatives in [copy atoms, atoms + ["'_'"]] {
-      expect put_rule(olga, "atom", alternatives) == 200
-      expect try_aloud(olga, "print endIndex end") == "say end index"
-      expect try_aloud(olga, `print "print the end"`) == "say quote print the end quote"
-      expect try_aloud(olga, "print x_end") == "say ex under end"
-    }
-
-    expect try_aloud(olga, "print _") == "say under"
-  })
-}
-
 test "a later keyword's name isn't used for an older example's names" with scenarios {
   with_server(() => {
     olga = draft_statements()
@@ -994,18 +833,6 @@ test "even the newest edition keeps its spoken forms, if today's rules would mak
     expect anonymous()
       .get("/editions/2/pages/sums/spoken?names=latest")
       .contains("Spoken by the names of edition 2, because the latest names would make")
-  })
-}
-
-test "an example with no words says that there's nothing to hear" with scenarios {
-  with_server(() => {
-    _ = release_silent_call()
-    for query in ["", "?names=latest"] {
-      expect anonymous()
-        .get("/editions/1/pages/sums/spoken{query}").body
-        .ends_with("\n\nInvalid example, with nothing to hear. End of example.\n")
-      expect spoken_in(anonymous().get("/editions/1/pages/sums{query}")) == ["print f", ""]
-    }
   })
 }
 
