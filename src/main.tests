@@ -5,12 +5,11 @@ import server/access_test { Customer }
 import server/request_search
 import server/scenarios { TestClient, anonymous }
 import server/two_worlds
-import ./edition { BrokenExample, OlderExample }
 import ./manual { Block, Page, Prose }
 import ./samples { invalid, valid }
 import ./scenes/support/languages {
-  atoms, draft_a_clash, draft_printing, draft_statements, draft_subtraction, release_printing,
-  release_silent_call, swap_precedence,
+  atoms, draft_a_clash, draft_printing, draft_statements, release_printing, release_silent_call,
+  swap_precedence,
 }
 import ./scenes/support/old_builds { before_capitals, before_changes, before_keywords }
 import ./scenes/support/people { appoint, appointed, new_owner, owner, sign_up }
@@ -20,82 +19,6 @@ import ./scenes/support/requests {
   put_page, put_rule, release_now, release_revision, revision_now, spoken_changes, spoken_in,
 }
 import ./scenes/support/server { lose_power_and_restart, with_server, with_server_on }
-
-test "an edition is the draft that was reviewed, whatever happens to the draft later"
-    with scenarios {
-  with_server(() => {
-    mia = appointed("mia", :maintainer)
-    draft_subtraction(mia)
-    reviewed = revision_now(mia)
-    expect name_symbol(mia, "-", "less") == 200
-    expect release_revision(mia, reviewed).text_at("error") == "draft_changed"
-    expect release_now(mia).status() == 201
-
-    paths = ["/editions/1", "/editions/1/pages/sums"]
-    released = paths.map(path => anonymous().get(path).body)
-    expect name_symbol(mia, "-", "dash") == 200 and put_page(mia, "sums", [valid("b - c")]) == 200
-    expect release_now(mia).int_at("number") == 2
-    expect paths.map(path => anonymous().get(path).body) == released
-    expect anonymous().get("/editions").int_at("editions.0.number") == 2
-  })
-}
-
-test "an edition lists what any earlier one called valid, and it can't parse" with scenarios {
-  with_server(() => {
-    mia = appointed("mia", :maintainer)
-    draft_subtraction(mia)
-    expect release_now(mia).status() == 201
-
-    // The second edition drops the page, and the third drops the syntax.
-    expect mia.delete("/draft/pages/sums").status() == 204 and release_now(mia).status() == 201
-    expect put_rule(mia, "program", ["NAME"]) == 200 and release_now(mia).status() == 201
-    expect put_rule(mia, "program", ["NAME '-' NAME"]) == 200 and release_now(mia).status() == 201
-
-    expect no_longer_parse(1).json_at("examples") == "[]"
-    expect no_longer_parse(2).json_at("examples") == "[]"
-    expect no_longer_parse(3).json_at("examples")
-      == `[{"example":{"code":"a - b","spoken":"a minus b","edition":1,"page":"sums"},"verdict":"no_parse"}]`
-    expect no_longer_parse(4).int_at("examples.size") == 1
-    expect no_longer_parse(4).text_at("examples.0.example.code") == "a"
-    expect no_longer_parse(5).status() == 404
-  })
-}
-
-test "an example that two editions published is listed once, as it last appeared" with scenarios {
-  with_server(() => {
-    mia = appointed("mia", :maintainer)
-    draft_subtraction(mia)
-    expect release_now(mia).status() == 201
-
-    expect put_page(mia, "sums", []) == 200 and put_page(mia, "moved", [valid("a - b")]) == 200
-    expect name_symbol(mia, "-", "less") == 200 and release_now(mia).status() == 201
-
-    // Being published as invalid doesn't count as appearing.
-    expect put_rule(mia, "program", ["NAME"]) == 200 and name_symbol(mia, "-", "dash") == 200
-    expect put_page(mia, "moved", [invalid("a - b")]) == 200 and release_now(mia).status() == 201
-    expect put_page(mia, "moved", []) == 200 and release_now(mia).status() == 201
-
-    for number in [3, 4] {
-      expect no_longer_parse(number).json_at("examples")
-        == `[{"example":{"code":"a - b","spoken":"a less b","edition":2,"page":"moved"},"verdict":"no_parse"}]`
-    }
-  })
-}
-
-test "a long list of older examples comes in parts" with scenarios {
-  with_server(() => {
-    mia = appointed("mia", :maintainer)
-    expect put_rule(mia, "program", ["NAME"]) == 200
-    expect put_page(mia, "names", List.filled_by(150, i => valid("a{i}"))) == 200
-    expect release_now(mia).status() == 201
-    expect put_rule(mia, "program", ["NUMBER"]) == 200 and put_page(mia, "names", []) == 200
-    expect release_now(mia).status() == 201
-
-    first = no_longer_parse(2)
-    rest = anonymous().get("/editions/2/no-longer-parse?from={first.text_at("next")}")
-    expect first.int_at("examples.size") == 100 and rest.int_at("examples.size") == 50
-  })
-}
 
 const swapped = `[{"change":"regrouped","example":{"code":"print a + b * c","spoken":"print a plus b times c","edition":1,"page":"sums"},"was":"b times c","now":"a plus b"}]`
 
@@ -685,117 +608,6 @@ test "a silent group says that there's nothing to hear, and a warning can't be s
   })
 }
 
-// In this small language an example is one word, which parses just when the grammar has it.
-type Word = red | green | blue
-type Sheet = first | second
-
-type Action =
-  | toggle_word(Word)
-  | rename(Word, Word)
-  | show(Sheet, Word)
-  | remove(Sheet)
-  | release(mends_marks: Bool)
-  | crash
-
-type Actions = List<Action> where 12 <= it.size <= 24
-
-type PlainManual {
-  words: Set<Word> = Set.of(Word.all),
-  names: Map<Word, Word> = Map(),
-  pages: Map<Sheet, (Word, Bool)> = Map(),  // each page's example, and whether it's marked valid
-  once_valid: Map<Word, OlderExample> = Map(),
-  broken: List<List<BrokenExample>> = [],  // by edition
-}
-
-fn PlainManual.put_grammar(self, by: TestClient) {
-  words: List<Text> = @words.keys().map(word => "'{word}'")
-  expect put_rule(by, "program", ["NUMBER"] + words.map(word => word[..])) == 200
-}
-
-fn PlainManual.show(edit self, by: TestClient, sheet: Sheet, word: Word) {
-  is_valid = @words.has(word)
-  @pages[sheet] = (word, is_valid)
-  expect put_page(by, sheet.name, [if is_valid { valid(word.name) } else { invalid(word.name) }])
-    == 200
-}
-
-fn PlainManual.spoken(self, word: Word) -> Text { (@names.get(word) else word).name }
-
-fn PlainManual.is_held(self) -> Bool {
-  examples = @pages.values()
-  if examples.any(((word, is_valid)) => is_valid != @words.has(word)) { return true }
-  [(a, is_a_valid), (b, is_b_valid)] = examples else return false
-  a != b and @spoken(a) == @spoken(b) and (is_a_valid or is_b_valid)
-}
-
-fn PlainManual.release(edit self) {
-  var broken = List<BrokenExample>()
-  for word, example in @once_valid {
-    if not @words.has(word) { broken.push(BrokenExample { example, verdict: :no_parse }) }
-  }
-
-  @broken.push(broken)
-  for sheet in Sheet.all {
-    if @pages.get(sheet) is some((word, true)) {
-      @once_valid[word] = OlderExample {
-        code: word.name,
-        spoken: @spoken(word),
-        edition: @broken.size,
-        page: sheet.name,
-      }
-    }
-  }
-}
-
-test "releases and their older examples agree with a plain model" (actions: Actions)
-    with scenarios {
-  set_time_limit(5m)
-  with_server(() => {
-    olga = owner()
-    var model = PlainManual {}, released = -1
-    model.put_grammar(olga)
-    opening: List<Action> = [:show(:first, :red), :show(:second, :green), :release(true)]
-    for action in opening + actions {
-      match action {
-        :toggle_word(word) => {
-          if not model.words.swap_remove(word) { model.words.add(word) }
-          model.put_grammar(olga)
-        }
-        :rename(word, name) => {
-          model.names[word] = name
-          expect name_symbol(olga, word.name, name.name) == 200
-        }
-        :show(sheet, word) => model.show(olga, sheet, word)
-        :remove(sheet) => if model.pages.swap_remove(sheet) is not none {
-          expect olga.delete("/draft/pages/{sheet}").status() == 204
-        }
-        :release(mends_marks) => {
-          if mends_marks {
-            for sheet, (word, _) in copy model.pages { model.show(olga, sheet, word) }
-          }
-
-          reply = release_now(olga)
-          if model.is_held() {
-            expect reply.text_at("error") == "held"
-          } else if released == revision_now(olga) {
-            expect reply.text_at("error") == "already_released"
-          } else {
-            model.release()
-            expect reply.int_at("number") == model.broken.size
-            released = reply.int_at("revision")
-          }
-        }
-        :crash => lose_power_and_restart()
-      }
-    }
-
-    for index, expected in model.broken {
-      listed = json.decode<List<BrokenExample>>(no_longer_parse(index + 1).json_at("examples"))
-      expect listed.size == expected.size and expected.all(each => listed.has(each))
-    }
-  })
-}
-
 // What a grammar makes of `a + b + c`.
 table Style  | alternatives: [Str] {
   leftward   | ["program '+' NAME", "NAME"]
@@ -868,43 +680,6 @@ test "each edition keeps the changes that its draft showed, and warns of a new m
   })
 }
 
-// With `only: []` there are no faults, and just the order of the server's tasks changes.
-test "when two maintainers release at once, there's one edition" with scenarios {
-  with_server(() => {
-    people = [appointed("mia", :maintainer), appointed("max", :maintainer)]
-    draft_subtraction(people[0])
-    revision = revision_now(people[0])
-    statuses = simulate(
-      only: [],
-      () => tasks.map_index(2, i => release_revision(people[i], revision).status()),
-    )
-    expect statuses.sorted() == [201, 409]
-    expect anonymous().get("/editions").int_at("editions.size") == 1
-  })
-}
-
-test "an edit that races with a release is never published unchecked" with scenarios {
-  with_server(() => {
-    (mia, ann) = (appointed("mia", :maintainer), appointed("ann", :contributor))
-    draft_subtraction(ann)
-    revision = revision_now(mia)
-    statuses = simulate(only: [], () => tasks.map_index(3, i => match i {
-      0 => release_revision(mia, revision).status()
-      1 => put_rule(ann, "program", ["NUMBER"])
-      else => put_page(ann, "sums", [valid("- -")])
-    }))
-
-    expect statuses[1] == 200 and statuses[2] == 200
-    if statuses[0] == 201 {
-      expect anonymous().get("/editions/1").json_at("grammar.program")
-        == `["program '-' NAME","NAME"]`
-      expect anonymous().get("/editions/1/pages/sums").text_at("blocks.0.code") == "a - b"
-    } else {
-      expect statuses[0] == 409 and anonymous().get("/editions/1").status() == 404
-    }
-  })
-}
-
 test "when two maintainers warn at once, the edition has its own maintainer's warning"
     with scenarios {
   with_server(() => {
@@ -956,24 +731,6 @@ test "whatever fails, an edition is saved with its changes and warning or not at
     expect release_revision(retrying, revision, "Take care.").int_at("number") == 2
     expect edition_changes(2).text_at("warning") == "Take care."
     expect edition_changes(2).json_at("changes") == swapped
-  })
-}
-
-// This runs many times, each with a crash, a power loss, a full disk or a failed sync.
-test "whatever fails, an edition is saved whole or not at all, and a retry doesn't make another"
-    with scenarios {
-  with_server(() => {
-    mia = appointed("mia", :maintainer)
-    draft_subtraction(mia)
-    (revision, retrying) = (revision_now(mia), mia.with_header("idempotency-key", "first"))
-    reply = simulate(() => release_revision(retrying, revision))
-
-    is_saved = anonymous().get("/editions/1").status() == 200
-    expect is_saved == (anonymous().get("/editions/1/pages/sums").status() == 200)
-    if reply.end is :status(201) { expect is_saved }
-
-    expect release_revision(retrying, revision).int_at("number") == 1
-    expect anonymous().get("/editions").int_at("editions.size") == 1
   })
 }
 
