@@ -1,17 +1,17 @@
-// These tests run the real server on a simulated network, disk and clock.
+// What each role may do and see, across all of the routes.
 import json
 import server/access_test { Customer }
 import server/request_search
 import server/scenarios { anonymous }
 import server/two_worlds
-import ./manual { Page }
-import ./samples { valid }
-import ./scenes/support/languages { draft_a_clash }
-import ./scenes/support/people { appoint, appointed, owner, sign_up }
-import ./scenes/support/requests {
+import ../manual { Page }
+import ../samples { valid }
+import ./support/languages { draft_a_clash }
+import ./support/people { appoint, appointed, owner, sign_up }
+import ./support/requests {
   any_name, excuse, first_clash, name_symbol, put_page, put_rule, release_now, release_revision,
 }
-import ./scenes/support/server { with_server }
+import ./support/server { with_server }
 
 type Secret = new_page | edited_page | deleted_page | rule | name | exception
 
