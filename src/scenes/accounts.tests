@@ -2,9 +2,10 @@
 import json
 import server/scenarios { Reply, anonymous, as_user, day, wait }
 import ../roles { Role }
-import ./support/people { appoint, appointed, new_owner, owner, sign_up }
+import ./support/languages { draft_arithmetic }
+import ./support/people { appoint, appointed, log_in_as, new_owner, owner, sign_up }
 import ./support/requests { any_name }
-import ./support/server { with_server }
+import ./support/server { lose_power_and_restart, with_server }
 
 fn send_login(path: Str, name: Str) -> Reply {
   anonymous()
@@ -51,6 +52,16 @@ test "whoever can join can be appointed" with scenarios {
     }
 
     expect count > 300  // Many were really tried.
+  })
+}
+
+test "logging out ends just that session, even after a restart" with scenarios {
+  with_server(() => {
+    _ = draft_arithmetic()
+    (first, second) = (appointed("ann", :contributor), log_in_as("ann"))
+    expect first.post("/logout", "").status() == 204
+    if each(false, true) { lose_power_and_restart() }
+    expect first.get("/draft").status() == 401 and second.get("/draft").status() == 200
   })
 }
 

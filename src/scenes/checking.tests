@@ -1,10 +1,15 @@
 // Trying an example, and the report of what holds a release.
+import json
 import server/scenarios
+import ../explanation { Explanation }
 import ../manual { Prose }
+import ../report { Report }
 import ../samples { valid }
-import ./support/languages { draft_a_clash }
+import ./support/languages { draft_a_clash, draft_arithmetic }
 import ./support/people { appointed }
-import ./support/requests { name_symbol, put_page, put_rule }
+import ./support/requests {
+  conflict_in, is_releasable, name_all, name_symbol, put_page, put_rule, release_now,
+}
 import ./support/server { with_server }
 
 test "trying an example shows its competing readings, until the grammar is mended" with scenarios {
@@ -24,6 +29,22 @@ test "trying an example shows its competing readings, until the grammar is mende
 
     expect ann.post("/draft/try", `{"code":"a b"}`).json_at("stuck_at")
       == `{"position":2,"token":"b"}`
+  })
+}
+
+test "two readings that differ only in a silent symbol have the same words" with scenarios {
+  with_server(() => {
+    olga = draft_arithmetic()
+    expect put_rule(olga, "program", ["stmt", "stmt ';'"]) == 200
+    expect put_rule(olga, "stmt", ["NAME", "NAME ';'"]) == 200 and name_symbol(olga, ";", "") == 200
+
+    tried = json.decode<Explanation>(olga.post("/draft/try", `{"code":"a;"}`).body)
+    expect tried.verdict is :ambiguous
+    expect tried.readings.map(reading => reading.tree).sorted()
+      == ["(program (stmt a ';'))", "(program (stmt a) ';')"]
+    for reading in tried.readings {
+      expect reading.spoken == "begin program begin stmt a end stmt end program"
+    }
   })
 }
 
@@ -61,5 +82,20 @@ test "the report shows examples that sound alike, until a bracket is spoken" wit
 
     expect name_symbol(ann, "(", "the group") == 200
     expect ann.get("/draft/report").json_at("releasable") == "true"
+  })
+}
+
+test "homophones don't clash until they're given one spoken name" with scenarios {
+  with_server(() => {
+    olga = draft_arithmetic()
+    expect put_rule(olga, "program", ["'for' NAME", "NUMBER NAME", "NAME NAME"]) == 200
+    expect put_page(olga, "loops", [valid("for x"), valid("4 x"), valid("four x")]) == 200
+    expect is_releasable(olga) and olga.get("/draft/report").int_at("clashes.size") == 0
+
+    name_all(olga, [("4", "for"), ("four", "for")])
+    [clash] = json.decode<Report>(olga.get("/draft/report").body).clashes else panic("not one")
+    expect clash.spoken == "for x"
+    expect clash.examples.map(each => each.code) == ["for x", "4 x", "four x"]
+    expect conflict_in(release_now(olga)) == "held"
   })
 }

@@ -2,9 +2,11 @@
 import server/scenarios { anonymous, wait }
 import ../manual { Prose }
 import ../samples { invalid, valid }
-import ./support/languages { draft_a_clash }
+import ./support/languages { draft_a_clash, draft_arithmetic }
 import ./support/people { appointed, owner }
-import ./support/requests { any_name, first_clash, name_symbol, put_page, revision_now }
+import ./support/requests {
+  any_name, first_clash, name_symbol, put_page, put_rule, release_now, revision_now,
+}
 import ./support/server { with_server }
 
 test "a rule is saved if its name and its notation are right" with scenarios {
@@ -54,6 +56,27 @@ test "a page is saved, listed and deleted" with scenarios {
     expect ann.delete("/draft/pages/sums").status() == 204
     expect ann.delete("/draft/pages/sums").status() == 404
     expect ann.get("/draft/pages/sums").status() == 404
+  })
+}
+
+test "a wrong name for a rule or a page gets 404, and pages are in the order of their slugs"
+    with scenarios {
+  with_server(() => {
+    olga = draft_arithmetic()
+    for name in ["x_1", "a".repeat(40)] { expect put_rule(olga, name, ["NAME"]) == 200 }
+    for name in ["Expr", "1x", "_x", "a-b", "a".repeat(41)] {
+      expect put_rule(olga, name, ["NAME"]) == 404
+    }
+
+    longest = "a".repeat(80)
+    for slug in [longest, "2-sums", "10-calls"] { expect put_page(olga, slug, []) == 200 }
+    for slug in ["Sums", "my_page", "a".repeat(81)] { expect put_page(olga, slug, []) == 404 }
+
+    expect release_now(olga).int_at("number") == 1
+    for listed in [olga.get("/draft"), anonymous().get("/editions/1")] {
+      slugs = List.filled_by(listed.int_at("pages.size"), i => listed.text_at("pages.{i}.slug"))
+      expect slugs == ["10-calls", "2-sums", longest]
+    }
   })
 }
 

@@ -5,8 +5,8 @@ import server/scenarios { TestClient, anonymous, wait }
 import ../manual { Block }
 import ../report { Report, ShownClash }
 import ../samples { valid }
-import ./support/languages { draft_a_clash }
-import ./support/people { appointed, owner }
+import ./support/languages { draft_a_clash, draft_arithmetic }
+import ./support/people { appoint, appointed, owner, sign_up }
 import ./support/requests {
   excuse, first_clash, is_releasable, name_symbol, put_page, put_rule, release_now,
 }
@@ -59,6 +59,33 @@ test "a clash holds a release until it has an exception, and readers are told of
     expect reader.get("/editions/1/pages/brackets/spoken").body
       == "About brackets\n\nValid example: a minus b minus c. End of example.\n"
     expect reader.get("/editions/1/pages/missing").status() == 404
+  })
+}
+
+test "an exception and a role outlast their maintainer, and a spoken page doesn't mention the clash"
+    with scenarios {
+  with_server(() => {
+    (olga, mia, ann) = (draft_arithmetic(), appointed("mia", :maintainer), sign_up("ann"))
+    expect appoint(mia, "ann", :contributor) == 204
+    expect put_page(ann, "sums", [valid("a + b"), valid("aPlusB")]) == 200
+    expect mia.put("/draft/exceptions/{first_clash(mia)}", `{"reason":"Harmless."}`).status() == 204
+    expect mia.delete("/me").status() == 204
+
+    listed = ann.get("/draft/exceptions")
+    expect listed.int_at("exceptions.size") == 1 and not listed.contains("recorded_by")
+    expect listed.text_at("exceptions.0.reason") == "Harmless."
+
+    expect release_now(olga).int_at("number") == 1
+    expect anonymous().get("/editions/1").json_at("sound_alikes")
+      == `[{"spoken":"a plus b","examples":["a + b","aPlusB"],"reason":"Harmless."}]`
+    expect anonymous().get("/editions/1/pages/sums/spoken").body == """
+      About sums
+
+      Valid example: a plus b. End of example.
+
+      Valid example: a plus b. End of example.
+
+      """
   })
 }
 

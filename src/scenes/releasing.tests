@@ -1,8 +1,8 @@
-// An edition is the draft that was reviewed, whatever else happens during its release.
+// Releasing the draft that was reviewed, whatever else happens meanwhile, and listing the editions.
 import tasks
-import server/scenarios { anonymous }
+import server/scenarios { Reply, anonymous }
 import ../samples { valid }
-import ./support/languages { draft_subtraction }
+import ./support/languages { draft_arithmetic, draft_subtraction }
 import ./support/people { appointed }
 import ./support/requests {
   name_symbol, put_page, put_rule, release_now, release_revision, revision_now,
@@ -25,6 +25,25 @@ test "an edition is the draft that was reviewed, whatever happens to the draft l
     expect release_now(mia).int_at("number") == 2
     expect paths.map(path => anonymous().get(path).body) == released
     expect anonymous().get("/editions").int_at("editions.0.number") == 2
+  })
+}
+
+fn numbers_in(list: Reply) -> List<Int> {
+  List.filled_by(list.int_at("editions.size"), i => list.int_at("editions.{i}.number"))
+}
+
+test "a long list of editions comes in parts, newest first" with scenarios {
+  with_server(() => {
+    olga = draft_arithmetic()
+    for number in 1..=101 {
+      expect name_symbol(olga, "x", "ex {number}") == 200
+      expect release_now(olga).int_at("number") == number
+    }
+
+    first = anonymous().get("/editions")
+    expect numbers_in(first) == List.filled_by(100, i => 101 - i)
+    rest = anonymous().get("/editions?from={first.text_at("next")}")
+    expect numbers_in(rest) == [1] and not rest.contains(`"next"`)
   })
 }
 

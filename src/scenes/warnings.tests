@@ -1,14 +1,16 @@
 // The warning that a release needs if it gives an older example another meaning.
 import tasks
 import server/scenarios { TestClient, anonymous }
+import ../samples { valid }
 import ./support/languages {
-  atoms, draft_printing, release_printing, release_silent_call, swap_precedence,
+  atoms, draft_arithmetic, draft_printing, release_printing, release_silent_call, swap_precedence,
 }
 import ./support/old_builds { before_changes }
 import ./support/people { appointed, new_owner }
 import ./support/requests {
-  conflict_in, edition_changes, expect_no_changes, is_releasable, name_symbol, no_longer_parse,
-  outline_of, put_rule, release_now, release_revision, revision_now, spoken_changes,
+  by_latest, conflict_in, edition_changes, expect_no_changes, is_releasable, name_all, name_symbol,
+  no_longer_parse, outline_of, put_page, put_rule, release_now, release_revision, revision_now,
+  spoken_changes, spoken_in,
 }
 import ./support/server { lose_power_and_restart, with_server, with_server_on }
 
@@ -117,6 +119,41 @@ test "a silent group says that there's nothing to hear, and a warning can't be s
     expect spoken_changes(2).body
       .ends_with("\n\nRegrouped: print f. End of example. New group, with nothing to hear.\n")
     expect edition_changes(2).text_at("changes.0.now") == ""
+  })
+}
+
+test "swapping two spoken names isn't a change, and allows no warning" with scenarios {
+  with_server(() => {
+    olga = draft_arithmetic()
+    expect put_page(olga, "sums", [valid("a + b"), valid("a - b")]) == 200
+    expect release_now(olga).int_at("number") == 1
+
+    name_all(olga, [("+", "minus"), ("-", "plus")])
+    expect_no_changes(olga)
+    expect conflict_in(release_now(olga, warning: "Take care.")) == "warning_not_needed"
+    expect release_now(olga).status() == 201
+
+    heard = by_latest(1, "sums")
+    expect heard.int_at("names") == 2 and spoken_in(heard) == ["a minus b", "a plus b"]
+  })
+}
+
+test "an example that becomes too complex is listed, and allows no warning" with scenarios {
+  with_server(() => {
+    (olga, long) = (draft_arithmetic(), "a-".repeat(900) + "a")
+    expect put_page(olga, "sums", [valid(long)]) == 200 and release_now(olga).status() == 201
+
+    expect put_page(olga, "sums", [valid("a")]) == 200
+    expect put_rule(olga, "program", ["NAME '-' program", "NAME"]) == 200
+    listed = olga.get("/draft/changes")
+    expect outline_of(listed) == ["too_complex: {long}"]
+    expect listed.json_at("needs_warning") == "false"
+    expect conflict_in(release_now(olga, warning: "Take care.")) == "warning_not_needed"
+    expect release_now(olga).status() == 201
+
+    broken = no_longer_parse(2)
+    expect broken.int_at("examples.size") == 1 and broken.text_at("examples.0.example.code") == long
+    expect broken.text_at("examples.0.verdict") == "too_complex"
   })
 }
 

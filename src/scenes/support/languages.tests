@@ -10,6 +10,14 @@ pub fn draft_subtraction(by: TestClient) {
   expect put_page(by, "sums", [valid("a - b"), valid("a"), invalid("a -")]) == 200
 }
 
+// Returns the owner, who drafted it. It has no pages.
+pub fn draft_arithmetic() -> TestClient {
+  olga = owner()
+  expect put_rule(olga, "program", ["program '-' NAME", "program '+' NAME", "NAME"]) == 200
+  name_all(olga, [("-", "minus"), ("+", "plus")])
+  olga
+}
+
 // With silent brackets, `a - (b - c)` and `a - b - c` sound alike.
 pub fn draft_a_clash(by: TestClient) {
   expect put_rule(by, "program", ["program '-' term", "term"]) == 200
