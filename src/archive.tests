@@ -1,13 +1,7 @@
-import ./release
-import ./review { Review }
-import ./samples { draft_of, valid }
+import ./samples { draft_of, publish, valid }
 
 fn publish_one(edit archive: Archive) {
-  prepared = release.prepare(
-    Review(draft_of(["program = NAME"], [], [valid("a")])),
-    archive.history(),
-  ) else panic("held")
-  _ = archive.publish(prepared, none, saved_state.fake_tx("mia", Moment.epoch()))
+  publish(edit archive, draft_of(["program = NAME"], [], [valid("a")]))
 }
 
 fn keeps_first_edition(make_edit: fn(edit Archive)) -> Bool {

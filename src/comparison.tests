@@ -100,7 +100,8 @@ test "a sign that was later split is spoken by the names that it had" {
   expect only_change("a <= b <= c", [whole, split[0], cut])?.now == "= c"
 }
 
-// What follows is a plain model of the ticket's table, which uses neither the parser nor Meaning.
+// What follows is a plain model of README.md's table of changes, which uses neither the parser nor
+// Meaning.
 
 // `kinds` says which words are keywords, and `groups` has each group's start and end.
 data PlainParse { count: Int, words: List<Text>, kinds: List<Text>, groups: List<(Int, Int)> }

@@ -1,13 +1,11 @@
 import random
-import ./clashes { Exception }
 import ./draft { Draft }
 import ./drawn { one_of }
 import ./grammar { Grammar }
 import ./language { Code, Language }
 import ./manual { Block, Page }
-import ./release
 import ./review { Review }
-import ./samples { invalid, valid }
+import ./samples { exception_for, invalid, publish, valid }
 
 const slugs: [Slug] = ["a", "b"]
 
@@ -39,16 +37,8 @@ fn any_releasable_draft(edit rng: random.Rng, rules: Grammar) -> Draft {
     draft.pages[slug] = Page { title: "A page", blocks }
   }
 
-  draft.exceptions = Review(draft).clashes().map(clash => {
-    Exception { clash, reason: "harmless", recorded_by: "mia", recorded_at: Moment.epoch() }
-  })
-
+  draft.exceptions = Review(draft).clashes().map(exception_for)
   draft
-}
-
-fn publish(edit archive: Archive, draft: Draft) {
-  prepared = release.prepare(Review(draft), archive.history()) else panic("held")
-  _ = archive.publish(prepared, none, saved_state.fake_tx("mia", Moment.epoch()))
 }
 
 // This goes by a release's own review, which parses each example and compares their trees.

@@ -41,7 +41,8 @@ test "a name for signs that the page's grammar splits isn't used" {
   expect_heard("a ++", [("+", "plus")], [("++", "increment")], "a plus plus")
 }
 
-// A plain model, from the tickets' words. It uses neither the tokenizer nor speech.
+// A plain model of what README.md says of the latest names. It uses neither the tokenizer nor
+// speech.
 table Written | code: Str  | pieces: [Str] {
   short_word  | "fn"       | ["fn"]
   word        | "max"      | ["max"]

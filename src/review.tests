@@ -1,8 +1,7 @@
 import random
-import ./clashes { Exception }
 import ./drawn
 import ./manual { Block }
-import ./samples { draft_of, invalid, valid }
+import ./samples { draft_of, exception_for, invalid, valid }
 
 const sums: [Str] = ["program = program '+' program | NAME"]
 
@@ -104,10 +103,6 @@ fn hear(language: Language, tokens: [Text]) -> Heard? {
   }
 
   Heard { code, sound: tokens.map(token => sound_of(token)).join(""), tree }
-}
-
-fn exception_for(clash: Clash) -> Exception {
-  Exception { clash, reason: "harmless", recorded_by: "mia", recorded_at: Moment.epoch() }
 }
 
 test "a drawn draft's clashes are those of its trees, and each needs its own exception" {

@@ -1,9 +1,14 @@
 // Helpers that several modules' tests share.
+import server/saved_state
+import ./archive { Archive }
+import ./clashes { Clash, Exception }
 import ./comparison { History }
 import ./draft { Draft }
 import ./edition { FrontMatter, OlderExample }
 import ./grammar { Alternative, Grammar, Rule }
 import ./manual { Block, Example, Page }
+import ./release
+import ./review { Review }
 import ./speech { SpokenNames }
 
 // Reads lines such as `sum = sum '+' NAME | NAME`.
@@ -42,4 +47,14 @@ pub fn history_of(editions: [Draft], examples: [OlderExample]) -> History {
   }
 
   history
+}
+
+pub fn exception_for(clash: Clash) -> Exception {
+  Exception { clash, reason: "harmless", recorded_by: "mia", recorded_at: Moment.epoch() }
+}
+
+// The draft has to be releasable, and to need no warning.
+pub fn publish(edit archive: Archive, draft: Draft) {
+  prepared = release.prepare(Review(draft), archive.history()) else panic("held")
+  _ = archive.publish(prepared, none, saved_state.fake_tx("mia", Moment.epoch()))
 }

@@ -8,13 +8,10 @@ const sample_names: SpokenNames = Map.of_pairs([
   ("4", "for"),
 ])
 
-fn pronounced(names: SpokenNames) -> Pronunciations {
-  Map.of_pairs(names.map((symbol, name) => (symbol, Words(name))))
-}
-
-fn say(tokens: [Str]) -> Speech {
+fn say(tokens: [Str], names: SpokenNames = sample_names) -> Speech {
+  pronounced = Map.of_pairs(names.map((symbol, name) => (symbol, Words(name))))
   var speech = Speech()
-  for token in tokens { speech.say_token(pronounced(sample_names), token) }
+  for token in tokens { speech.say_token(pronounced, token) }
   speech
 }
 
@@ -33,8 +30,7 @@ expect SpokenName.of(each("", "open-paren 2", "größer")) is not none
 expect SpokenName.of(each("(", "a, b", "-", " ")) is none
 
 test "no sign is dropped unless it was made silent" (token: Text) {
-  var speech = Speech()
-  speech.say_token(Map(), token)
+  speech = say([token], Map())
   if not token.is_empty() and token.char_list().all(unicode.is_default_ignorable) {
     expect speech.unnamed == [token] and speech.spoken == token  // It's named as a whole.
     return
@@ -70,8 +66,7 @@ test "every character is heard, or else needs a name that a contributor can give
   for number in 0..=0x10ffff {
     c = Char.of(u32(number)) else continue
     if c.is_space() { continue }
-    var speech = Speech()
-    speech.say_token(Map(), "{c}")
+    speech = say(["{c}"], Map())
     if speech.unnamed.is_empty() {
       expect not speech.spoken.is_empty() and NewName.of("{c}") is not none
       expect is_audible(speech.spoken)
@@ -102,20 +97,19 @@ fn written(glyphs: Glyphs) -> Text { glyphs.map(glyph => glyph.text).join("") }
 
 test "wherever a mark falls, it's heard or needs a name that it can be given" (glyphs: Glyphs) {
   token = "\"{written(glyphs)}\""
-  var names = copy sample_names, speech = Speech()
+  var names = copy sample_names
   for symbol in say([token]).unnamed {
     expect Nameable.of(symbol) is not none
     names[symbol] = "mark"
   }
 
-  speech.say_token(pronounced(names), token)
+  speech = say([token], names)
   expect speech.unnamed.is_empty() and is_audible(speech.spoken)
 }
 
 test "a stored name adds only what can be heard, and a new one adds something" (glyphs: Glyphs) {
   name = SpokenName.of(written(glyphs)) else return
-  var speech = Speech()
-  speech.say_token(pronounced(Map.of_pairs([("+", name)])), "+")
+  speech = say(["+"], Map.of_pairs([("+", name)]))
   expect is_audible(speech.spoken)
   if NewName.of(name) is not none { expect speech.spoken.is_empty() == name.is_empty() }
 }
@@ -141,8 +135,7 @@ test "no character makes a name that's over 80 bytes when it's spoken" {
   for number in 0..=0x10ffff {
     c = Char.of(u32(number)) else continue
     name: SpokenName = NewName.of("{c}".repeat(40 / c.utf8_size())) else continue
-    var speech = Speech()
-    speech.say_token(pronounced(Map.of_pairs([("+", name)])), "+")
+    speech = say(["+"], Map.of_pairs([("+", name)]))
     expect speech.spoken.size <= 80
   }
 }
@@ -158,7 +151,7 @@ expect say(["XMLQ\u{30c}q\u{30c}"]).spoken == "xml q\u{30c}q\u{30c}"
 test "a name for several words applies only to a whole token" {
   (token, sound) = each(("maxSize", "max size"), ("XMLFile", "xml file"))
   names: SpokenNames = Map.of_pairs([(token, "it")])
-  expect aloud(names, token) == "it" and aloud(names, "{token}2") == "{sound} 2"
+  expect say([token], names).spoken == "it" and say(["{token}2"], names).spoken == "{sound} 2"
 }
 
 // A plain model of where words begin, from README.md. It shares no code with speech.
@@ -209,22 +202,16 @@ fn words_of(letters: [Typed]) -> List<Word> {
   words
 }
 
-fn aloud(names: SpokenNames, token: Str) -> Text {
-  var speech = Speech()
-  speech.say_token(pronounced(names), token)
-  speech.spoken
-}
-
 fn expect_spoken_as_modeled(letters: [Typed]) {
   words = words_of(letters)
   token = words.map(word => word.text).join("")
   sound = words.map(word => word.sound).join(" ")
-  expect aloud(Map(), token) == sound
-  expect aloud(Map.of_pairs([(`"`, "")]), "\"{token}\"") == sound
-  expect aloud(Map.of_pairs([("+", token)]), "+") == sound
+  expect say([token], Map()).spoken == sound
+  expect say(["\"{token}\""], Map.of_pairs([(`"`, "")])).spoken == sound
+  expect say(["+"], Map.of_pairs([("+", token)])).spoken == sound
   for named in words {
     expected: List<Text> = words.map(word => if word == named { "it" } else { word.sound })
-    expect aloud(Map.of_pairs([(named.text, "it")]), token) == expected.join(" ")
+    expect say([token], Map.of_pairs([(named.text, "it")])).spoken == expected.join(" ")
   }
 }
 

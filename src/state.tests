@@ -1,12 +1,9 @@
 // These tests break each rule in `State.rules` on purpose. The routes never do, so nothing else
 // would notice if a rule were weakened or removed.
 import ./clashes { Clash }
-import ./comparison { History }
 import ./grammar { Alternative }
 import ./manual { Block, Example }
-import ./release
-import ./review { Review }
-import ./samples { draft_of }
+import ./samples { draft_of, exception_for, publish }
 
 // Returns whether the rules let someone in `role` make this edit of an empty State.
 fn is_allowed(role: Role, make_edit: fn(edit State)) -> Bool {
@@ -61,13 +58,7 @@ test "only contributors edit the draft" {
 }
 
 fn add_exceptions(edit state: State, count: Int) {
-  exception = Exception {
-    clash: Clash { spoken: "a", samples: [] },
-    reason: "harmless",
-    recorded_by: "ann",
-    recorded_at: Moment.epoch(),
-  }
-
+  exception = exception_for(Clash { spoken: "a", samples: [] })
   for i in 0..count { state.exceptions.put("{i}", exception) }
 }
 
@@ -86,21 +77,19 @@ test "several exceptions for one spoken form, as in older data, are withdrawn to
   expect state.exceptions.size() == 0
 }
 
-fn publish(edit state: State, revision: Int) {
-  reviewed = Draft { ..draft_of(["program = NAME"], [], []), revision }
-  prepared = release.prepare(Review(reviewed), History {}) else panic("held")
-  _ = state.archive.publish(prepared, none, saved_state.fake_tx("ann", Moment.epoch()))
+fn add_edition(edit state: State, revision: Int) {
+  publish(edit state.archive, Draft { ..draft_of(["program = NAME"], [], []), revision })
 }
 
 test "only maintainers release editions, and only of the draft as it stands" {
-  expect is_allowed(:maintainer, state => publish(edit state, revision: 0))
-  expect not is_allowed(:contributor, state => publish(edit state, revision: 0))
-  expect not is_allowed(:maintainer, state => publish(edit state, revision: 1))
+  expect is_allowed(:maintainer, state => add_edition(edit state, revision: 0))
+  expect not is_allowed(:contributor, state => add_edition(edit state, revision: 0))
+  expect not is_allowed(:maintainer, state => add_edition(edit state, revision: 1))
 }
 
 test "a released edition never changes" {
   var before = State {}, tx = saved_state.fake_tx("ann", Moment.epoch(), Role.owner.rank)
-  publish(edit before, revision: 0)
+  add_edition(edit before, revision: 0)
   var after = copy before
   after.archive = Archive()
   saved_state.run_rules(before, after, edit tx)
