@@ -1,8 +1,9 @@
 // Checks the largest draft under the slowest grammar, through the built server.
 import exec
 import json { Json }
+import ./support/drafting { put_rule }
 import ./support/largest { fill_pages }
-import ./support/served { owner, put, start }
+import ./support/served { owner, start }
 
 data Report is Json { releasable: Bool }
 
@@ -12,7 +13,7 @@ fn main() {
   fill_pages(api)
 
   // This grammar is as ambiguous as can be, which is the slowest kind to check.
-  put(api, "/draft/rules/program", `{"alternatives":["program program","NAME","'+'"]}`)
+  put_rule(api, "program", ["program program", "NAME", "'+'"])
   if api.get_json<Report>("/draft/report").releasable { panic("ambiguous examples weren't held") }
   _ = exec.stop(server, :term, 10s)
 }

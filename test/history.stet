@@ -2,27 +2,12 @@
 import exec
 import json { Json }
 import web
-import ./support/served { anyone, get, owner, put, read_at_once, release, start }
+import ./support/drafting { put_name, put_page, put_rule, valid }
+import ./support/served { anyone, get, owner, read_at_once, release, start }
 
 data Counts { regrouped: Int }
 data Change { was: Text, now: Text }
 data Listed is Json { counts: Counts, changes: List<Change> }
-
-fn put_rule(api: web.Client, name: Str, alternatives: [Str]) {
-  put(api, "/draft/rules/{name}", json.object().put("alternatives", alternatives).finish())
-}
-
-fn put_name(api: web.Client, symbol: Str, spoken: Str) {
-  put(api, "/draft/names", json.object().put("symbol", symbol).put("spoken", spoken).finish())
-}
-
-fn put_page(api: web.Client, number: Int, codes: [Text]) {
-  blocks = codes.map(code => {
-    json.object().put("type", "example").put("code", code).put("marked", "valid").finish()
-  })
-
-  put(api, "/draft/pages/p{number}", `{"title":"A page","blocks":[` + blocks.join(",") + "]}")
-}
 
 // Returns the first change.
 fn release_regrouped(api: web.Client, count: Int) -> Change {
@@ -49,7 +34,8 @@ fn regroup_the_longest(api: web.Client) {
   put_rule(api, "tail", ["s ".repeat(1_996)])
   put_rule(api, "program", ["head s"])
   for page in 0..5 {
-    put_page(api, page, List.filled_by(25, i => "v{100 + page * 25 + i}{"-".repeat(1_996)}"))
+    examples = List.filled_by(25, i => valid("v{100 + page * 25 + i}{"-".repeat(1_996)}"))
+    put_page(api, "p{page}", examples)
   }
 
   _ = release(api)
@@ -72,7 +58,11 @@ fn regroup_a_long_history(api: web.Client) {
   for edition in 0..20 {
     for page in 0..10 {
       first = edition * 5_000 + page * 500
-      put_page(api, page, List.filled_by(500, i => "print total{first + i} + b * c + d"))
+      put_page(
+        api,
+        "p{page}",
+        List.filled_by(500, i => valid("print total{first + i} + b * c + d")),
+      )
     }
 
     _ = release(api)

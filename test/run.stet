@@ -4,6 +4,7 @@ import exec
 import json { Json }
 import unix
 import web
+import ./support/drafting { invalid, put_name, put_page, put_rule }
 import ./support/largest { fill_pages }
 import ./support/served { anyone, get, owner, put, read_at_once, release, start }
 
@@ -14,18 +15,13 @@ fn fill_grammar(api: web.Client) {
   letters: List<Text> = "abcdefghijklmnopqrstuvwxyz".char_list().map(c => "{c}")
   names = letters + letters.flat_map(a => letters.map(b => a + b)).first_items(473)
   pairs: List<Text> = names.first_items(35).flat_map(a => letters.map(b => "{a} {b}"))
-  rule = json.object().put("alternatives", names + pairs).finish()
-  for name in names { put(api, "/draft/rules/{name}", rule) }
+  alternatives = names + pairs
+  for name in names { put_rule(api, name, alternatives.map(text => text[..])) }
 }
 
 // A page has up to 64 KiB, and here nearly all of it is signs.
 fn fill_page_with_signs(api: web.Client) {
-  blocks = List.filled_by(32, i => {
-    code = "v{100 + i}{"+".repeat(1_990)}"
-    json.object().put("type", "example").put("code", code).put("marked", "invalid").finish()
-  })
-
-  put(api, "/draft/pages/signs", `{"title":"Signs","blocks":[` + blocks.join(",") + "]}")
+  put_page(api, "signs", List.filled_by(32, i => invalid("v{100 + i}{"+".repeat(1_990)}")))
 }
 
 fn count_broken(api: web.Client, edition: Int) -> Int {
@@ -44,10 +40,10 @@ fn main() {
   fill_pages(api)
   put(api, "/draft/pages/p0", get(api, "/draft/pages/p0"))  // with its version
 
-  put(api, "/draft/rules/program", `{"alternatives":["program '+'","NAME"]}`)
+  put_rule(api, "program", ["program '+'", "NAME"])
   if release(api) != 1 { panic("the first edition has the wrong number") }
 
-  put(api, "/draft/rules/program", `{"alternatives":["NAME"]}`)
+  put_rule(api, "program", ["NAME"])
   for page in 0..500 {
     _ = api.request("/draft/pages/p{page}", web.Request { method: "DELETE" })
   }
@@ -69,7 +65,7 @@ fn main() {
   if release(api) != 3 { panic("the third edition has the wrong number") }
 
   // The largest page of the largest grammar is spoken again, by the longest name.
-  put(api, "/draft/names", json.object().put("symbol", "+").put("spoken", "b2".repeat(20)).finish())
+  put_name(api, "+", "b2".repeat(20))
   if release(api) != 4 { panic("the fourth edition has the wrong number") }
   respoken = get(anyone(), "/editions/3/pages/signs/spoken?names=latest")
   if not respoken.ends_with("example: v 131{" b 2".repeat(20 * 1_990)}. End of example.\n") {
