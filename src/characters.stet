@@ -2,8 +2,11 @@
 import unicode
 
 pub fn is_letter_or_digit(c: Char) -> Bool {
-  unicode.is_letter(c) or unicode.is_digit(c) or unicode.category(c).label.starts_with("M")
+  unicode.is_letter(c) or unicode.is_digit(c) or is_mark(c)
 }
+
+// A combining mark, such as an accent.
+pub fn is_mark(c: Char) -> Bool { unicode.category(c).label.starts_with("M") }
 
 pub fn starts_word(c: Char) -> Bool { unicode.is_letter(c) or c == '_' }
 

@@ -3,7 +3,7 @@ import ./clashes { Clash, Exception }
 import ./grammar { Grammar }
 import ./language { Language }
 import ./manual { Example, Page }
-import ./speech { SpokenNames }
+import ./naming { SpokenNames }
 
 pub data Draft {
   revision: Int = 0,

@@ -6,8 +6,8 @@ import server/http { Request, Response }
 import server/verbs { Verbs }
 import ./grammar { Alternatives, Rule, RuleName, ShownGrammar }
 import ./manual { Blocks, Heading, Page, Slug, Title }
+import ./naming { Nameable, NewName, SpokenNames }
 import ./roles { Contributor }
-import ./speech { Nameable, NewName, SpokenNames }
 import ./state { database }
 
 // Even the largest page can be sent back with its version.

@@ -4,7 +4,7 @@ import ./explanation { Verdict }
 import ./grammar { Grammar }
 import ./language { Code }
 import ./manual { Example, Heading, Mark, Prose }
-import ./speech { SpokenNames }
+import ./naming { SpokenNames }
 import ./tokens { Tokenizer }
 import ./voice { Voice }
 

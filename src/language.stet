@@ -1,9 +1,10 @@
 // A grammar and its spoken names, ready to parse and speak examples.
 import ./earley { Outcome, Parser }
 import ./grammar { Grammar }
+import ./naming { SpokenNames }
 import ./parses { Part, Reading }
 import ./shape { Node, Shape }
-import ./speech { Speech, SpokenNames }
+import ./speech { Speech }
 import ./tokens { Token, Tokenizer }
 import ./voice { Voice }
 

@@ -12,9 +12,9 @@ import ./edition { BrokenExample, SoundAlike, SpokenPage }
 import ./edition_routes { ListedEdition }
 import ./grammar { ShownGrammar }
 import ./manual { Heading, Slug }
+import ./naming { SpokenNames }
 import ./respeaking { Respeaker, is_same_writing }
 import ./review_routes { Cursor }
-import ./speech { SpokenNames }
 import ./state { read_archive }
 
 pub fn add_routes(edit router: http.Router<Text>) {

@@ -4,6 +4,7 @@ import ./drawn { one_of }
 import ./grammar { Grammar }
 import ./language { Code, Language }
 import ./manual { Block, Page }
+import ./naming { SpokenNames }
 import ./review { Review }
 import ./samples { exception_for, invalid, publish, valid }
 

@@ -1,6 +1,6 @@
 import ./manual { Mark, Prose }
+import ./naming { SpokenNames }
 import ./samples { draft_of, grammar_of }
-import ./speech { SpokenNames }
 
 fn front_of(names: [(Str, Str)]) -> FrontMatter {
   draft = draft_of(["program = 'fn' '<='"], names, [])

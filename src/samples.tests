@@ -7,9 +7,9 @@ import ./draft { Draft }
 import ./edition { FrontMatter, OlderExample }
 import ./grammar { Alternative, Grammar, Rule }
 import ./manual { Block, Example, Page }
+import ./naming { SpokenNames }
 import ./release
 import ./review { Review }
-import ./speech { SpokenNames }
 
 // Reads lines such as `sum = sum '+' NAME | NAME`.
 pub fn grammar_of(lines: [Str]) -> Grammar {

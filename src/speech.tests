@@ -1,3 +1,5 @@
+import ./naming { Nameable, NewName, SpokenName, SpokenNames }
+
 const sample_names: SpokenNames = Map.of_pairs([
   ("<", "Less-Than"),
   ("=", "equals"),
@@ -8,7 +10,7 @@ const sample_names: SpokenNames = Map.of_pairs([
   ("4", "for"),
 ])
 
-fn say(tokens: [Str], names: SpokenNames = sample_names) -> Speech {
+pub fn say(tokens: [Str], names: SpokenNames = sample_names) -> Speech {
   pronounced = Map.of_pairs(names.map((symbol, name) => (symbol, Words(name))))
   var speech = Speech()
   for token in tokens { speech.say_token(pronounced, token) }
@@ -23,11 +25,6 @@ expect say([each("maxSize2", "max_size_2", "MAX_SIZE2")]).spoken == "max size 2"
 expect say(["CAFE\u{301}"]).spoken == say(["café"]).spoken
 expect say([each("ｓｕｍ", "𝑠𝑢𝑚", "su\u{fe0f}m")]).spoken == "sum"
 expect say(["a", "@", `"@!"`]).unnamed == ["@", "!"]
-
-expect Nameable.of(each("while", "<=", "42", `"`, "/", "_")) is not none
-expect Nameable.of(each("", "a b", "a+", `""`)) is none
-expect SpokenName.of(each("", "open-paren 2", "größer")) is not none
-expect SpokenName.of(each("(", "a, b", "-", " ")) is none
 
 test "no sign is dropped unless it was made silent" (token: Text) {
   speech = say([token], Map())
@@ -50,8 +47,6 @@ expect say(["\u{200d}\u{202e}"]).unnamed == ["\u{200d}\u{202e}"]
 // U+3164 is a letter, so it's a whole NAME, and it once went unspoken.
 expect say(["a", "\u{3164}", "\u{fe0f}"]).unnamed == ["\u{3164}", "\u{fe0f}"]
 expect say(["\"=\u{fe0f}\""]) == say([`"="`])
-expect NewName.of(each("", "open-paren 2", "a\u{fe0f}")) is not none
-expect NewName.of(each("\u{3164}", "\u{fe0f}", "\u{3164} - \u{115f}")) is none
 
 // Whether a voice has something to say for each word. This shares no code with speech.
 fn is_audible(spoken: Str) -> Bool {
@@ -126,109 +121,8 @@ test "a spoken form has only one encoding" (glyphs: Glyphs) {
   if speech.unnamed.is_empty() { expect speech.spoken == unicode.nfkc(speech.spoken) }
 }
 
-test "a name of 13 ligatures, which is 40 words when it's spoken, is refused" {
-  expect NewName.of("\u{fdfa}".repeat(13)) is none
-}
-
-test "no character makes a name that's over 80 bytes when it's spoken" {
-  set_time_limit(120s)
-  for number in 0..=0x10ffff {
-    c = Char.of(u32(number)) else continue
-    name: SpokenName = NewName.of("{c}".repeat(40 / c.utf8_size())) else continue
-    speech = say(["+"], Map.of_pairs([("+", name)]))
-    expect speech.spoken.size <= 80
-  }
-}
-
-expect NewName.of("a1".repeat(20)) is not none  // No ASCII name is longer to speak.
-
-expect say([each("XMLᾍδης", "XML{unicode.nfd("ᾍδης")}")]).spoken == "xml ᾅδης"
-expect say(["XǄa"]).spoken == "xd ža" and say(["URLﬆ"]).spoken == "ur lst"
-expect say([`"™File ABⓐ"`]).spoken == "quote ™ file ab ⓐ quote"
-expect say([each("XML\u{3164}File", "XMLF\u{fe0f}ile")]).spoken == "xml file"
-expect say(["XMLQ\u{30c}q\u{30c}"]).spoken == "xml q\u{30c}q\u{30c}"
-
 test "a name for several words applies only to a whole token" {
   (token, sound) = each(("maxSize", "max size"), ("XMLFile", "xml file"))
   names: SpokenNames = Map.of_pairs([(token, "it")])
   expect say([token], names).spoken == "it" and say(["{token}2"], names).spoken == "{sound} 2"
-}
-
-// A plain model of where words begin, from README.md. It shares no code with speech.
-type Kind = capital | small | digit | caseless
-
-table Typed        | text: Str   | sound: Str | kind: Kind {
-  capital          | "X"         | "x"        | :capital
-  capital_cyrillic | "Ж"         | "ж"        | :capital
-  capital_accented | "E\u{301}"  | "é"        | :capital
-  capital_unjoined | "J\u{30c}"  | "ǰ"        | :capital
-  capital_styled   | "𝑋"         | "x"        | :capital
-  small            | "a"         | "a"        | :small
-  small_cyrillic   | "с"         | "с"        | :small
-  s                | "s"         | "s"        | :small
-  s_styled         | "ｓ"        | "s"        | :small
-  s_accented       | "s\u{301}"  | "ś"        | :small
-  s_and_invisible  | "s\u{fe0f}" | "s"        | :small
-  digit            | "4"         | "4"        | :digit
-  caseless         | "数"        | "数"       | :caseless
-}
-
-fn begins_word(letters: [Typed], at: Int) -> Bool {
-  if at == 0 { return true }
-  (before, here) = (letters[at - 1].kind, letters[at].kind)
-  if (before is :digit) != (here is :digit) { return true }
-  if here is not :capital { return false }
-
-  var smalls = ""
-  for letter in letters[at + 1..] {
-    if letter.kind is not :small { break }
-    smalls.add(letter.sound)
-  }
-
-  before is :small or (before is :capital and smalls != "" and smalls != "s")
-}
-
-data Word { text: Text = "", sound: Text = "" }
-
-fn words_of(letters: [Typed]) -> List<Word> {
-  var words = List<Word>()
-  for at, letter in letters {
-    if begins_word(letters, at) { words.push(Word {}) }
-    edit word = words[words.size - 1]
-    word.text.add(letter.text)
-    word.sound.add(letter.sound)
-  }
-
-  words
-}
-
-fn expect_spoken_as_modeled(letters: [Typed]) {
-  words = words_of(letters)
-  token = words.map(word => word.text).join("")
-  sound = words.map(word => word.sound).join(" ")
-  expect say([token], Map()).spoken == sound
-  expect say(["\"{token}\""], Map.of_pairs([(`"`, "")])).spoken == sound
-  expect say(["+"], Map.of_pairs([("+", token)])).spoken == sound
-  for named in words {
-    expected: List<Text> = words.map(word => if word == named { "it" } else { word.sound })
-    expect say([token], Map.of_pairs([(named.text, "it")])).spoken == expected.join(" ")
-  }
-}
-
-// Whether a word begins at a letter depends on just the one before it, and the two after.
-test "any four letters are spoken as their words, and each word by its name" {
-  set_time_limit(120s)
-  for a in Typed.all {
-    for b in Typed.all {
-      for c in Typed.all {
-        for d in Typed.all { expect_spoken_as_modeled([a, b, c, d]) }
-      }
-    }
-  }
-}
-
-type Spelling = List<Typed> where it.size <= 10  // The longest still fits in a spoken name.
-
-test "any spelling is spoken as its words, and each word by its name" (letters: Spelling) {
-  expect_spoken_as_modeled(letters)
 }

@@ -11,8 +11,8 @@ import ./draft { Draft }
 import ./grammar { Rule }
 import ./language { Language }
 import ./manual { Page }
+import ./naming { SpokenName }
 import ./roles { Role }
-import ./speech { SpokenName }
 
 pub type State {
   pub readonly revision: Int = 0,  // This goes up with each change to the draft.

@@ -1,6 +1,7 @@
 // Which spoken names apply to which tokens. A keyword's name is only for that keyword, so a silent
 // `end` isn't left out of `endIndex` or "the end".
-import ./speech { Pronunciations, SpokenNames, Words }
+import ./naming { SpokenNames }
+import ./speech { Pronunciations, Words }
 import ./tokens { Token, Tokenizer }
 
 // `general` leaves out the names that were given to keywords.
