@@ -141,7 +141,7 @@ fn new_meaning(
 // for.
 fn speak(language: Language, example: OlderExample, meaning: Meaning, group: Group) -> Text {
   end = group.start + group.size
-  heard = language.speak_tokens(meaning.tokens[group.start..end])
+  heard = language.voice.speak(meaning.tokens[group.start..end])
   if heard.unnamed.is_empty() { return heard.spoken }
 
   from = tokens.end_of(example.code, meaning.tokens[..group.start])

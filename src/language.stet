@@ -10,7 +10,7 @@ import ./voice { Voice }
 
 pub type Code = Text where it.size <= 2_000
 
-pub type Language { tokenizer: Tokenizer, parser: Parser, voice: Voice }
+pub type Language { tokenizer: Tokenizer, parser: Parser, pub readonly voice: Voice }
 
 pub fn Language.new(rules: Grammar, names: SpokenNames) -> Language {
   claim result.is_made_of(rules, names)
@@ -52,22 +52,7 @@ pub spec fn Language.has_no_parse(self, code: Code) -> Bool {
 pub fn Language.speak(self, code: Code) -> Speech {
   claim if result.unnamed.is_empty() { @has_symbols(result.spoken, code) }
 
-  @speak_tokens(@tokens(code))
-}
-
-pub fn Language.speak_tokens(self, all: [Token]) -> Speech { speak_by(@voice, all) }
-
-pub fn speak_by(voice: Voice, all: [Token]) -> Speech {
-  claim if result.unnamed.is_empty() {
-    every token in all {
-      speech.has_symbols(result.spoken, voice.names_for(token), token.text)
-    }
-  }
-
-  var heard = Speech()
-  for token in all { heard.say_token(voice.names_for(token), token.text) }
-
-  heard
+  @voice.speak(@tokens(code))
 }
 
 // Each symbol in the code has a name, and `spoken` has that name's words.
@@ -102,18 +87,10 @@ fn Language.shape_of(self, reading: Reading) -> Shape {
     :begin(rule) => Node.begin(rule)
     :token(token) => Node.token(
       kind: token.terminal else panic("a parsed token is one of the grammar's"),
-      spoken: @speak_token(token),
+      spoken: @voice.spoken_form(token),
     )
     :end(_) => Node.end
   })
-}
-
-fn Language.speak_token(self, token: Token) -> Text { speak_token(@voice, token) }
-
-pub fn speak_token(voice: Voice, token: Token) -> Text {
-  var heard = Speech()
-  heard.say_token(voice.names_for(token), token.text)
-  heard.spoken
 }
 
 spec fn Language.stands_for(self, node: Node, part: Part) -> Bool {
@@ -121,7 +98,7 @@ spec fn Language.stands_for(self, node: Node, part: Part) -> Bool {
     :begin(rule) => node is :begin(name) and name == rule
     :token(token) => node is :token(kind, spoken)
       and token.terminal == some(kind)
-      and spoken == @speak_token(token)
+      and spoken == @voice.spoken_form(token)
     :end(_) => node is :end
   }
 }
@@ -134,7 +111,7 @@ spec fn Language.is_same_tree(self, a: Reading, b: Reading) -> Bool {
       :begin(rule) => b[i] == :begin(rule)
       :token(token) => b[i] is :token(other)
         and token.terminal == other.terminal
-        and @speak_token(token) == @speak_token(other)
+        and @voice.spoken_form(token) == @voice.spoken_form(other)
       :end(_) => b[i] is :end(_)
     }
   }

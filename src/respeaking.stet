@@ -2,7 +2,6 @@
 import sha256
 import ./edition { FrontMatter, SpokenBlock, SpokenExample, SpokenPage }
 import ./grammar { Terminal }
-import ./language { speak_by, speak_token }
 import ./manual { Example }
 import ./tokens { Tokenizer }
 import ./voice { Voice }
@@ -23,7 +22,7 @@ pub fn Respeaker.new(own: FrontMatter, latest: Voice) -> Respeaker {
   }
 }
 
-pub fn Respeaker.speak(self, code: Str) -> Text { speak_by(@voice, @tokenizer.split(code)).spoken }
+pub fn Respeaker.speak(self, code: Str) -> Text { @voice.speak(@tokenizer.split(code)).spoken }
 
 pub fn Respeaker.respeak(self, page: SpokenPage) -> SpokenPage {
   claim is_same_writing(page, result) and @speaks(result)
@@ -113,7 +112,7 @@ fn Respeaker.is_new_clash(self, alike: [Example]) -> Bool {
 // An invalid one has no tree.
 pub fn Respeaker.leaves(self, example: Example) -> List<(Terminal?, Text)>? {
   if example.marked is :invalid { return none }
-  @tokenizer.split(example.code).map(token => (token.terminal, speak_token(@voice, token)))
+  @tokenizer.split(example.code).map(token => (token.terminal, @voice.spoken_form(token)))
 }
 
 // The terms that the claims are stated in.

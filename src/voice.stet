@@ -1,7 +1,7 @@
-// Which spoken names apply to which tokens. A keyword's name is only for that keyword, so a silent
-// `end` isn't left out of `endIndex` or "the end".
+// Speaks tokens, each by the spoken names that apply to it. A keyword's name is only for that
+// keyword, so a silent `end` isn't left out of `endIndex` or "the end".
 import ./naming { SpokenNames }
-import ./speech { Pronunciations, Words }
+import ./speech { Pronunciations, Speech, Words }
 import ./tokens { Token, Tokenizer }
 
 // `general` leaves out the names that were given to keywords.
@@ -50,4 +50,22 @@ pub fn Voice.names_for(self, token: Token) -> read Pronunciations {
   claim if token.terminal is some(:name | :string) { identical(result, @general) }
 
   if token.terminal is some(:literal(_)) and @all.has(token.text) { @all } else { @general }
+}
+
+pub fn Voice.speak(self, tokens: [Token]) -> Speech {
+  claim if result.unnamed.is_empty() {
+    every token in tokens {
+      speech.has_symbols(result.spoken, @names_for(token), token.text)
+    }
+  }
+
+  var heard = Speech()
+  for token in tokens { heard.say_token(@names_for(token), token.text) }
+  heard
+}
+
+pub fn Voice.spoken_form(self, token: Token) -> Text {
+  var heard = Speech()
+  heard.say_token(@names_for(token), token.text)
+  heard.spoken
 }
