@@ -2,17 +2,17 @@
 import json { Json }
 import unicode
 import ./clashes { Reason }
-import ./edition { OlderExample, announce }
+import ./edition { OlderExample }
 
 // A list of changes is in this order. The first two leave an example valid with another meaning,
 // which a reader couldn't find out by trying it.
-pub table Kind | needs_warning: Bool | announcement: Str {
-  retokenized  | true                | "Other tokens"
-  regrouped    | true                | "Regrouped"
-  ambiguous    | false               | "Now ambiguous"
-  no_parse     | false               | "No longer parses"
-  too_complex  | false               | "Too complex to check"
-  restored     | false               | "One parse again"
+pub table Kind | needs_warning: Bool {
+  retokenized  | true
+  regrouped    | true
+  ambiguous    | false
+  no_parse     | false
+  too_complex  | false
+  restored     | false
 }
 
 // Only a regrouped example has `was`, the shortest group that's gone, or `now`, the shortest that's
@@ -69,19 +69,3 @@ fn is_visible_letter_or_digit(c: Char) -> Bool {
 
 // What an edition says of its whole list. Its Edition row has the maintainer who gave the warning.
 pub data Summary { counts: Counts, warning: Reason? }
-
-// An edition's changes as text to read aloud. `first` are the first of its `total`.
-pub fn script(edition: Int, warning: Reason?, first: [Change], total: Int) -> Text {
-  var script = "Changes in edition {edition}\n"
-  if warning is some(text) { script.add("\nWarning: {text}\n") }
-  if total == 0 { script.add("\nNo changes.\n") }
-  for each in first {
-    script.add("\n{announce(each.change.announcement, each.example.spoken)} End of example.")
-    if each.was is some(group) { script.add(" {announce("Old group", group)}") }
-    if each.now is some(group) { script.add(" {announce("New group", group)}") }
-    script.push('\n')
-  }
-
-  if total > first.size { script.add("\nAnd {total - first.size} more.\n") }
-  script
-}

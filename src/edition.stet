@@ -67,38 +67,3 @@ pub spec fn SpokenPage.has_valid(self, code: Str) -> Bool {
 pub spec fn SpokenPage.shows(self, older: OlderExample) -> Bool {
   @blocks.has(:example(SpokenExample { code: older.code, marked: :valid, spoken: older.spoken }))
 }
-
-// The whole page as text to read aloud. A spoken form has no punctuation, so the full stop after
-// it can't be mistaken for part of the example. `names` is the edition whose names it's spoken by,
-// if the listener asked for the latest, and `would_clash` says that they couldn't have those.
-pub fn SpokenPage.script(self, names: Int? = none, would_clash: Bool = false) -> Text {
-  var script = "{@title}\n"
-  if names is some(number) {
-    script.add("\nSpoken by the names of edition {number}")
-    if would_clash {
-      script.add(", because the latest names would make different examples sound alike")
-    }
-
-    script.add(".\n")
-  }
-
-  for block in @blocks {
-    match block {
-      :prose(prose) => script.add("\n{prose.text}\n")
-      :example(example) =>
-        script.add("\n{announce(label_of(example.marked), example.spoken)} End of example.\n")
-    }
-  }
-
-  script
-}
-
-// Silence after the label would sound like a failure.
-pub fn announce(label: Str, spoken: Str) -> Text {
-  if spoken.is_empty() { "{label}, with nothing to hear." } else { "{label}: {spoken}." }
-}
-
-table label_of(marked: Mark) -> Str {
-  :valid   => "Valid example"
-  :invalid => "Invalid example"
-}

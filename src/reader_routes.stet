@@ -13,6 +13,7 @@ import ./edition_routes { ListedEdition }
 import ./grammar { ShownGrammar }
 import ./manual { Heading, Slug }
 import ./naming { SpokenNames }
+import ./plain_text
 import ./respeaking { Respeaker, is_same_writing }
 import ./review_routes { Cursor }
 import ./state { read_archive }
@@ -91,7 +92,7 @@ fn show_page(_: Anyone, request: Request, number: Int, slug: Slug, how: Listenin
 
 fn speak_page(_: Anyone, request: Request, number: Int, slug: Slug, how: Listening) -> Response {
   heard = read_archive(request, archive => heard_page(archive, number, slug, how))
-  http.text(200, heard.page.value.script(heard.names, heard.would_clash))
+  http.text(200, plain_text.of_page(heard.page.value, heard.names, heard.would_clash))
 }
 
 fn heard_page(archive: Archive, number: Int, slug: Slug, how: Listening) -> HeardPage {
@@ -156,11 +157,16 @@ fn list_changes(_: Anyone, request: Request, number: Int, cursor: Cursor) -> Cha
 }
 
 fn speak_changes(_: Anyone, request: Request, number: Int) -> Response {
-  script = read_archive(request, archive => {
+  text = read_archive(request, archive => {
     summary = error.found(archive.summaries.get(number))
     first = archive.changes.all().under(number).limit(100).values()
-    changes.script(number, summary.warning, first, total: archive.changes.count_under(number))
+    plain_text.of_changes(
+      number,
+      summary.warning,
+      first,
+      total: archive.changes.count_under(number),
+    )
   })
 
-  http.text(200, script)
+  http.text(200, text)
 }

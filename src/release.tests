@@ -1,6 +1,7 @@
 import ./edition { OlderExample }
 import ./language { Code }
 import ./manual { Prose }
+import ./plain_text
 import ./samples { draft_of, history_of, invalid, valid }
 
 fn release_of(blocks: [Block]) -> Release? {
@@ -13,7 +14,7 @@ test "a released page has a spoken version" {
   blocks: List<Block> = [:prose(Prose { text: "Add two names." }), valid("a+b"), invalid("a+")]
   release = release_of(blocks) else panic("held")
   expect release.front.contents == [Heading { slug: "intro", title: "Introduction" }]
-  expect release.pages.get("intro")?.script() == """
+  expect plain_text.of_page(release.pages["intro"]) == """
     Introduction
 
     Add two names.
