@@ -2,23 +2,21 @@
 // after it can't be mistaken for part of the example.
 import ./changes { Change, Kind }
 import ./clashes { Reason }
-import ./edition { SpokenPage }
+import ./hearing { HeardPage }
 import ./manual { Mark }
 
-// `names` is the edition whose names it's spoken by, if the listener asked for the latest, and
-// `would_clash` says that they couldn't have those.
-pub fn of_page(page: SpokenPage, names: Int? = none, would_clash: Bool = false) -> Text {
-  var text = "{page.title}\n"
-  if names is some(number) {
-    text.add("\nSpoken by the names of edition {number}")
-    if would_clash {
-      text.add(", because the latest names would make different examples sound alike")
+pub fn of_page(heard: HeardPage) -> Text {
+  var text = "{heard.page.title}\n"
+  match heard.hearing {
+    :as_released => {}
+    :by_latest_names(number) => text.add("\nSpoken by the names of edition {number}.\n")
+    :kept_from_clash(number) => {
+      text.add("\nSpoken by the names of edition {number}, ")
+      text.add("because the latest names would make different examples sound alike.\n")
     }
-
-    text.add(".\n")
   }
 
-  for block in page.blocks {
+  for block in heard.page.blocks {
     match block {
       :prose(prose) => text.add("\n{prose.text}\n")
       :example(example) =>

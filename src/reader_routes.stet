@@ -6,15 +6,14 @@ import system
 import server/http { Anyone, Request, Response }
 import server/saved_state
 import server/verbs { Verbs }
-import ./archive { Archive }
 import ./changes { Change, Counts }
 import ./edition { BrokenExample, SoundAlike, SpokenPage }
 import ./edition_routes { ListedEdition }
 import ./grammar { ShownGrammar }
+import ./hearing { HeardPage, WantedNames, hear }
 import ./manual { Heading, Slug }
 import ./naming { SpokenNames }
 import ./plain_text
-import ./respeaking { Respeaker, is_same_writing }
 import ./review_routes { Cursor }
 import ./state { read_archive }
 
@@ -76,57 +75,30 @@ fn show_edition(_: Anyone, request: Request, number: Int) -> ShownEdition {
   })
 }
 
-type WantedNames = latest
-
 // An empty `names` is refused, like any other that isn't `latest`.
 data Listening { names: WantedNames? }
 Listening is http.Query { null_is_none = false }
 
 // `names` is the edition whose names the page is spoken by, if the latest were asked for.
-data HeardPage { page: format.Flat<SpokenPage>, names: Int?, would_clash: Bool = false }
-HeardPage is Json { skip would_clash }
+data ShownPage is Json { page: format.Flat<SpokenPage>, names: Int? }
 
-fn show_page(_: Anyone, request: Request, number: Int, slug: Slug, how: Listening) -> HeardPage {
-  read_archive(request, archive => heard_page(archive, number, slug, how))
+fn ShownPage.new(take heard: HeardPage) -> ShownPage {
+  claim result.page.value == (old heard).page
+  claim match (old heard).hearing {
+    :as_released => result.names is none
+    :by_latest_names(number) | :kept_from_clash(number) => result.names == number
+  }
+
+  ShownPage { names: heard.hearing.edition(), page: format.Flat(take heard.page) }
+}
+
+fn show_page(_: Anyone, request: Request, number: Int, slug: Slug, how: Listening) -> ShownPage {
+  ShownPage(read_archive(request, archive => error.found(hear(archive, number, slug, how.names))))
 }
 
 fn speak_page(_: Anyone, request: Request, number: Int, slug: Slug, how: Listening) -> Response {
-  heard = read_archive(request, archive => heard_page(archive, number, slug, how))
-  http.text(200, plain_text.of_page(heard.page.value, heard.names, heard.would_clash))
-}
-
-fn heard_page(archive: Archive, number: Int, slug: Slug, how: Listening) -> HeardPage {
-  claim fails == (archive.pages.row((number, slug)) is none)
-  claim if succeeds and how.names is none {
-    result.names is none and archive.pages.row((number, slug)) == result.page.value
-  }
-
-  claim if succeeds and how.names is not none {
-    archive.pages.row((number, slug)) is some(released)
-      and archive.front_matter.row(number) is some(own)
-      and archive.front_matter.row(archive.latest()) is some(newest)
-      and if Respeaker(own, newest.voice()).makes_clash(archive.examples_in(number)) {
-        result.names == number and result.would_clash and result.page.value == released
-      } else {
-        result.names == archive.latest()
-          and not result.would_clash
-          and is_same_writing(released, result.page.value)
-          and Respeaker(own, newest.voice()).speaks(result.page.value)
-      }
-  }
-
-  page = error.found(archive.pages.get((number, slug)))
-  if how.names is none { return HeardPage { page: format.Flat(page), names: none } }
-
-  latest = archive.front_matter.read(archive.latest(), front => front.voice())
-    else panic("an edition has front matter")
-  respeaker = archive.front_matter.read(number, own => Respeaker(own, latest))
-    else panic("an edition has front matter")
-  if respeaker.makes_clash(archive.examples_in(number)) {
-    return HeardPage { page: format.Flat(page), names: number, would_clash: true }
-  }
-
-  HeardPage { page: format.Flat(respeaker.respeak(page)), names: archive.latest() }
+  heard = read_archive(request, archive => error.found(hear(archive, number, slug, how.names)))
+  http.text(200, plain_text.of_page(heard))
 }
 
 data BrokenList is Json { examples: List<BrokenExample>, next: Text? }

@@ -1,4 +1,5 @@
 import ./edition { OlderExample }
+import ./hearing { HeardPage }
 import ./language { Code }
 import ./manual { Prose }
 import ./plain_text
@@ -14,7 +15,8 @@ test "a released page has a spoken version" {
   blocks: List<Block> = [:prose(Prose { text: "Add two names." }), valid("a+b"), invalid("a+")]
   release = release_of(blocks) else panic("held")
   expect release.front.contents == [Heading { slug: "intro", title: "Introduction" }]
-  expect plain_text.of_page(release.pages["intro"]) == """
+  heard = HeardPage { page: release.pages["intro"], hearing: :as_released }
+  expect plain_text.of_page(heard) == """
     Introduction
 
     Add two names.

@@ -3,7 +3,7 @@ import ./draft { Draft }
 import ./drawn { one_of }
 import ./grammar { Grammar }
 import ./language { Code, Language }
-import ./manual { Block, Page }
+import ./manual { Block, Page, Slug }
 import ./naming { SpokenNames }
 import ./review { Review }
 import ./samples { exception_for, invalid, publish, valid }
@@ -64,9 +64,9 @@ test "a drawn edition is heard by the latest names, unless a review finds a new 
     is_kept = has_new_clash(first, renamed)
     expected = if is_kept { Review(first) } else { copy renamed }
     for slug in slugs {
-      heard = heard_page(archive, 1, slug, Listening { names: :latest })
-      expect heard.names == if is_kept { 1 } else { 2 }
-      for block in heard.page.value.blocks {
+      heard = hear(archive, 1, slug, :latest) else panic("no such page")
+      expect heard.hearing == if is_kept { :kept_from_clash(1) } else { :by_latest_names(2) }
+      for block in heard.page.blocks {
         :example(example) = block else continue
         expect example.spoken == expected.checks[example.code].speech.spoken
       }
