@@ -8,10 +8,10 @@ import ./grammar { Alternatives, Rule, RuleName, ShownGrammar }
 import ./manual { Blocks, Heading, Page, Slug, Title }
 import ./naming { Nameable, NewName, SpokenNames }
 import ./roles { Contributor }
+import ./route_limits { max_body }
 import ./state { database }
 
 // Even the largest page can be sent back with its version.
-const max_page_size = 65_536
 const room_for_version = 100
 
 pub fn add_routes(edit router: http.Router<Text>) {
@@ -20,7 +20,7 @@ pub fn add_routes(edit router: http.Router<Text>) {
   router.write("DELETE /draft/rules/:name", delete_rule)
   router.read("GET /draft/pages/:slug", show_page)
   router.write("DELETE /draft/pages/:slug", delete_page)
-  router.with(http.Options { max_body: max_page_size + room_for_version }, group => {
+  router.with(http.Options { max_body: max_body + room_for_version }, group => {
     group.write("PUT /draft/pages/:slug", put_page)
   })
 
@@ -101,7 +101,10 @@ fn put_page(
   body: http.Body,
   sent: SentPage,
 ) -> Response {
-  if sent.version is none and body.bytes.size > max_page_size {
+  // The route's limit has room for a version, which mustn't go to a larger page that couldn't then
+  // be sent with one. So a save with no version is refused here, as the server would have refused
+  // it.
+  if sent.version is none and body.bytes.size > max_body {
     fail error.new(413, "the request is too large", code: "too_large")
   }
 

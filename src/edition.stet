@@ -11,6 +11,9 @@ import ./voice { Voice }
 // `revision` is the draft's, and `released_by` is a member id.
 pub data Edition { revision: Int, released_at: Moment, released_by: Text }
 
+// What's sent of an edition in the list of them, and when it's released.
+pub data ListedEdition is Json { number: Int, revision: Int, released_at: Moment }
+
 // All of an edition that isn't on a page.
 pub data FrontMatter {
   rules: Grammar,

@@ -11,17 +11,18 @@ import server/members
 import server/saved_state
 import ./accounts
 import ./draft_routes
-import ./edition_routes
 import ./reader_routes
+import ./release_routes
 import ./review_routes
 import ./roles { Role }
+import ./route_limits { max_body }
 import ./state { database }
 
 fn add_routes(edit router: http.Router<Text>) {
   accounts.add_routes(edit router)
   draft_routes.add_routes(edit router)
   review_routes.add_routes(edit router)
-  edition_routes.add_routes(edit router)
+  release_routes.add_routes(edit router)
   reader_routes.add_routes(edit router)
   router.health("/healthz", () => true)
 }
@@ -36,7 +37,7 @@ fn main() {
   host = settings.host("HOST") else "127.0.0.1"
   port = settings.port("PORT") else 8080
 
-  http_config = http.Config { max_body: 65_536, staff_role: Role.maintainer.rank }
+  http_config = http.Config { max_body, staff_role: Role.maintainer.rank }
 
   // Check the settings first, since opening the data may upgrade it, and that can't be undone.
   http_config.validate(host)

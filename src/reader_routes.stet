@@ -7,14 +7,13 @@ import server/http { Anyone, Request, Response }
 import server/saved_state
 import server/verbs { Verbs }
 import ./changes { Change, Counts }
-import ./edition { BrokenExample, SoundAlike, SpokenPage }
-import ./edition_routes { ListedEdition }
+import ./edition { BrokenExample, ListedEdition, SoundAlike, SpokenPage }
 import ./grammar { ShownGrammar }
 import ./hearing { HeardPage, WantedNames, hear }
 import ./manual { Heading, Slug }
 import ./naming { SpokenNames }
 import ./plain_text
-import ./review_routes { Cursor }
+import ./route_limits { Cursor, max_listed }
 import ./state { read_archive }
 
 pub fn add_routes(edit router: http.Router<Text>) {
@@ -42,7 +41,7 @@ data EditionList is Json { editions: List<ListedEdition>, next: Text? }
 
 fn list_editions(_: Anyone, request: Request, cursor: Cursor) -> EditionList {
   read_archive(request, archive => {
-    page = archive.editions.all().reversed().page(cursor.from, 100, (number, edition) => {
+    page = archive.editions.all().reversed().page(cursor.from, max_listed, (number, edition) => {
       ListedEdition { number, revision: edition.revision, released_at: edition.released_at }
     })
 
@@ -106,7 +105,7 @@ data BrokenList is Json { examples: List<BrokenExample>, next: Text? }
 fn list_broken(_: Anyone, request: Request, number: Int, cursor: Cursor) -> BrokenList {
   read_archive(request, archive => {
     if not archive.editions.has(number) { fail error.not_found() }
-    page = archive.broken.all().under(number).page(cursor.from, 100, (_, broken) => broken)
+    page = archive.broken.all().under(number).page(cursor.from, max_listed, (_, broken) => broken)
     BrokenList { examples: page.items, next: page.next }
   })
 }
@@ -118,7 +117,7 @@ fn list_changes(_: Anyone, request: Request, number: Int, cursor: Cursor) -> Cha
     summary = error.found(archive.summaries.get(number))
     page = archive.changes.all()
       .under(number)
-      .page(cursor.from, 100, (_, change) => change, max_bytes: system.no_limit)
+      .page(cursor.from, max_listed, (_, change) => change, max_bytes: system.no_limit)
     ChangeList {
       warning: summary.warning,
       counts: summary.counts,
@@ -131,7 +130,7 @@ fn list_changes(_: Anyone, request: Request, number: Int, cursor: Cursor) -> Cha
 fn speak_changes(_: Anyone, request: Request, number: Int) -> Response {
   text = read_archive(request, archive => {
     summary = error.found(archive.summaries.get(number))
-    first = archive.changes.all().under(number).limit(100).values()
+    first = archive.changes.all().under(number).limit(max_listed).values()
     plain_text.of_changes(
       number,
       summary.warning,

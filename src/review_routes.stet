@@ -13,10 +13,8 @@ import ./language { Code }
 import ./report { Report }
 import ./review { Review }
 import ./roles { Contributor, Maintainer }
+import ./route_limits { Cursor, max_listed, parsing }
 import ./state { State, database }
-
-// For a route that parses examples, with room for the largest draft.
-pub const parsing = http.Options { cpu: 60s, time_limit: 120s, memory: 1 << 30 }
 
 pub fn add_routes(edit router: http.Router<Text>) {
   router.with(parsing, group => {
@@ -56,8 +54,8 @@ fn list_changes(_: Contributor, request: Request, cursor: Cursor) -> DraftChange
 
     // allow(lost-edit): The table is only for this reply.
     for index, change in found { indexes.insert(change.position(), index) }
-    page =
-      indexes.all().page(cursor.from, 100, (_, index) => found[index], max_bytes: system.no_limit)
+    page = indexes.all()
+      .page(cursor.from, max_listed, (_, index) => found[index], max_bytes: system.no_limit)
     DraftChanges {
       revision: state.revision,
       needs_warning: changes.needs_warning(found),
@@ -115,13 +113,10 @@ data ListedException {
 
 data ExceptionList is Json { exceptions: List<ListedException>, next: Text? }
 
-// `from` is the `next` of a list's previous reply.
-pub data Cursor is http.Query { from: Text = "" }
-
 fn list_exceptions(_: Contributor, request: Request, cursor: Cursor) -> ExceptionList {
   people = database.members()
   database.read(request, state => {
-    page = state.exceptions.all().page(cursor.from, 100, (id, exception) => ListedException {
+    page = state.exceptions.all().page(cursor.from, max_listed, (id, exception) => ListedException {
       id,
       spoken: exception.clash.spoken,
       examples: exception.clash.codes(),

@@ -4,20 +4,19 @@ import json { Json }
 import server/http { Created, Reply, Request, Response }
 import server/verbs { Verbs }
 import ./changes { Warning, needs_warning }
+import ./edition { ListedEdition }
 import ./release
 import ./review { Review }
-import ./review_routes
 import ./roles { Maintainer }
+import ./route_limits { parsing }
 import ./state { database }
 
 pub fn add_routes(edit router: http.Router<Text>) {
-  router.with(review_routes.parsing, group => group.write("POST /editions", release_edition))
+  router.with(parsing, group => group.write("POST /editions", release_edition))
 }
 
 // The revision of the draft that the maintainer reviewed, and their warning for readers.
 data Reviewed is Json { revision: Int, warning: Warning? }
-
-pub data ListedEdition is Json { number: Int, revision: Int, released_at: Moment }
 
 // The slow part runs before the change, so that it doesn't hold up other writers. Every refusal
 // comes from inside the change, so that a retry with an idempotency key still gets its first reply.
