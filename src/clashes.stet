@@ -62,8 +62,8 @@ pub type Reason = Text where not it.is_blank() and it.size <= 2_000, "must have 
 // A maintainer's decision that these examples may sound alike. `recorded_by` is their member id.
 pub data Exception { clash: Clash, reason: Reason, recorded_by: Text, recorded_at: Moment }
 
-// An exception stops covering a clash once an example joins it, or one of its examples has another
+// An exception stops allowing a clash once an example joins it, or one of its examples has another
 // structure or spoken form, since no maintainer has seen that.
-pub fn Exception.covers(self, clash: Clash) -> Bool {
+pub fn Exception.allows(self, clash: Clash) -> Bool {
   clash.samples.all(sample => @clash.samples.has(sample))
 }

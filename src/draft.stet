@@ -53,5 +53,5 @@ pub fn Draft.undefined_rules(self) -> List<Text> {
 }
 
 pub fn Draft.exception_for(self, clash: Clash) -> read Exception? {
-  @exceptions.first_where(exception => exception.covers(clash))
+  @exceptions.first_where(exception => exception.allows(clash))
 }

@@ -14,18 +14,18 @@ pub data Edition { revision: Int, released_at: Moment, released_by: Text }
 // What's sent of an edition in the list of them, and when it's released.
 pub data ListedEdition is Json { number: Int, revision: Int, released_at: Moment }
 
-// All of an edition that isn't on a page.
+// All of an edition that isn't on a page. `sound_alikes` is saved and sent under that name.
 pub data FrontMatter {
   rules: Grammar,
   names: SpokenNames,
   contents: List<Heading>,
-  sound_alikes: List<SoundAlike>,
+  sound_alikes: List<AllowedClash>,
 }
 
 pub fn FrontMatter.voice(self) -> Voice { Voice(@names, Tokenizer(@rules)) }
 
 // A clash that a maintainer allowed, which listeners should know about.
-pub data SoundAlike { spoken: Text, examples: List<Text>, reason: Text }
+pub data AllowedClash { spoken: Text, examples: List<Text>, reason: Text }
 
 // An example that was published as valid, as it was in the last edition to do so.
 pub data OlderExample is Json { code: Code, spoken: Text, edition: Int, page: Text }

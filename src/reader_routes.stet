@@ -7,7 +7,7 @@ import server/http { Anyone, Request, Response }
 import server/saved_state
 import server/verbs { Verbs }
 import ./changes { Change, Counts }
-import ./edition { BrokenExample, ListedEdition, SoundAlike, SpokenPage }
+import ./edition { AllowedClash, BrokenExample, ListedEdition, SpokenPage }
 import ./grammar { ShownGrammar }
 import ./hearing { HeardPage, WantedNames, hear }
 import ./manual { Heading, Slug }
@@ -55,7 +55,7 @@ data ShownEdition is Json {
   grammar: ShownGrammar,
   spoken_names: SpokenNames,
   pages: List<Heading>,
-  sound_alikes: List<SoundAlike>,
+  sound_alikes: List<AllowedClash>,
 }
 
 fn show_edition(_: Anyone, request: Request, number: Int) -> ShownEdition {

@@ -2,7 +2,9 @@
 import ./changes { Change }
 import ./comparison { History, lists_broken, lists_changes }
 import ./draft { Draft }
-import ./edition { BrokenExample, FrontMatter, SoundAlike, SpokenBlock, SpokenExample, SpokenPage }
+import ./edition {
+  AllowedClash, BrokenExample, FrontMatter, SpokenBlock, SpokenExample, SpokenPage,
+}
 import ./language { Language }
 import ./manual { Block, Heading, Page }
 import ./review { Review, is_ready, sample_of }
@@ -76,7 +78,7 @@ pub fn prepare(review: Review, history: History) -> Release? {
     rules: draft.rules,
     names: draft.names,
     contents: draft.pages.map((slug, page) => Heading { slug, title: page.title }),
-    sound_alikes: sound_alikes(review),
+    sound_alikes: allowed_clashes(review),
   }
 
   compared = comparison.compare(draft, history)
@@ -117,11 +119,11 @@ fn spoken_block(review: Review, block: Block) -> SpokenBlock {
   }
 }
 
-fn sound_alikes(review: Review) -> List<SoundAlike> {
+fn allowed_clashes(review: Review) -> List<AllowedClash> {
   review.clashes().map(clash => {
     exception =
-      review.draft.exception_for(clash) else panic("a releasable draft's clashes are excused")
-    SoundAlike { spoken: clash.spoken, examples: clash.codes(), reason: exception.reason }
+      review.draft.exception_for(clash) else panic("a releasable draft's clashes are allowed")
+    AllowedClash { spoken: clash.spoken, examples: clash.codes(), reason: exception.reason }
   })
 }
 

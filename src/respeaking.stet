@@ -50,7 +50,7 @@ pub fn Respeaker.makes_clash(self, examples: [Example]) -> Bool {
   claim if has_leaves and result {
     any a in examples {
       any b in examples {
-        @sound(a) == @sound(b) and @leaves(a) != @leaves(b) and not @is_excused(examples, @sound(a))
+        @sound(a) == @sound(b) and @leaves(a) != @leaves(b) and not @is_allowed(examples, @sound(a))
       }
     }
   }
@@ -135,7 +135,7 @@ spec fn Respeaker.allows(self, a: Example, b: Example) -> Bool {
 }
 
 // One allowed clash has every example that sounds this way.
-spec fn Respeaker.is_excused(self, examples: [Example], sound: [u8; 32]) -> Bool {
+spec fn Respeaker.is_allowed(self, examples: [Example], sound: [u8; 32]) -> Bool {
   any codes in @allowed {
     every example in examples { @sound(example) != sound or codes.has(example.code) }
   }

@@ -131,7 +131,7 @@ pub spec fn is_ready(draft: Draft) -> Bool {
         (first, second) = (sample_of(language, a.code), sample_of(language, b.code))
         first.spoken != second.spoken
           or first.structure == second.structure
-          or is_excused(draft, first.spoken)
+          or is_allowed(draft, first.spoken)
       }
     }
 }
@@ -144,7 +144,7 @@ pub spec fn passes(language: Language, example: Example) -> Bool {
 }
 
 // One exception has every example that's spoken this way.
-pub spec fn is_excused(draft: Draft, spoken: Str) -> Bool {
+pub spec fn is_allowed(draft: Draft, spoken: Str) -> Bool {
   any exception in draft.exceptions {
     every example in draft.examples() {
       sample = sample_of(draft.language(), example.code)
@@ -217,7 +217,7 @@ fn Review.allows(self, clash: Clash) -> Bool {
       any example in @draft.examples() { sample == sample_of(@draft.language(), example.code) }
     }
 
-    prove is_excused(@draft, clash.spoken)
+    prove is_allowed(@draft, clash.spoken)
   }
 
   @draft.exception_for(clash) is not none

@@ -73,7 +73,7 @@ fn reported_clash(state: State, id: Str) -> Clash {
 data SentException is Json { reason: Reason }
 
 // The draft may change between the read and the write. That's safe, since an exception holds the
-// examples that it's for, and covers no others.
+// examples that it's for, and allows no others.
 fn record_exception(by: Maintainer, request: Request, id: Str, sent: SentException) -> Response {
   clash = database.read(request, state => reported_clash(state, id))
   database.write(request, by, (state, tx) => {

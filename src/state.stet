@@ -86,7 +86,7 @@ pub fn State.save_page(edit self, slug: Str, page: Page, version: Text?) -> Bool
   true
 }
 
-// It replaces any other for its spoken form, which could go on covering some of the same examples.
+// It replaces any other for its spoken form, which could go on allowing some of the same examples.
 pub fn State.record_exception(edit self, take exception: Exception) {
   id = exception.clash.id()
   is_repeat = @exception_ids(exception.clash.spoken) == [id]
@@ -102,7 +102,7 @@ pub fn State.withdraw_exceptions(edit self, spoken: Str) {
 }
 
 pub fn State.allows(self, clash: Clash) -> Bool {
-  @exception_ids(clash.spoken).any(id => @exceptions.get(id) is some(found) and found.covers(clash))
+  @exception_ids(clash.spoken).any(id => @exceptions.get(id) is some(found) and found.allows(clash))
 }
 
 // Data that an older server saved may have several.

@@ -9,7 +9,8 @@ import ../samples { valid }
 import ./support/languages { draft_a_clash }
 import ./support/people { appoint, appointed, owner, sign_up }
 import ./support/requests {
-  any_name, excuse, first_clash, name_symbol, put_page, put_rule, release_now, release_revision,
+  allow_clash, any_name, first_clash, name_symbol, put_page, put_rule, release_now,
+  release_revision,
 }
 import ./support/server { with_server }
 
@@ -22,7 +23,7 @@ test "a reader can't tell that the draft has changed since its edition" with sce
     (mia, bo) = (appointed("mia", :maintainer), sign_up("bo"))
     draft_a_clash(mia)
     clash = first_clash(mia)
-    expect excuse(mia, clash) == 204
+    expect allow_clash(mia, clash) == 204
     revision = release_now(mia).int_at("revision")
 
     page = json.encode(Page { title: "Plans", blocks: [valid("unreleased")] })
@@ -63,7 +64,7 @@ fn set_up_customer(name: Str) -> Customer {
   expect put_page(contributor, name, [valid(name)]) == 200
   fetched = contributor.get("/draft/pages/{name}").body  // with its version
   expect contributor.put("/draft/pages/{name}", fetched).status() == 200
-  expect excuse(maintainer, first_clash(maintainer)) == 204
+  expect allow_clash(maintainer, first_clash(maintainer)) == 204
   expect release_now(maintainer).status() == 201
   expect put_rule(contributor, "term", ["NAME", "'(' program ')'", "'{name}'"]) == 200
   expect release_now(maintainer, warning: "There's a new keyword.").status() == 201

@@ -8,7 +8,7 @@ import ../samples { valid }
 import ./support/languages { draft_a_clash, draft_arithmetic }
 import ./support/people { appoint, appointed, owner, sign_up }
 import ./support/requests {
-  excuse, first_clash, is_releasable, name_symbol, put_page, put_rule, release_now,
+  allow_clash, first_clash, is_releasable, name_symbol, put_page, put_rule, release_now,
 }
 import ./support/server { with_server }
 
@@ -17,11 +17,11 @@ test "a maintainer records an exception, and withdraws it" with scenarios {
     (mia, ann) = (appointed("mia", :maintainer), appointed("ann", :contributor))
     draft_a_clash(ann)
     clash = first_clash(ann)
-    expect excuse(ann, clash) == 403 and excuse(mia, "0123") == 404
+    expect allow_clash(ann, clash) == 403 and allow_clash(mia, "0123") == 404
     expect mia.put("/draft/exceptions/{clash}", `{"reason":" "}`).status() == 400
     expect not is_releasable(ann)
 
-    expect excuse(mia, clash) == 204 and is_releasable(ann)
+    expect allow_clash(mia, clash) == 204 and is_releasable(ann)
     expect ann.get("/draft/report").text_at("clashes.0.exception") == "The page is about this."
     listed = ann.get("/draft/exceptions")
     expect listed.text_at("exceptions.0.id") == clash
@@ -45,7 +45,7 @@ test "a clash holds a release until it has an exception, and readers are told of
     expect reader.get("/editions").int_at("editions.size") == 0
     expect reader.get("/editions/1").status() == 404
 
-    expect excuse(mia, first_clash(mia)) == 204
+    expect allow_clash(mia, first_clash(mia)) == 204
     expect release_now(ann).status() == 403
     expect release_now(mia).int_at("number") == 1
     expect release_now(mia).text_at("error") == "already_released"
@@ -89,12 +89,12 @@ test "an exception and a role outlast their maintainer, and a spoken page doesn'
   })
 }
 
-test "an exception covers only what its maintainer saw" with scenarios {
+test "an exception allows only what its maintainer saw" with scenarios {
   with_server(() => {
     mia = appointed("mia", :maintainer)
     draft_a_clash(mia)
     clash = first_clash(mia)
-    expect excuse(mia, clash) == 204
+    expect allow_clash(mia, clash) == 204
 
     // An example may be repeated elsewhere, and the grammar may grow around it.
     expect put_page(mia, "again", [valid("a - b - c")]) == 200
@@ -107,8 +107,8 @@ test "an exception covers only what its maintainer saw" with scenarios {
       else => expect name_symbol(mia, "-", "less") == 200
     }
 
-    expect not is_releasable(mia) and excuse(mia, clash) == 404
-    expect excuse(mia, first_clash(mia)) == 204 and is_releasable(mia)
+    expect not is_releasable(mia) and allow_clash(mia, clash) == 404
+    expect allow_clash(mia, first_clash(mia)) == 204 and is_releasable(mia)
   })
 }
 
@@ -118,10 +118,10 @@ test "withdrawing a clash's exception holds the release, even if the clash was o
     mia = appointed("mia", :maintainer)
     draft_a_clash(mia)
     clash = first_clash(mia)
-    if each(true, false) { expect excuse(mia, clash) == 204 }
+    if each(true, false) { expect allow_clash(mia, clash) == 204 }
 
     expect put_page(mia, "third", [valid("(a - b) - c")]) == 200
-    expect excuse(mia, first_clash(mia)) == 204
+    expect allow_clash(mia, first_clash(mia)) == 204
     expect mia.delete("/draft/pages/third").status() == 204
     expect first_clash(mia) == clash and is_releasable(mia)
 
@@ -134,10 +134,10 @@ test "recording an exception again doesn't let one draft be released twice" with
   with_server(() => {
     mia = appointed("mia", :maintainer)
     draft_a_clash(mia)
-    expect excuse(mia, first_clash(mia)) == 204 and release_now(mia).status() == 201
+    expect allow_clash(mia, first_clash(mia)) == 204 and release_now(mia).status() == 201
 
     wait(1m)
-    expect excuse(mia, first_clash(mia)) == 204
+    expect allow_clash(mia, first_clash(mia)) == 204
     expect release_now(mia).text_at("error") == "already_released"
   })
 }
@@ -151,12 +151,12 @@ test "when two maintainers allow a clash as it grows, one exception is left" wit
     larger = first_clash(mia)
     expect put_page(mia, "third", []) == 200
     smaller = first_clash(mia)
-    expect excuse(mia, smaller) == 204
+    expect allow_clash(mia, smaller) == 204
 
     statuses = simulate(only: [], () => tasks.map_index(3, i => match i {
-      0 => excuse(mia, smaller)
+      0 => allow_clash(mia, smaller)
       1 => put_page(mia, "third", third)
-      else => excuse(max, larger)
+      else => allow_clash(max, larger)
     }))
 
     listed = mia.get("/draft/exceptions")

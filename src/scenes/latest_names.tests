@@ -8,7 +8,7 @@ import ./support/languages { draft_statements }
 import ./support/old_builds { before_capitals, before_keywords }
 import ./support/people { new_owner, owner }
 import ./support/requests {
-  by_latest, conflict_in, edition_changes, excuse, first_clash, name_all, name_symbol,
+  allow_clash, by_latest, conflict_in, edition_changes, first_clash, name_all, name_symbol,
   no_longer_parse, put_page, put_rule, release_now, release_revision, revision_now, spoken_in,
 }
 import ./support/server { lose_power_and_restart, with_server, with_server_on }
@@ -293,7 +293,7 @@ test "examples that were allowed to sound alike still may, but not like another"
     olga = draft_statements()
     examples = [valid("print a + b"), valid("print aPlusB"), valid("print a - b")]
     expect put_page(olga, "sums", examples) == 200
-    expect excuse(olga, first_clash(olga)) == 204 and release_now(olga).status() == 201
+    expect allow_clash(olga, first_clash(olga)) == 204 and release_now(olga).status() == 201
 
     release_names(olga, [("+", "add"), ("Plus", "add")])
     expect_by_latest(1, "sums", names: 2, ["print a add b", "print a add b", "print a minus b"])

@@ -7,7 +7,7 @@ import ./support/languages { atoms, draft_calls, draft_statements, release_silen
 import ./support/old_builds { before_capitals }
 import ./support/people { new_owner, owner }
 import ./support/requests {
-  excuse, name_all, name_symbol, no_longer_parse, put_page, put_rule, release_now, spoken_in,
+  allow_clash, name_all, name_symbol, no_longer_parse, put_page, put_rule, release_now, spoken_in,
   try_aloud,
 }
 import ./support/server { with_server, with_server_on }
@@ -63,7 +63,7 @@ test "a name with a run of capitals clashes with its words" with scenarios {
     held = release_now(olga)
     expect held.status() == 409 and held.text_at("error") == "held"
 
-    expect excuse(olga, clash.id) == 204 and release_now(olga).status() == 201
+    expect allow_clash(olga, clash.id) == 204 and release_now(olga).status() == 201
   })
 }
 

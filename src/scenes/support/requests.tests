@@ -41,7 +41,7 @@ pub fn is_releasable(by: TestClient) -> Bool {
 
 pub fn first_clash(by: TestClient) -> Text { by.get("/draft/report").text_at("clashes.0.id") }
 
-pub fn excuse(by: TestClient, clash: Str) -> Int {
+pub fn allow_clash(by: TestClient, clash: Str) -> Int {
   by.put("/draft/exceptions/{clash}", `{"reason":"The page is about this."}`).status()
 }
 
