@@ -1,24 +1,23 @@
 // What a grammar does to an older example, as it's told to contributors and readers.
 import json { Json }
 import unicode
-import ./clashes { Reason }
 import ./edition { OlderExample }
 
 // A list of changes is in this order. The first two leave an example valid with another meaning,
 // which a reader couldn't find out by trying it.
-pub table Kind | needs_warning: Bool {
-  retokenized  | true
-  regrouped    | true
-  ambiguous    | false
-  no_parse     | false
-  too_complex  | false
-  restored     | false
+pub table ChangeKind | needs_warning: Bool {
+  retokenized        | true
+  regrouped          | true
+  ambiguous          | false
+  no_parse           | false
+  too_complex        | false
+  restored           | false
 }
 
 // Only a regrouped example has `was`, the shortest group that's gone, or `now`, the shortest that's
 // new.
 pub data Change is Json {
-  change: Kind,
+  change: ChangeKind,
   example: OlderExample,
   was: Text? = none,
   now: Text? = none,
@@ -57,10 +56,16 @@ pub fn Counts.new(changes: [Change]) -> Counts {
   }
 }
 
-fn count_of(changes: [Change], kind: Kind) -> Int { changes.count(each => each.change == kind) }
+fn count_of(changes: [Change], kind: ChangeKind) -> Int {
+  changes.count(each => each.change == kind)
+}
 
-// A new warning has something to hear. One that's already stored may not.
-pub type Warning = Reason
+// An older build may have stored one with nothing to hear.
+pub type StoredWarning = Text
+  where not it.is_blank() and it.size <= 2_000, "must have 1 to 2,000 bytes"
+
+// A new warning has something to hear.
+pub type Warning = StoredWarning
   where it.char_list().any(is_visible_letter_or_digit), "must have a visible letter or digit"
 
 fn is_visible_letter_or_digit(c: Char) -> Bool {
@@ -68,4 +73,4 @@ fn is_visible_letter_or_digit(c: Char) -> Bool {
 }
 
 // What an edition says of its whole list. Its Edition row has the maintainer who gave the warning.
-pub data Summary { counts: Counts, warning: Reason? }
+pub data Summary { counts: Counts, warning: StoredWarning? }

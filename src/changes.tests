@@ -1,6 +1,6 @@
 test "each kind of change is counted" {
   example = OlderExample { code: "a+", spoken: "a plus", edition: 1, page: "intro" }
-  listed = Kind.all.map(kind => Change { change: kind, example })
+  listed = ChangeKind.all.map(kind => Change { change: kind, example })
   expect Counts(listed.flat_map(each => List.filled(Int(each.change), each))) == Counts {
     retokenized: 0,
     regrouped: 1,

@@ -1,6 +1,6 @@
 // Compares the older examples under a draft's grammar and the editions'.
 import server/store
-import ./changes { Change, Kind, needs_warning }
+import ./changes { Change, ChangeKind, needs_warning }
 import ./draft { Draft }
 import ./earley { Outcome }
 import ./edition { BrokenExample, FrontMatter, OlderExample }
@@ -41,10 +41,10 @@ pub fn compare(draft: Draft, history: History) -> Comparison {
 
   latest = history.language(history.latest())
   has_same_grammar = history.has_grammar(draft.rules)
-  var own = LanguageCache { edition: history.latest(), language: copy latest }
+  var cache = LanguageCache { edition: history.latest(), language: copy latest }
   var changes = List<Change>(), broken = List<BrokenExample>()
   for at, example in history.examples {
-    invariant own.is_from(history)
+    invariant cache.is_from(history)
     invariant lists_broken(next, history.examples[..at], broken)
     invariant lists_changes_of(draft, history, history.examples[..at], changes)
 
@@ -54,7 +54,9 @@ pub fn compare(draft: Draft, history: History) -> Comparison {
     if has_same_grammar { continue }
 
     before = latest.parse(example.code)
-    if change_of(history, edit own, example, before, after) is some(change) { changes.push(change) }
+    if change_of(history, edit cache, example, before, after) is some(change) {
+      changes.push(change)
+    }
   }
 
   spec found = changes
@@ -85,13 +87,13 @@ fn LanguageCache.load(edit self, history: History, edition: Int) {
 // `before` is the example's outcome under the latest edition, and `after` under the draft.
 fn change_of(
   history: History,
-  edit own: LanguageCache,
+  edit cache: LanguageCache,
   example: OlderExample,
   before: Outcome,
   after: Outcome,
 ) -> Change? {
-  proved require own.is_from(history)
-  claim own.is_from(history)
+  proved require cache.is_from(history)
+  claim cache.is_from(history)
   claim result?.change == first_that_fits(history, example, before, after)
   claim if result is some(change) { change.example == example }
 
@@ -103,43 +105,45 @@ fn change_of(
     :one_parse(reading) => {
       now = Meaning(reading)
       if before is :one_parse(earlier) {
-        return new_meaning(history, edit own, example, Meaning(earlier), now)
+        return new_meaning(history, edit cache, example, Meaning(earlier), now)
       }
 
       restored = Change { change: :restored, example }
-      own.load(history, example.edition)
-      :one_parse(published) = own.language.parse(example.code) else return restored
-      new_meaning(history, edit own, example, Meaning(published), now) else restored
+      cache.load(history, example.edition)
+      :one_parse(published) = cache.language.parse(example.code) else return restored
+      new_meaning(history, edit cache, example, Meaning(published), now) else restored
     }
   }
 }
 
 fn new_meaning(
   history: History,
-  edit own: LanguageCache,
+  edit cache: LanguageCache,
   example: OlderExample,
   was: Meaning,
   now: Meaning,
 ) -> Change? {
-  proved require own.is_from(history)
-  claim own.is_from(history) and result?.change == difference(was, now)
+  proved require cache.is_from(history)
+  claim cache.is_from(history) and result?.change == difference(was, now)
   claim if result is some(change) { change.example == example }
 
   if was.tokens != now.tokens { return Change { change: :retokenized, example } }
   if was.groups == now.groups { return none }
 
-  own.load(history, example.edition)
+  cache.load(history, example.edition)
   Change {
     change: :regrouped,
     example,
-    was: was.shortest_group_not_in(now).map(group => speak(own.language, example, was, group)),
-    now: now.shortest_group_not_in(was).map(group => speak(own.language, example, now, group)),
+    was: was.shortest_group_not_in(now)
+      .map(group => speak_group(cache.language, example, was, group)),
+    now: now.shortest_group_not_in(was)
+      .map(group => speak_group(cache.language, example, now, group)),
   }
 }
 
 // A later edition may have split a sign, such as `<=`, that this language only has a whole name
 // for.
-fn speak(language: Language, example: OlderExample, meaning: Meaning, group: Group) -> Text {
+fn speak_group(language: Language, example: OlderExample, meaning: Meaning, group: Group) -> Text {
   end = group.start + group.size
   heard = language.voice.speak(meaning.tokens[group.start..end])
   if heard.unnamed.is_empty() { return heard.spoken }
@@ -148,10 +152,10 @@ fn speak(language: Language, example: OlderExample, meaning: Meaning, group: Gro
   language.speak(example.code[from..tokens.end_of(example.code, meaning.tokens[..end])]).spoken
 }
 
-// The terms that the claims above are stated in. Only claims use the first three, which are
-// ordinary functions so that a proof can suppose that they return.
+// The terms that the claims above are stated in. Only claims use `difference`, `first_that_fits`
+// and `kind_under`, which are ordinary functions so that a proof can suppose that they return.
 
-fn difference(was: Meaning, now: Meaning) -> Kind? {
+fn difference(was: Meaning, now: Meaning) -> ChangeKind? {
   if was.tokens != now.tokens {
     :retokenized
   } else if was.groups != now.groups {
@@ -166,7 +170,7 @@ fn first_that_fits(
   example: OlderExample,
   before: Outcome,
   after: Outcome,
-) -> Kind? {
+) -> ChangeKind? {
   if after is :one_parse(now) {
     known = if before is :one_parse(_) {
       before
@@ -187,7 +191,7 @@ fn first_that_fits(
 }
 
 // `same_grammar_changes_nothing` shows that the first line is no exception to the rest.
-fn kind_under(draft: Draft, history: History, example: OlderExample) -> Kind? {
+fn kind_under(draft: Draft, history: History, example: OlderExample) -> ChangeKind? {
   if history.has_grammar(draft.rules) { return none }
   before = history.language(history.latest()).parse(example.code)
   first_that_fits(history, example, before, draft.language().parse(example.code))

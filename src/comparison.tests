@@ -14,7 +14,7 @@ fn only_change(code: Code, drafts: [Draft]) -> Change? {
   found.first()
 }
 
-fn kind_of(code: Code, programs: [Str]) -> Kind? {
+fn kind_of(code: Code, programs: [Str]) -> ChangeKind? {
   only_change(code, programs.map(program => draft_of(["program = {program}"], [], [])))?.change
 }
 
@@ -149,7 +149,10 @@ fn plain_change(editions: [Draft], draft: Draft, example: OlderExample) -> Chang
   }
 
   if next.count == latest.count { return none }
-  Change { change: [Kind.no_parse, Kind.restored, Kind.ambiguous][next.count], example }
+  Change {
+    change: [ChangeKind.no_parse, ChangeKind.restored, ChangeKind.ambiguous][next.count],
+    example,
+  }
 }
 
 fn any_draft(edit rng: random.Rng) -> Draft {
@@ -192,7 +195,7 @@ fn any_code(edit rng: random.Rng) -> Code {
 
 test "the changes agree with a plain model on 1,000 histories" {
   set_time_limit(120s)
-  var rng = random.new(1), seen = Kind.all.map(_ => 0)
+  var rng = random.new(1), seen = ChangeKind.all.map(_ => 0)
   for _ in 0..1_000 {
     editions = List.filled_by(1 + rng.below(3), _ => any_draft(edit rng))
     var history = history_of(editions, [])
@@ -211,10 +214,10 @@ test "the changes agree with a plain model on 1,000 histories" {
     expected.sort_by(each => each.example.page[..])
     expected.sort_by(each => -each.example.edition)
     expect compare(draft, history).changes
-      == Kind.all.flat_map(kind => expected.filter(each => each.change == kind))
+      == ChangeKind.all.flat_map(kind => expected.filter(each => each.change == kind))
     for each in expected { seen[Int(each.change)] += 1 }
   }
 
   // Each was really tried.
-  expect Kind.all.all(kind => kind is :too_complex or seen[Int(kind)] > 30)
+  expect ChangeKind.all.all(kind => kind is :too_complex or seen[Int(kind)] > 30)
 }

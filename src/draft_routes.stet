@@ -101,9 +101,8 @@ fn put_page(
   body: http.Body,
   sent: SentPage,
 ) -> Response {
-  // The route's limit has room for a version, which mustn't go to a larger page that couldn't then
-  // be sent with one. So a save with no version is refused here, as the server would have refused
-  // it.
+  // This route's limit has room for a version. A page that took that room couldn't be sent back
+  // with its version, so a save with none is held to the usual limit, and gets the usual reply.
   if sent.version is none and body.bytes.size > max_body {
     fail error.new(413, "the request is too large", code: "too_large")
   }

@@ -86,7 +86,7 @@ fn Language.shape_of(self, reading: Reading) -> Shape {
   reading.map(part => match part {
     :begin(rule) => Node.begin(rule)
     :token(token) => Node.token(
-      kind: token.terminal else panic("a parsed token is one of the grammar's"),
+      terminal: token.terminal else panic("a parsed token is one of the grammar's"),
       spoken: @voice.spoken_form(token),
     )
     :end(_) => Node.end
@@ -96,8 +96,8 @@ fn Language.shape_of(self, reading: Reading) -> Shape {
 spec fn Language.stands_for(self, node: Node, part: Part) -> Bool {
   match part {
     :begin(rule) => node is :begin(name) and name == rule
-    :token(token) => node is :token(kind, spoken)
-      and token.terminal == some(kind)
+    :token(token) => node is :token(terminal, spoken)
+      and token.terminal == some(terminal)
       and spoken == @voice.spoken_form(token)
     :end(_) => node is :end
   }

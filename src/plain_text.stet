@@ -1,7 +1,6 @@
 // Pages and changes as plain text to read aloud. A spoken form has no punctuation, so the full stop
 // after it can't be mistaken for part of the example.
-import ./changes { Change, Kind }
-import ./clashes { Reason }
+import ./changes { Change, ChangeKind, StoredWarning }
 import ./hearing { HeardPage }
 import ./manual { Mark }
 
@@ -28,7 +27,7 @@ pub fn of_page(heard: HeardPage) -> Text {
 }
 
 // `first` are the first of the edition's `total` changes.
-pub fn of_changes(edition: Int, warning: Reason?, first: [Change], total: Int) -> Text {
+pub fn of_changes(edition: Int, warning: StoredWarning?, first: [Change], total: Int) -> Text {
   var text = "Changes in edition {edition}\n"
   if warning is some(written) { text.add("\nWarning: {written}\n") }
   if total == 0 { text.add("\nNo changes.\n") }
@@ -53,7 +52,7 @@ table mark_label(marked: Mark) -> Str {
   :invalid => "Invalid example"
 }
 
-table change_label(kind: Kind) -> Str {
+table change_label(kind: ChangeKind) -> Str {
   :retokenized => "Other tokens"
   :regrouped   => "Regrouped"
   :ambiguous   => "Now ambiguous"

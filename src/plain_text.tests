@@ -2,7 +2,7 @@ import ./edition { OlderExample }
 
 test "each kind of change is read aloud" {
   example = OlderExample { code: "a+", spoken: "a plus", edition: 1, page: "intro" }
-  var listed = Kind.all.map(kind => Change { change: kind, example })
+  var listed = ChangeKind.all.map(kind => Change { change: kind, example })
   listed[1].was = "a plus"
   expect of_changes(2, "Take care", listed, total: 7) == """
     Changes in edition 2
@@ -33,7 +33,7 @@ fn Spoken.text(self) -> Text {
 }
 
 test "each example and group is followed by its words, or says that it has none" (
-  kind: Kind,
+  kind: ChangeKind,
   spoken: Spoken,
   was: Spoken?,
   now: Spoken?,

@@ -3,12 +3,14 @@ import codec
 import sha256
 import ./grammar { Terminal }
 
-// Neither can be mistaken for what follows it in an outline.
+// Neither of these two can be mistaken for what follows it in an outline.
 pub type Line = Text where not it.has('\n')
-pub type Kind = Terminal where if it is :literal(text) { not text.has('\n') and not text.has(' ') }
+
+pub type UnspacedTerminal = Terminal
+  where if it is :literal(text) { not text.has('\n') and not text.has(' ') }
 
 pub type Shape = List<Node>
-pub type Node = begin(rule: Line) | token(kind: Kind, spoken: Line) | end
+pub type Node = begin(rule: Line) | token(terminal: UnspacedTerminal, spoken: Line) | end
 
 // Exceptions are stored with these, so a change to the format would void them all.
 pub fn fingerprint(shape: [Node]) -> Text { codec.hex(sha256.sha256(outline(shape))) }
@@ -32,7 +34,7 @@ fn outline(shape: [Node]) -> Text {
   for node in shape {
     match node {
       :begin(rule) => lines.add("({rule}\n")
-      :token(kind, spoken) => lines.add("{kind} {spoken}\n")
+      :token(terminal, spoken) => lines.add("{terminal} {spoken}\n")
       :end => lines.add(")\n")
     }
   }
@@ -47,16 +49,16 @@ spec fn line_of(node: Node) -> [u8] {
 
   match node {
     :begin(rule) => "(" + rule
-    :token(kind, spoken) => word_of(kind) + [' '] + spoken
+    :token(terminal, spoken) => word_of(terminal) + [' '] + spoken
     :end => ")"
   }
 }
 
-spec fn word_of(kind: Kind) -> [u8] {
+spec fn word_of(terminal: UnspacedTerminal) -> [u8] {
   claim not result.has('\n') and not result.has(' ')
   claim result.size > 0 and result[0] != '(' and result[0] != ')'
 
-  match kind {
+  match terminal {
     :literal(text) => "'" + text + "'"
     :name => "NAME"
     :number => "NUMBER"

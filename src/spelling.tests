@@ -8,9 +8,9 @@ expect say([each("XML\u{3164}File", "XMLF\u{fe0f}ile")]).spoken == "xml file"
 expect say(["XMLQ\u{30c}q\u{30c}"]).spoken == "xml q\u{30c}q\u{30c}"
 
 // A plain model of where words begin, from README.md. It shares no code with speech.
-type Kind = capital | small | digit | caseless
+type LetterKind = capital | small | digit | caseless
 
-table Typed        | text: Str   | sound: Str | kind: Kind {
+table Typed        | text: Str   | sound: Str | kind: LetterKind {
   capital          | "X"         | "x"        | :capital
   capital_cyrillic | "Ж"         | "ж"        | :capital
   capital_accented | "E\u{301}"  | "é"        | :capital
